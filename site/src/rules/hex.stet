@@ -1,0 +1,54 @@
+// The sea is one large hexagon of small ones. Its tiles are numbered in reading order, from the
+// west end of the northern row.
+
+// How many rings of tiles surround the middle one.
+pub const radius = 6
+pub const tile_count = 127
+
+pub type Tile = Int where 0 <= it < tile_count
+
+// A place in axial coordinates, counted from the middle: `q` runs east, and `r` runs southeast.
+pub data Hex { q: Int, r: Int }
+
+pub const all_tiles: List<Tile> = List.filled_by(tile_count, tile => tile)
+
+const hexes: List<Hex> = list_hexes()
+const neighbor_table: List<List<Tile>> = List.filled_by(tile_count, tile => find_neighbors(tile))
+
+fn list_hexes() -> List<Hex> {
+  var found = List<Hex>()
+  for r in -radius..=radius {
+    for q in -radius..=radius {
+      if (q + r).abs() <= radius { found.push(Hex { q, r }) }
+    }
+  }
+
+  found
+}
+
+fn find_neighbors(tile: Tile) -> List<Tile> {
+  var found = List<Tile>()
+  for other in 0..tile_count {
+    if distance(tile, other) == 1 { found.push(other) }
+  }
+
+  found
+}
+
+pub fn hex_of(tile: Tile) -> Hex { hexes[tile] }
+
+pub fn tile_at(q: Int, r: Int) -> Tile? { Tile.of(try hexes.find(Hex { q, r })) }
+
+pub fn neighbors(tile: Tile) -> [Tile] { neighbor_table[tile] }
+
+// The number of steps between two tiles, as the gull flies.
+pub fn distance(from: Tile, to: Tile) -> Int {
+  q = hexes[from].q - hexes[to].q
+  r = hexes[from].r - hexes[to].r
+  max(max(q.abs(), r.abs()), (q + r).abs())
+}
+
+pub const middle: Tile = 63
+
+// The rim is the outermost ring, where the boats wait.
+pub fn is_rim(tile: Tile) -> Bool { distance(tile, middle) == radius }
