@@ -1,0 +1,126 @@
+// The ground, and the one thing that changes it: a haul.
+import ./flood { Steps, flood }
+import ./hex { Tile, all_tiles, is_rim, neighbors, tile_count }
+
+pub const deepest = -3
+pub const highest = 6
+
+// Heights are whole steps. The shallowest water is at 0, and the lowest land is at 1.
+pub type Height = Int where deepest <= it <= highest
+pub type Heights = [Height; tile_count]
+
+// `steepest` is how many steps a tile can stand above any of its neighbors.
+pub table Material | label: Str | steepest: Int {
+  sand             | "Sand"     | 1
+  clay             | "Clay"     | 2
+  rock             | "Rock"     | 3
+}
+
+pub type Feature = bare | forest | wreck
+
+// What a tile is made of and what stands on it, neither of which ever changes.
+pub data Ground { material: Material = :sand, feature: Feature = :bare }
+pub type Grounds = [Ground; tile_count]
+
+pub type Snag = too_high | rim_would_surface
+
+pub type Seabed { pub readonly grounds: Grounds, pub readonly heights: Heights }
+  claim slopes_hold(@grounds, @heights)
+  // The boats that wait on the rim are never stranded, or cut off from each other.
+  claim every tile: Tile {
+    if is_rim(tile) { @heights[tile] <= 0 }
+  }
+
+pub spec fn slopes_hold(grounds: Grounds, heights: Heights) -> Bool {
+  every tile: Tile {
+    every other in neighbors(tile) {
+      heights[tile] - heights[other] <= grounds[tile].material.steepest
+    }
+  }
+}
+
+// Whether `after` is a lawful outcome of hooking a tile, however much else it raises.
+pub spec fn is_outcome(before: Seabed, hooked: Tile, after: Heights) -> Bool {
+  after[hooked] > before.heights[hooked]
+    and slopes_hold(before.grounds, after)
+    and every tile: Tile { after[tile] >= before.heights[tile] }
+}
+
+// A level seabed, as deep as can be.
+pub fn Seabed.new(grounds: Grounds) -> Seabed { Seabed { grounds, heights: [deepest; tile_count] } }
+
+pub fn Seabed.is_land(self, tile: Tile) -> Bool { @heights[tile] > 0 }
+
+// Whether `upper` stands as far above `lower` as it can, and so can't rise without it.
+fn Seabed.is_taut(self, upper: Tile, lower: Tile) -> Bool {
+  @heights[upper] - @heights[lower] == @grounds[upper].material.steepest
+}
+
+// The tiles that would rise with `hooked`, and how many others the pull goes through to reach each.
+pub fn Seabed.pull(self, hooked: Tile) -> Steps {
+  flood(hooked, (upper, lower) => @is_taut(upper, lower))
+}
+
+// What would stop a haul here, if anything would.
+pub fn Seabed.snag(self, hooked: Tile) -> Snag? {
+  if @heights[hooked] == highest { return :too_high }
+  pulled = @pull(hooked)
+  if all_tiles.any(tile => pulled[tile] is not none and is_rim(tile) and @heights[tile] == 0) {
+    return :rim_would_surface
+  }
+
+  none
+}
+
+// Raises a tile by one step, with whatever has to follow it.
+pub fn Seabed.haul(edit self, hooked: Tile) {
+  claim @grounds == old @grounds
+  claim fails == (old @snag(hooked) is not none)
+  claim if fails { @heights == old @heights } else { @heights[hooked] == old @heights[hooked] + 1 }
+
+  // Nothing sinks, and nothing rises by more than a step.
+  claim every tile: Tile { 0 <= @heights[tile] - old @heights[tile] <= 1 }
+
+  // Only the tiles that are needed rise: no lawful outcome leaves any of them lower.
+  claim every other: Heights {
+    if is_outcome(old self, hooked, other) {
+      every tile: Tile { @heights[tile] <= other[tile] }
+    }
+  }
+
+  if @snag(hooked) is some(snag) { fail snag }
+  pulled = @pull(hooked)
+  prove every other: Heights {
+    every tile: Tile {
+      if is_outcome(self, hooked, other) and pulled[tile] is not none {
+        other[tile] > @heights[tile]
+      }
+    }
+  } by {
+    has_to_rise(self, hooked, other, tile)
+  }
+
+  for tile in 0..tile_count {
+    if pulled[tile] is not none { @heights[tile] += 1 }
+  }
+}
+
+// A tile that's pulled hangs on a taut slope from one that's nearer the hook, and so on back to the
+// hook itself. So it rises in every lawful outcome.
+proof fn has_to_rise(seabed: Seabed, hooked: Tile, outcome: Heights, tile: Tile) {
+  claim if is_outcome(seabed, hooked, outcome) and seabed.pull(hooked)[tile] is not none {
+    outcome[tile] > seabed.heights[tile]
+  }
+
+  decreases seabed.pull(hooked)[tile] else 0
+
+  pulled = seabed.pull(hooked)
+  far = pulled[tile] else return
+  prove every upper: Tile {
+    if is_outcome(seabed, hooked, outcome) and far > 0 and pulled[upper] == far - 1 {
+      outcome[upper] > seabed.heights[upper]
+    }
+  } by {
+    if far > 0 and pulled[upper] == far - 1 { has_to_rise(seabed, hooked, outcome, upper) }
+  }
+}

@@ -1,0 +1,69 @@
+import ./hex { distance, middle }
+
+fn made_of(material: Material) -> Seabed { Seabed([Ground { material }; tile_count]) }
+
+fn land_after(material: Material, hauls: Int) -> Int {
+  var seabed = made_of(material)
+  for _ in 0..hauls { seabed.haul(middle) }
+  all_tiles.count(tile => seabed.is_land(tile))
+}
+
+test "sand comes up broad, and rock comes up narrow" {
+  expect [3, 4, 5, 6].map(hauls => land_after(:sand, hauls)) == [0, 1, 7, 19]
+  expect [4, 5, 6, 7].map(hauls => land_after(:clay, hauls)) == [1, 1, 7, 7]
+  expect [4, 5, 6, 7].map(hauls => land_after(:rock, hauls)) == [1, 1, 1, 7]
+}
+
+test "a slope is limited by its upper tile, so a rock can tower over sand" {
+  var grounds = [Ground {}; tile_count]
+  grounds[middle] = Ground { material: :rock }
+  var seabed = Seabed(grounds)
+  for _ in 0..5 { seabed.haul(middle) }
+  for tile in all_tiles {
+    expect seabed.heights[tile] == ([2, -1, -2].get(distance(tile, middle)) else deepest)
+  }
+}
+
+test "the line can't lift a tile past the highest step" {
+  var seabed = made_of(:rock)
+  for _ in deepest..highest { seabed.haul(middle) }
+  expect seabed.haul(middle) fails Snag.too_high
+}
+
+test "a haul that would drag the rim out of the water is refused, and moves nothing" {
+  var seabed = made_of(:sand)
+  for _ in 0..4 { seabed.haul(middle + 5) }
+  before = seabed.heights
+  expect seabed.haul(middle + 5) fails Snag.rim_would_surface
+  expect seabed.heights == before
+}
+
+// Raises the tile, and then props up any slope that's too steep until none is.
+fn slow_haul(seabed: Seabed, hooked: Tile) -> List<Int> {
+  var heights: List<Int> = all_tiles.map(tile => Int(seabed.heights[tile]))
+  heights[hooked] += 1
+  loop {
+    before = copy heights
+    for tile in all_tiles {
+      for other in neighbors(tile) {
+        heights[other] = max(heights[other], heights[tile] - seabed.grounds[tile].material.steepest)
+      }
+    }
+
+    if heights == before { return heights }
+  }
+}
+
+test "a haul matches a slow model" (grounds: Grounds, hauls: List<(Tile, u8)>) {
+  var seabed = Seabed(grounds)
+  for (tile, times) in hauls[..min(hauls.size, 6)] {
+    for _ in 0..times % 11 {
+      expected = slow_haul(seabed, tile)
+      is_lawful = all_tiles.all(at => expected[at] <= if is_rim(at) { 0 } else { highest })
+      expect (seabed.snag(tile) is none) == is_lawful
+      if not is_lawful { break }
+      seabed.haul(tile)
+      expect all_tiles.all(at => seabed.heights[at] == expected[at])
+    }
+  }
+}
