@@ -48,6 +48,10 @@ pub fn Coast.new(seabed: Seabed) -> Coast {
 
 // How many tiles a boat has to sail to reach each other one.
 pub fn sailing_from(seabed: Seabed, start: Tile) -> Steps {
+  claim every tile: Tile {
+    if result[tile] is not none and tile != start { seabed.heights[tile] <= 0 }
+  }
+
   flood(start, (_, to) => not seabed.is_land(to))
 }
 

@@ -1,0 +1,75 @@
+// What settlers ask for, both as a rule and in the words that the player reads.
+import ./coast { Coast, harbor_sides }
+import ./hex { Tile }
+
+const cliff_height = 2
+
+pub type Need =
+  | beach
+  | cliff
+  | harbor
+  | lagoon
+  | wreck
+  | timber(forests: Int)
+  | hill(height: Int)
+  | room(tiles: Int)
+  | islet(tiles: Int)
+
+// A tile to build on, and the water beside it where the boat ties up.
+pub data Landing { shore: Tile, berth: Tile }
+
+pub fn Need.is_met(self, coast: Coast, landing: Landing) -> Bool {
+  material = coast.seabed.grounds[landing.shore].material
+  height = coast.seabed.heights[landing.shore]
+  island = coast.islands[landing.shore]
+  match self {
+    :beach => material == :sand
+    :cliff => material == :rock and height >= cliff_height
+    :harbor => coast.places[landing.berth] == :harbor
+    :lagoon => island.has_lagoon
+    :wreck => island.wrecks > 0
+    :timber(forests) => island.forests >= forests
+    :hill(lowest) => island.peak >= lowest
+    :room(tiles) => island.size >= tiles
+    :islet(tiles) => island.size <= tiles
+  }
+}
+
+// For a need that counts something, how much of it the landing's island has.
+pub fn Need.tally(self, coast: Coast, landing: Landing) -> Int? {
+  island = coast.islands[landing.shore]
+  match self {
+    :timber(_) => island.forests
+    :hill(_) => island.peak
+    :room(_) | :islet(_) => island.size
+    else => none
+  }
+}
+
+pub fn Need.title(self) -> Str {
+  match self {
+    :beach => "A beach"
+    :cliff => "A cliff"
+    :harbor => "A harbor"
+    :lagoon => "A lagoon"
+    :wreck => "Salvage"
+    :timber(_) => "Timber"
+    :hill(_) => "A hill"
+    :room(_) => "Room"
+    :islet(_) => "Quiet"
+  }
+}
+
+pub fn Need.detail(self) -> Text {
+  match self {
+    :beach => "a shore of sand"
+    :cliff => "a rock shore, {cliff_height} or more high"
+    :harbor => "water at −1 or deeper, with land on {harbor_sides} sides"
+    :lagoon => "water cut off from the sea, beside the island"
+    :wreck => "a wreck on the island"
+    :timber(forests) => "{forests.with_noun("forest", "forests")} on the island"
+    :hill(height) => "an island that reaches height {height}"
+    :room(tiles) => "an island of {tiles} tiles or more"
+    :islet(tiles) => "an island of at most {tiles.with_noun("tile", "tiles")}"
+  }
+}
