@@ -31,7 +31,7 @@ pub type Seabed { pub readonly grounds: Grounds, pub readonly heights: Heights }
     if is_rim(tile) { @heights[tile] <= 0 }
   }
 
-pub spec fn slopes_hold(grounds: Grounds, heights: Heights) -> Bool {
+spec fn slopes_hold(grounds: Grounds, heights: Heights) -> Bool {
   every tile: Tile {
     every other in neighbors(tile) {
       heights[tile] - heights[other] <= grounds[tile].material.steepest
@@ -40,13 +40,26 @@ pub spec fn slopes_hold(grounds: Grounds, heights: Heights) -> Bool {
 }
 
 // Whether `after` is a lawful outcome of hooking a tile, however much else it raises.
-pub spec fn is_outcome(before: Seabed, hooked: Tile, after: Heights) -> Bool {
+spec fn is_outcome(before: Seabed, hooked: Tile, after: Heights) -> Bool {
   after[hooked] > before.heights[hooked]
     and slopes_hold(before.grounds, after)
     and every tile: Tile { after[tile] >= before.heights[tile] }
 }
 
-// A level seabed, as deep as can be.
+// A haul raises the hooked tile by a step, and only the others that are needed: there's no lawful
+// outcome in which any tile is lower.
+pub spec fn is_haul(before: Seabed, hooked: Tile, after: Seabed) -> Bool {
+  after.grounds == before.grounds
+    and after.heights[hooked] == before.heights[hooked] + 1
+    and is_outcome(before, hooked, after.heights)
+    and every other: Heights {
+      if is_outcome(before, hooked, other) {
+        every tile: Tile { after.heights[tile] <= other[tile] }
+      }
+    }
+}
+
+// A flat seabed, as deep as can be.
 pub fn Seabed.new(grounds: Grounds) -> Seabed { Seabed { grounds, heights: [deepest; tile_count] } }
 
 pub fn Seabed.is_land(self, tile: Tile) -> Bool { @heights[tile] > 0 }
@@ -74,19 +87,11 @@ pub fn Seabed.snag(self, hooked: Tile) -> Snag? {
 
 // Raises a tile by one step, with whatever has to follow it.
 pub fn Seabed.haul(edit self, hooked: Tile) {
-  claim @grounds == old @grounds
   claim fails == (old @snag(hooked) is not none)
-  claim if fails { @heights == old @heights } else { @heights[hooked] == old @heights[hooked] + 1 }
+  claim if fails { self == old self } else { is_haul(old self, hooked, self) }
 
-  // Nothing sinks, and nothing rises by more than a step.
+  // Nothing sinks, and nothing leaps by more than a step.
   claim every tile: Tile { 0 <= @heights[tile] - old @heights[tile] <= 1 }
-
-  // Only the tiles that are needed rise: no lawful outcome leaves any of them lower.
-  claim every other: Heights {
-    if is_outcome(old self, hooked, other) {
-      every tile: Tile { @heights[tile] <= other[tile] }
-    }
-  }
 
   if @snag(hooked) is some(snag) { fail snag }
   pulled = @pull(hooked)

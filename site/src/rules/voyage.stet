@@ -1,0 +1,78 @@
+// One attempt at a level: the casts that have been made, and what has come of them.
+import ./boat { Boat }
+import ./coast { Coast }
+import ./hex { Tile }
+import ./need { Landing }
+import ./seabed { Seabed, Snag, is_haul }
+
+pub data Level {
+  title: Text,
+  story: Text,
+  seabed: Seabed,
+  boats: List<Boat>,
+  cast_limit: Size,
+  // The shortest way to win that's known, which sets par.
+  solution: List<Tile>,
+}
+
+pub fn Level.par(self) -> Int { @solution.size }
+
+pub fn Level.stars_for(self, casts: Int) -> Int {
+  if casts <= @par() { 3 } else if casts <= @par() + 2 { 2 } else { 1 }
+}
+
+pub type Stage = fishing | won | out_of_casts
+
+pub type Refusal = voyage_over | snagged(Snag)
+
+pub type Voyage {
+  pub readonly level: Level,
+  pub readonly casts: List<Tile>,
+  pub readonly coast: Coast,
+  // Where each of the level's boats has settled, if it has.
+  pub readonly homes: List<Landing?>,
+}
+  claim @casts.size <= @level.cast_limit
+  claim @homes == @level.boats.map(boat => boat.home(@coast))
+
+pub fn Voyage.new(level: Level) -> Voyage {
+  claim result.casts.is_empty() and result.coast.seabed == level.seabed
+
+  coast = Coast(level.seabed)
+  Voyage { level, casts: [], coast, homes: level.boats.map(boat => boat.home(coast)) }
+}
+
+// Makes the casts in order, and stops at the first one that's refused.
+pub fn Voyage.replay(level: Level, casts: [Tile]) -> Voyage {
+  var voyage = Voyage(level)
+  for tile in casts {
+    voyage.cast(tile) catch _ { break }
+  }
+
+  voyage
+}
+
+pub fn Voyage.casts_left(self) -> Int { @level.cast_limit - @casts.size }
+
+pub fn Voyage.stage(self) -> Stage {
+  if @homes.all(home => home is not none) { return :won }
+  if @casts_left() == 0 { :out_of_casts } else { :fishing }
+}
+
+pub fn Voyage.cast(edit self, tile: Tile) {
+  spec before = old @coast.seabed
+  claim succeeds == (old @stage() == :fishing and before.snag(tile) is none)
+
+  // A cast that's refused costs nothing, and one that's made is counted once.
+  claim if fails { identical(self, old self) } else { @casts == old @casts + [tile] }
+  claim if succeeds { is_haul(before, tile, @coast.seabed) }
+  claim @level == old @level
+
+  if @stage() != :fishing { fail Refusal.voyage_over }
+  var seabed = copy @coast.seabed
+  seabed.haul(tile) catch snag { fail Refusal.snagged(snag) }
+  coast = Coast(seabed)
+  @homes = @level.boats.map(boat => boat.home(coast))
+  @coast = coast
+  @casts.push(tile)
+}
