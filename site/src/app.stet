@@ -1,3 +1,5 @@
+import ./stage { Stage }
+
 view Page() {
-  <main class="flow"><h1>"Islands on a Fishing Line"</h1></main>
+  <main class="game"><Stage/></main>
 }
