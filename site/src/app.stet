@@ -1,5 +1,63 @@
+import icons { Icon }
+import ./play
+import ./rules/forecast { describe_tile }
 import ./stage { Stage }
 
 view Page() {
-  <main class="game"><Stage/></main>
+  <main class="game light">
+    <Heading/>
+    <div class="stage">
+      <Stage/>
+      <Casts/>
+      <Readout/>
+    </div>
+    <Tools/>
+  </main>
+}
+
+view Heading() {
+  <header class="heading">
+    <h1>"Islands on a Fishing Line"</h1>
+    <h2>{play.voyage.level.title}</h2>
+    <p class="story">{play.voyage.level.story}</p>
+  </header>
+}
+
+view Casts() {
+  live left = play.voyage.casts_left()
+
+  <div class="casts">
+    <p>
+      <strong>{@left.with_noun("cast", "casts")}" left"</strong>" · par {play.voyage.level.par()}"
+    </p>
+    <div class="floats" aria-hidden="true">
+      for i in 0..play.voyage.level.cast_limit { <span class.spent={i >= @left}></span> }
+    </div>
+  </div>
+}
+
+view Readout() {
+  <p class="readout" role="status">
+    if play.forecast is some(forecast) {
+      <strong>{describe_tile(play.voyage.coast, forecast.hooked)}</strong>
+      <span>{forecast.summary()}</span>
+    } else if play.stage == :fishing {
+      <span class="for-mouse">"Point at the seabed to see what would rise. Click to haul."</span>
+      <span class="for-touch">"Tap the seabed to see what would rise. Tap again to haul."</span>
+    }
+  </p>
+}
+
+view Tools() {
+  <div class="tools">
+    <button disabled={not play.can_undo} on.click={play.undo_cast()}>
+      <Icon name={icons.undo_2}/>"Undo"
+    </button>
+    <button disabled={not play.can_redo} on.click={play.redo_cast()}>
+      <Icon name={icons.redo_2}/>"Redo"
+    </button>
+    <button disabled={play.voyage.casts.is_empty()} on.click={play.start_over()}>
+      <Icon name={icons.rotate_ccw}/>"Start over"
+    </button>
+  </div>
 }

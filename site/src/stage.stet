@@ -1,21 +1,70 @@
-// The canvas, which is painted afresh in every frame.
+// The canvas: painting it in every frame, and turning the pointer into aims and casts.
 import browser
-import ./picture/layout { Camera }
-import ./picture/picture
-import ./rules/campaign { levels }
-import ./rules/voyage { Voyage }
+import extra/gestures
+import ./picture/layout { Camera, Point, tile_under }
+import ./picture/picture { Frame }
+import ./play
+
+// How far a pointer can stray, in pixels, and still mean the same spot.
+const mouse_slack = 6.0
+const finger_slack = 14.0
+
+var pointers = gestures.Pointers.new()
+
+// Where the pointer last chose a tile. Land moves under a pointer that's resting, so the hook stays
+// on that tile until the pointer leaves this spot, and a second click hauls the same tile again.
+var resting_at: Point? = none
 
 pub view Stage() {
-  <canvas role="img" aria-label="The sea" on.mount={await animate(element)}></canvas>
+  <canvas
+    role="img"
+    aria-label="The sea"
+    on.mount={await animate(element)}
+    on.pointerdown={if event.button == 0 { @pointers.press(event) }}
+    on.pointermove={move(event)}
+    on.pointerup={if @pointers.lift(event) { tap(event) }}
+    on.pointercancel={@pointers.cancel(event)}
+    on.pointerleave={if not event.touch { leave() }}
+  ></canvas>
+}
+
+fn move(event: PointerEvent) {
+  is_sliding = @pointers.move(event) is not none
+  if is_sliding or not event.touch { follow(event) }
+}
+
+// A finger can't hover, so its first tap on a tile only aims.
+fn tap(event: PointerEvent) {
+  aimed_before = copy play.aim
+  follow(event)
+  @resting_at = Point { x: event.x, y: event.y }
+  if not event.touch or play.aim == aimed_before { play.cast() }
+}
+
+fn follow(event: PointerEvent) {
+  slack = if event.touch { finger_slack } else { mouse_slack }
+  if @resting_at is some(spot)
+      and play.aim is not none
+      and spot.distance(Point { x: event.x, y: event.y }) < slack {
+    return
+  }
+
+  @resting_at = none
+  camera = Camera { width: event.width, height: event.height }
+  play.aim_at(tile_under(play.voyage.coast.seabed, camera.to_picture(event.x, event.y)))
+}
+
+fn leave() {
+  @resting_at = none
+  play.aim_at(none)
 }
 
 fn animate(canvas: HTMLCanvasElement) {
   pen = canvas.get_context("2d") else return
-  voyage = Voyage.replay(levels[9], levels[9].solution[..5])
   loop {
     now = await Window.next_frame()
-    camera = fit(canvas, pen)
-    picture.draw(pen, camera, voyage.coast, now / 1000.0)
+    frame = Frame { voyage: play.voyage, forecast: play.forecast, time: now / 1000.0 }
+    frame.draw(pen, fit(canvas, pen))
   }
 }
 

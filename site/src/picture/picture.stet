@@ -1,36 +1,64 @@
 // Paints one frame, from the back to the front.
 import browser
-import ../rules/coast { Coast }
-import ../rules/hex { all_tiles }
+import ../rules/forecast { Forecast }
+import ../rules/hex { Tile, all_tiles, is_rim }
+import ../rules/voyage { Voyage }
 import ./backdrop { draw_backdrop, draw_waves }
-import ./layout { Camera, center, sea_level }
+import ./layout { Camera, Point, center, sea_level, top }
+import ./marks
 import ./paint { Pen, fill, trace_hexagon, white }
-import ./terrain { draw_risen, draw_sunken }
+import ./terrain
 
-pub fn draw(pen: Pen, camera: Camera, coast: Coast, time: F64) {
+// All that a frame shows.
+pub data Frame { voyage: read Voyage, forecast: Forecast?, time: F64 }
+
+fn Frame.height(self, tile: Tile) -> F64 { F64(@voyage.coast.seabed.heights[tile]) }
+
+fn Frame.is_dry(self, tile: Tile) -> Bool { @height(tile) > sea_level }
+
+fn Frame.top(self, tile: Tile) -> Point { top(tile, @height(tile)) }
+
+pub fn Frame.draw(self, pen: Pen, camera: Camera) {
   pen.save()
   pen.translate(camera.origin().x, camera.origin().y)
   pen.scale(camera.scale(), camera.scale())
   pen.line_cap = :round
   pen.line_join = :round
-  draw_backdrop(pen, camera, time)
-  seabed = coast.seabed
-  for tile in all_tiles {
-    draw_sunken(pen, tile, seabed.grounds[tile], F64(seabed.heights[tile]))
-  }
-
-  draw_waves(pen, time)
-  for tile in all_tiles {
-    if not seabed.is_land(tile) { continue }
-    trace_hexagon(pen, center(tile), size: 1.15 + 0.04 * (time * 1.6 + center(tile).x * 0.02).sin())
-    fill(pen, white.css(0.55))
-  }
-
-  for tile in all_tiles {
-    if seabed.is_land(tile) {
-      draw_risen(pen, tile, seabed.grounds[tile], F64(seabed.heights[tile]))
-    }
-  }
-
+  draw_backdrop(pen, camera, @time)
+  @draw_seabed(pen)
+  @draw_surface(pen)
+  @draw_land(pen)
+  if @forecast is some(forecast) { marks.draw_aim(pen, forecast, @top(forecast.hooked)) }
   pen.restore()
+}
+
+fn Frame.draw_seabed(self, pen: Pen) {
+  for tile in all_tiles {
+    pen.global_alpha = if is_rim(tile) { 0.5 } else { 1.0 }
+    terrain.draw_sunken(pen, tile, @voyage.coast.seabed.grounds[tile], @height(tile))
+    pen.global_alpha = 1
+    if not @is_dry(tile) { @draw_marks(pen, tile) }
+  }
+}
+
+fn Frame.draw_surface(self, pen: Pen) {
+  draw_waves(pen, @time)
+  for tile in all_tiles {
+    if not @is_dry(tile) { continue }
+    surf = (@time * 1.6 + center(tile).x * 0.02).sin()
+    trace_hexagon(pen, center(tile), size: 1.16 + 0.04 * surf)
+    fill(pen, white.css(0.6))
+  }
+}
+
+fn Frame.draw_land(self, pen: Pen) {
+  for tile in all_tiles {
+    if not @is_dry(tile) { continue }
+    terrain.draw_risen(pen, tile, @voyage.coast.seabed.grounds[tile], @height(tile))
+    @draw_marks(pen, tile)
+  }
+}
+
+fn Frame.draw_marks(self, pen: Pen, tile: Tile) {
+  if @forecast is some(forecast) { marks.draw_pull(pen, forecast, tile, @top(tile)) }
 }

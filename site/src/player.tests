@@ -1,0 +1,36 @@
+// The steps that a player takes, for the page's tests.
+import test_tabs { BrowserTab, css, open_blank_tab }
+import ./picture/layout { Camera, Point, top }
+import ./rules/samples { at }
+
+pub const sea = css("canvas")
+
+pub fn open_game() -> BrowserTab {
+  tab = open_blank_tab()
+  tab.set_frame_rate(10)
+  tab.visit("/")
+  tab
+}
+
+// Where on the canvas a tile's top is, when it's at that height.
+pub fn spot(tab: BrowserTab, q: Int, r: Int, height: Int) -> Point {
+  box = tab.bounding_box(sea)
+  Camera { width: box.width, height: box.height }.to_canvas(top(at(q, r), F64(height)))
+}
+
+pub fn point_at(tab: BrowserTab, q: Int, r: Int, height: Int) {
+  point = spot(tab, q, r, height)
+  tab.point_at(sea, point.x, point.y)
+}
+
+// Clicks without moving the mouse.
+pub fn click(tab: BrowserTab, times: Int = 1) {
+  for _ in 0..times {
+    tab.pointer_down()
+    tab.pointer_up()
+  }
+}
+
+pub fn casts_left(tab: BrowserTab) -> Text { tab.texts(css(".casts strong")).join("") }
+
+pub fn readout(tab: BrowserTab) -> Text { tab.texts(css(".readout > *")).join(" | ") }

@@ -1,0 +1,58 @@
+// What a cast would do, so that the player can see it before spending one.
+import ./coast { Coast }
+import ./hex { Tile, all_tiles }
+import ./seabed { Seabed, Snag }
+
+pub data Forecast {
+  hooked: Tile,
+  snag: Snag? = none,
+  rising: List<Tile> = [],
+  // Those of the rising tiles that would come out of the water.
+  surfacing: List<Tile> = [],
+}
+
+// Makes the haul on a copy, so that a forecast can't differ from the real thing.
+pub fn Forecast.new(seabed: Seabed, hooked: Tile) -> Forecast {
+  var after = copy seabed
+  after.haul(hooked) catch snag { return Forecast { hooked, snag } }
+  rising = all_tiles.filter(tile => after.heights[tile] > seabed.heights[tile])
+  Forecast {
+    hooked,
+    rising,
+    surfacing: rising.filter(tile => after.is_land(tile) and not seabed.is_land(tile)),
+  }
+}
+
+pub fn Forecast.summary(self) -> Text {
+  if @snag is some(snag) { return explain(snag) }
+  lifted = "Lifts {@rising.size.with_noun("tile", "tiles")}"
+  if @surfacing.is_empty() { "{lifted}." } else { "{lifted}, {@surfacing.size} out of the water." }
+}
+
+table explain(snag: Snag) -> Str {
+  :too_high          => "The rod can't lift it any higher."
+  :rim_would_surface => "That would beach the outer ring, where the boats wait."
+}
+
+// A height as it's shown everywhere, with a real minus sign.
+pub fn signed(height: Int) -> Text {
+  if height < 0 { "−{-height}" } else { "{height}" }
+}
+
+pub fn describe_tile(coast: Coast, tile: Tile) -> Text {
+  ground = coast.seabed.grounds[tile]
+  feature = match ground.feature {
+    :bare => ""
+    :forest => " with a forest"
+    :wreck => " with a wreck"
+  }
+
+  place = match coast.places[tile] {
+    :land => "dry"
+    :sea => "under the sea"
+    :harbor => "in a harbor"
+    :lagoon => "in a lagoon"
+  }
+
+  "{ground.material.label}{feature} at {signed(coast.seabed.heights[tile])}, {place}"
+}

@@ -1,0 +1,76 @@
+import test_tabs { css, open_blank_tab }
+import ./player { casts_left, click, open_game, point_at, readout, sea, spot }
+
+with test_tabs
+
+test "pointing says what a cast would do, and clicking does it" {
+  tab = open_game()
+  point_at(tab, 0, 0, 0)
+
+  // The bank is 19 tiles. Of the 18 round it, one is already higher, and one has no slope above it.
+  expect readout(tab) == "Sand at 0, under the sea | Lifts 35 tiles, 1 out of the water."
+  expect casts_left(tab) == "6 casts left"
+  click(tab)
+  expect casts_left(tab) == "5 casts left"
+  expect tab.count(css(".floats .spent")) == 1
+  expect readout(tab).starts_with("Sand at 1, dry")
+}
+
+test "the hook stays on its tile while the land rises under a resting mouse" {
+  tab = open_game()
+  point = spot(tab, 0, 0, 0)
+  tab.point_at(sea, point.x + 12.0, point.y + 14.0)
+  click(tab, times: 2)
+  expect readout(tab).starts_with("Sand at 2, dry")
+}
+
+test "a click on the sky, a right click and a drag cast nothing" {
+  tab = open_game()
+  tab.point_at(sea, 400.0, 20.0)
+  click(tab)
+  tab.right_click(sea)
+  point_at(tab, 0, 0, 0)
+  tab.pointer_down()
+  point_at(tab, 2, 0, -2)
+  tab.pointer_up()
+  expect casts_left(tab) == "6 casts left"
+}
+
+test "a cast that would beach the rim says so, and costs nothing" {
+  tab = open_game()
+  point_at(tab, 6, 0, -3)
+  click(tab, times: 4)
+  expect casts_left(tab) == "3 casts left"
+  expect readout(tab)
+    == "Sand at 0, under the sea | That would beach the outer ring, where the boats wait."
+}
+
+test "a finger aims with one tap and hauls with the next, unless it's interrupted" {
+  tab = open_blank_tab()
+  tab.add_touch_screen()
+  tab.visit("/")
+  point = spot(tab, 0, 0, 0)
+  tab.finger_down(sea, point.x, point.y)
+  tab.finger_up()
+  expect readout(tab).starts_with("Sand at 0")
+  tab.finger_down(sea, point.x, point.y)
+  tab.cancel_touch()
+  expect casts_left(tab) == "6 casts left"
+  tab.finger_down(sea, point.x + 5.0, point.y)
+  tab.finger_up()
+  expect casts_left(tab) == "5 casts left"
+}
+
+test "casts can be undone and redone, and so can starting over" {
+  tab = open_game()
+  expect tab.is_disabled("Undo") and tab.is_disabled("Redo") and tab.is_disabled("Start over")
+  point_at(tab, 0, 0, 0)
+  click(tab, times: 2)
+  tab.click("Undo")
+  expect casts_left(tab) == "5 casts left"
+  tab.click("Redo")
+  tab.click("Start over")
+  expect casts_left(tab) == "6 casts left"
+  tab.click("Undo")
+  expect casts_left(tab) == "4 casts left"
+}
