@@ -22,6 +22,8 @@
   color: var(--ink);
 }
 
+.game :is(h1, h2, h3, p, ul) { margin: 0 }
+
 .stage { grid-area: stage; position: relative; overflow: hidden; background: #14587f }
 
 .stage canvas {

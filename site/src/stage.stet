@@ -2,6 +2,7 @@
 import browser
 import extra/gestures
 import ./picture/layout { Camera, Point, tile_under }
+import ./picture/motion { Motion }
 import ./picture/picture { Frame }
 import ./play
 
@@ -61,9 +62,20 @@ fn leave() {
 
 fn animate(canvas: HTMLCanvasElement) {
   pen = canvas.get_context("2d") else return
+  var motion = Motion()
+  var last_frame = await Window.next_frame()
   loop {
     now = await Window.next_frame()
-    frame = Frame { voyage: play.voyage, forecast: play.forecast, time: now / 1000.0 }
+    aim = play.forecast?.hooked
+    if Window.matches_media("(prefers-reduced-motion: reduce)") {
+      motion.skip(play.voyage, aim)
+    } else {
+      // A hidden tab gets no frames, so a long gap counts as a short one.
+      motion.advance(min(now - last_frame, 100.0) / 1000.0, play.voyage, aim)
+    }
+
+    last_frame = now
+    frame = Frame { voyage: play.voyage, forecast: play.forecast, motion }
     frame.draw(pen, fit(canvas, pen))
   }
 }

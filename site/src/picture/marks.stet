@@ -1,9 +1,10 @@
-// The marks that show what a cast would do.
+// The marks that show what a cast would do, and the spray that one throws up.
 import browser
 import ../rules/forecast { Forecast }
 import ../rules/hex { Tile }
 import ./layout { Point }
-import ./paint { Pen, fill, ink, rgb, stroke, trace_hexagon, white }
+import ./motion { Splash, splash_time }
+import ./paint { Pen, fill, ink, rgb, stroke, trace_hexagon, trace_oval, white }
 
 const gold = rgb(0xffd23f)
 const warning = rgb(0xff6b57)
@@ -12,18 +13,35 @@ const warning = rgb(0xff6b57)
 pub fn draw_pull(pen: Pen, forecast: Forecast, tile: Tile, at: Point) {
   if not forecast.rising.has(tile) { return }
   is_surfacing = forecast.surfacing.has(tile)
-  color = if is_surfacing { gold } else { white }
-  trace_hexagon(pen, at, size: 0.86)
-  fill(pen, color.css(if is_surfacing { 0.3 } else { 0.1 }))
-  stroke(pen, color.css(if is_surfacing { 1.0 } else { 0.45 }), 1.2)
+  if is_surfacing {
+    trace_hexagon(pen, at, size: 0.86)
+    fill(pen, gold.css(0.3))
+    stroke(pen, gold.css(), 1.4)
+  }
+
   pen.begin_path()
-  for (x, y) in [(-4.5, -10.0), (0.0, -14.0), (4.5, -10.0)] { pen.line_to(at.x + x, at.y + y) }
-  stroke(pen, ink.css(0.4), 3.6)
-  stroke(pen, color.css(), 2.0)
+  for (x, y) in [(-4.0, -10.5), (0.0, -14.0), (4.0, -10.5)] { pen.line_to(at.x + x, at.y + y) }
+  stroke(pen, ink.css(0.35), 3.2)
+  stroke(pen, if is_surfacing { gold.css() } else { white.css(0.85) }, 1.7)
 }
 
 pub fn draw_aim(pen: Pen, forecast: Forecast, at: Point) {
   trace_hexagon(pen, at)
   stroke(pen, ink.css(0.6), 5.0)
   stroke(pen, (if forecast.snag is none { white } else { warning }).css(), 2.6)
+}
+
+pub fn draw_splash(pen: Pen, splash: Splash) {
+  if splash.age < 0.0 { return }
+  progress = splash.age / splash_time
+  spray = white.css(0.85 * (1.0 - progress))
+  trace_oval(pen, splash.at, 12.0 + progress * 30.0, 8.0 + progress * 20.0)
+  stroke(pen, spray, 1.6)
+  leap = 100.0 * progress * (1.0 - progress)
+  for i in 0..7 {
+    angle = F64(i) * 0.9 + splash.at.x
+    reach = 14.0 + progress * 22.0
+    trace_oval(pen, splash.at.plus(angle.cos() * reach, angle.sin() * reach * 0.7 - leap), 1.8, 2.2)
+    fill(pen, spray)
+  }
 }

@@ -4,15 +4,17 @@ import ../rules/forecast { Forecast }
 import ../rules/hex { Tile, all_tiles, is_rim }
 import ../rules/voyage { Voyage }
 import ./backdrop { draw_backdrop, draw_waves }
+import ./giant
 import ./layout { Camera, Point, center, sea_level, top }
 import ./marks
+import ./motion { Motion }
 import ./paint { Pen, fill, trace_hexagon, white }
 import ./terrain
 
 // All that a frame shows.
-pub data Frame { voyage: read Voyage, forecast: Forecast?, time: F64 }
+pub data Frame { voyage: read Voyage, forecast: Forecast?, motion: read Motion }
 
-fn Frame.height(self, tile: Tile) -> F64 { F64(@voyage.coast.seabed.heights[tile]) }
+fn Frame.height(self, tile: Tile) -> F64 { @motion.heights[tile] }
 
 fn Frame.is_dry(self, tile: Tile) -> Bool { @height(tile) > sea_level }
 
@@ -24,11 +26,14 @@ pub fn Frame.draw(self, pen: Pen, camera: Camera) {
   pen.scale(camera.scale(), camera.scale())
   pen.line_cap = :round
   pen.line_join = :round
-  draw_backdrop(pen, camera, @time)
+  draw_backdrop(pen, camera, @motion.time)
   @draw_seabed(pen)
   @draw_surface(pen)
+  giant.draw_giant(pen, @motion)
   @draw_land(pen)
+  for splash in @motion.splashes { marks.draw_splash(pen, splash) }
   if @forecast is some(forecast) { marks.draw_aim(pen, forecast, @top(forecast.hooked)) }
+  giant.draw_line(pen, @motion)
   pen.restore()
 }
 
@@ -42,10 +47,10 @@ fn Frame.draw_seabed(self, pen: Pen) {
 }
 
 fn Frame.draw_surface(self, pen: Pen) {
-  draw_waves(pen, @time)
+  draw_waves(pen, @motion.time)
   for tile in all_tiles {
     if not @is_dry(tile) { continue }
-    surf = (@time * 1.6 + center(tile).x * 0.02).sin()
+    surf = (@motion.time * 1.6 + center(tile).x * 0.02).sin()
     trace_hexagon(pen, center(tile), size: 1.16 + 0.04 * surf)
     fill(pen, white.css(0.6))
   }
@@ -60,5 +65,6 @@ fn Frame.draw_land(self, pen: Pen) {
 }
 
 fn Frame.draw_marks(self, pen: Pen, tile: Tile) {
+  if @motion.is_hauling() { return }
   if @forecast is some(forecast) { marks.draw_pull(pen, forecast, tile, @top(tile)) }
 }
