@@ -21,6 +21,9 @@ pub live forecast = if @aim is some(tile) and @stage == :fishing {
   none
 }
 
+// For each boat, its home, or else the landing that comes closest to being one.
+pub live prospects = @voyage.prospects()
+
 pub fn aim_at(tile: Tile?) { @aim = tile }
 
 // A cast that's refused does nothing. The forecast has already said why.

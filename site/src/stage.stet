@@ -62,7 +62,7 @@ fn leave() {
 
 fn animate(canvas: HTMLCanvasElement) {
   pen = canvas.get_context("2d") else return
-  var motion = Motion()
+  var motion = Motion(play.voyage.level)
   var last_frame = await Window.next_frame()
   loop {
     now = await Window.next_frame()
@@ -75,7 +75,13 @@ fn animate(canvas: HTMLCanvasElement) {
     }
 
     last_frame = now
-    frame = Frame { voyage: play.voyage, forecast: play.forecast, motion }
+    frame = Frame {
+      voyage: play.voyage,
+      forecast: play.forecast,
+      prospects: play.prospects,
+      motion,
+    }
+
     frame.draw(pen, fit(canvas, pen))
   }
 }

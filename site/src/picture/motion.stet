@@ -2,8 +2,9 @@
 // player never has to wait for an animation.
 import ../rules/hex { Tile, all_tiles, distance, tile_count }
 import ../rules/seabed { deepest }
-import ../rules/voyage { Voyage }
+import ../rules/voyage { Level, Voyage }
 import ./layout { Point, center, sea_level, top }
+import ./vessel { Vessel }
 
 // These are in seconds.
 const plunge_time = 0.16
@@ -22,11 +23,14 @@ pub type Motion {
   pub readonly heights: [F64; tile_count] = [F64(deepest); tile_count],
   pub readonly hook: Point = idle_hook,
   pub readonly splashes: List<Splash> = [],
+  pub readonly vessels: List<Vessel>,
   haul: Haul? = none,
   casts_seen: Int = 0,
 }
 
-pub fn Motion.new() -> Motion { Motion {} }
+pub fn Motion.new(level: Level) -> Motion {
+  Motion { vessels: level.boats.map(boat => Vessel(boat.anchorage)) }
+}
 
 pub fn Motion.advance(edit self, seconds: F64, voyage: Voyage, aim: Tile?) {
   @time += seconds
@@ -37,6 +41,7 @@ pub fn Motion.advance(edit self, seconds: F64, voyage: Voyage, aim: Tile?) {
     @move_tile(seconds, tile, F64(voyage.coast.seabed.heights[tile]))
   }
 
+  for crew, home in voyage.homes { @vessels[crew].advance(seconds, voyage.coast, home) }
   @hook = @hook.toward(@hook_goal(aim), easing(seconds, 16.0))
 }
 

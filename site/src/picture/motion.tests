@@ -12,7 +12,7 @@ fn shows(motion: Motion, voyage: Voyage) -> Bool {
 }
 
 test "the hooked tile moves before the far ones, and all end at their true heights" {
-  var motion = Motion(), voyage = Voyage(levels[0])
+  var motion = Motion(levels[0]), voyage = Voyage(levels[0])
   motion.skip(voyage, none)
   voyage.cast(middle)
   run(edit motion, 18, voyage)
@@ -23,7 +23,7 @@ test "the hooked tile moves before the far ones, and all end at their true heigh
 }
 
 test "the picture catches up after casts and undos that interrupt each other" (counts: List<u8>) {
-  var motion = Motion(), voyage = Voyage(levels[1])
+  var motion = Motion(levels[1]), voyage = Voyage(levels[1])
   for count in counts[..min(counts.size, 6)] {
     voyage = Voyage.replay(levels[1], levels[1].solution[..count % 6])
     run(edit motion, 3, voyage)

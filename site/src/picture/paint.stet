@@ -90,6 +90,14 @@ pub fn trace_oval(pen: Pen, at: Point, across: F64, down: F64) {
   pen.ellipse(at.x, at.y, across, down, 0, 0, tau)
 }
 
+pub fn write(pen: Pen, text: Str, at: Point, size: F64, color: Str) {
+  pen.font = "bold {size}px system-ui, sans-serif"
+  pen.text_align = :center
+  pen.text_baseline = :middle
+  pen.fill_style = color
+  pen.fill_text(text, at.x, at.y)
+}
+
 // A number from 0 to 1 that looks random, and is the same in every frame.
 pub fn scatter(seed: Int, salt: Int = 0) -> F64 {
   wave = (F64(seed) * 12.9898 + F64(salt) * 78.233).sin() * 43758.5453

@@ -1,18 +1,26 @@
 // Paints one frame, from the back to the front.
 import browser
 import ../rules/forecast { Forecast }
-import ../rules/hex { Tile, all_tiles, is_rim }
+import ../rules/hex { Tile, all_tiles, hex_of, is_rim, radius }
+import ../rules/need { Landing }
 import ../rules/voyage { Voyage }
 import ./backdrop { draw_backdrop, draw_waves }
 import ./giant
-import ./layout { Camera, Point, center, sea_level, top }
+import ./layout { Camera, Point, center, half_depth, sea_level, top }
 import ./marks
 import ./motion { Motion }
-import ./paint { Pen, fill, trace_hexagon, white }
+import ./paint { Pen, fill, rgb, stamp, trace_hexagon, white }
+import ./settlers
+import ./sprites
 import ./terrain
 
 // All that a frame shows.
-pub data Frame { voyage: read Voyage, forecast: Forecast?, motion: read Motion }
+pub data Frame {
+  voyage: read Voyage,
+  forecast: Forecast?,
+  prospects: [Landing?],
+  motion: read Motion,
+}
 
 fn Frame.height(self, tile: Tile) -> F64 { @motion.heights[tile] }
 
@@ -49,6 +57,15 @@ fn Frame.draw_seabed(self, pen: Pen) {
 fn Frame.draw_surface(self, pen: Pen) {
   draw_waves(pen, @motion.time)
   for tile in all_tiles {
+    place = @voyage.coast.places[tile]
+    if place == :harbor { stamp(pen, sprites.anchor, center(tile)) }
+    if place == :lagoon {
+      trace_hexagon(pen, center(tile))
+      fill(pen, rgb(0x3df5c4).css(0.6))
+    }
+  }
+
+  for tile in all_tiles {
     if not @is_dry(tile) { continue }
     surf = (@motion.time * 1.6 + center(tile).x * 0.02).sin()
     trace_hexagon(pen, center(tile), size: 1.16 + 0.04 * surf)
@@ -56,12 +73,41 @@ fn Frame.draw_surface(self, pen: Pen) {
   }
 }
 
+// Boats are drawn with their row, so that land in front of them hides them.
 fn Frame.draw_land(self, pen: Pen) {
-  for tile in all_tiles {
-    if not @is_dry(tile) { continue }
-    terrain.draw_risen(pen, tile, @voyage.coast.seabed.grounds[tile], @height(tile))
-    @draw_marks(pen, tile)
+  for row in -radius..=radius {
+    for tile in all_tiles {
+      if hex_of(tile).r != row or not @is_dry(tile) { continue }
+      terrain.draw_risen(pen, tile, @voyage.coast.seabed.grounds[tile], @height(tile))
+      @draw_marks(pen, tile)
+      @draw_settlers(pen, tile)
+    }
+
+    for crew, vessel in @motion.vessels {
+      if (vessel.position.y / (1.5 * half_depth)).round() != F64(row) { continue }
+      crowd = @motion.vessels.count(other => other.position == vessel.position)
+      settlers.draw_boat(pen, crew, vessel, make_room(vessel.position, crew, crowd), @motion.time)
+    }
   }
+}
+
+fn Frame.draw_settlers(self, pen: Pen, tile: Tile) {
+  crowd = @prospects.count(landing => landing?.shore == tile)
+  for crew, vessel in @motion.vessels {
+    if @prospects[crew]?.shore != tile { continue }
+    at = make_room(@top(tile).plus(0.0, 4.0), crew, crowd)
+    if vessel.home is none {
+      settlers.draw_prospect(pen, crew, at)
+    } else {
+      settlers.draw_house(pen, crew, at, vessel.built, @motion.time)
+    }
+  }
+}
+
+// Crews that share a tile each take a corner of it.
+fn make_room(at: Point, crew: Int, crowd: Int) -> Point {
+  (x, y) = [(-11.0, -6.0), (12.0, -2.0), (-9.0, 6.0), (10.0, 9.0)][crew]
+  if crowd > 1 { at.plus(x, y) } else { at }
 }
 
 fn Frame.draw_marks(self, pen: Pen, tile: Tile) {

@@ -65,3 +65,11 @@ pub const coral: List<Shape> = [
 pub const kelp: List<Shape> = [
   Shape { color: 0x3f8f56, line: 1.8, path: "M0 0q-3 -3 0 -6t0 -6M4 1q3 -3 0 -5t1 -4" },
 ]
+
+pub const anchor: List<Shape> = [
+  Shape {
+    color: 0xffffff,
+    line: 1.7,
+    path: "M0 -5v13M-4 -2h8M-8 2q1 6 8 6t8 -6M-2 -7a2 2 0 1 0 4 0a2 2 0 1 0 -4 0",
+  },
+]

@@ -54,6 +54,14 @@ pub fn Voyage.replay(level: Level, casts: [Tile]) -> Voyage {
 
 pub fn Voyage.casts_left(self) -> Int { @level.cast_limit - @casts.size }
 
+pub fn Voyage.prospects(self) -> List<Landing?> {
+  List.filled_by(@homes.size, i => if @homes[i] is none {
+    @level.boats[i].prospect(@coast)
+  } else {
+    @homes[i]
+  })
+}
+
 pub fn Voyage.stage(self) -> Stage {
   if @homes.all(home => home is not none) { return :won }
   if @casts_left() == 0 { :out_of_casts } else { :fishing }
