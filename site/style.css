@@ -36,7 +36,7 @@
 
 .heading { grid-area: heading; display: grid; gap: 0.4rem; padding: 1.1rem 1.25rem 0.75rem }
 .heading h1 { font-size: 1rem; font-style: italic; font-weight: 400; color: var(--faded-ink) }
-.heading h2 { font-size: 1.7rem; line-height: 1.15 }
+.heading h2 { font-family: var(--font-heading); font-size: 1.7rem; line-height: 1.15 }
 .story { font-size: 0.9rem; color: var(--faded-ink) }
 
 .casts {
@@ -98,3 +98,70 @@
 }
 
 .tools button { padding-inline: 0.3rem; white-space: nowrap }
+
+.boats {
+  grid-area: boats;
+  display: grid;
+  gap: 0.5rem;
+  align-content: start;
+  padding: 0.25rem 1.25rem 0.75rem;
+  overflow-y: auto;
+}
+
+/* These match the sails in src/picture/settlers.stet. */
+.crew-1 { --crew: #e2492f }
+.crew-2 { --crew: #8a4fd0 }
+.crew-3 { --crew: #d6338a }
+.crew-4 { --crew: #1f8a5b }
+
+.boat {
+  padding: 0.55rem 0.7rem;
+  border: 1px solid var(--rule);
+  border-radius: 0.7rem;
+  background: #fffcf4;
+  transition: background 0.4s, border-color 0.4s;
+}
+
+.boat.settled { border-color: #8fc39a; background: #eef8e8 }
+.boat header { display: flex; gap: 0.5rem; align-items: center; margin-bottom: 0.3rem }
+.boat h3 { flex: 1; font: 700 1.05rem var(--font-heading) }
+
+.sail {
+  width: 1.4rem;
+  padding: 0.25rem 0.2rem 0 0;
+  border-radius: 0.1rem 100% 0.1rem 0.1rem;
+  background: var(--crew);
+  color: white;
+  font-size: 0.8rem;
+  font-weight: 700;
+  text-align: center;
+}
+
+.state, .tally { font-size: 0.78rem; color: var(--faded-ink); white-space: nowrap }
+.settled .state { font-weight: 700; color: #216b3a }
+.boat ul { display: grid; gap: 0.2rem; padding: 0; font-size: 0.84rem; line-height: 1.3 }
+.boat li { display: flex; gap: 0.45rem }
+.boat li svg { flex: none; width: 1.05rem; height: 1.05rem; margin-inline: 0.15rem; color: #a3987e }
+.boat .met svg { color: #21833f }
+.need { flex: 1 }
+
+/* On a narrow screen, the log runs on below the sea. */
+@media (max-width: 50rem) and (orientation: portrait), (max-width: 36rem) {
+  .game {
+    grid-template:
+      "heading" auto
+      "stage" min(112vw, 70dvh)
+      "tools" auto
+      "boats" 1fr / minmax(0, 1fr);
+    height: auto;
+    min-height: 100dvh;
+  }
+
+  .heading { gap: 0.15rem; padding: 0.6rem 0.8rem }
+  .heading h2 { font-size: 1.3rem }
+  .story, .readout, .casts { font-size: 0.8rem }
+  .casts { inset: 0.5rem 0.5rem auto auto; padding: 0.3rem 0.55rem 0.45rem }
+  .casts strong { font-size: 0.95rem }
+  .floats span { width: 0.55rem; height: 0.55rem }
+  .tools, .boats { padding: 0.5rem 0.8rem }
+}

@@ -1,4 +1,5 @@
 import icons { Icon }
+import ./boats { Boats }
 import ./play
 import ./rules/forecast { describe_tile }
 import ./stage { Stage }
@@ -11,6 +12,7 @@ view Page() {
       <Casts/>
       <Readout/>
     </div>
+    <Boats/>
     <Tools/>
   </main>
 }
