@@ -35,7 +35,8 @@
 }
 
 .heading { grid-area: heading; display: grid; gap: 0.4rem; padding: 1.1rem 1.25rem 0.75rem }
-.heading h1 { font-size: 1rem; font-style: italic; font-weight: 400; color: var(--faded-ink) }
+.masthead { display: flex; gap: 0.3rem; align-items: center }
+.heading h1 { flex: 1; font-size: 1rem; font-style: italic; font-weight: 400; color: var(--faded-ink) }
 .heading h2 { font-family: var(--font-heading); font-size: 1.7rem; line-height: 1.15 }
 .story { font-size: 0.9rem; color: var(--faded-ink) }
 
@@ -145,6 +146,49 @@
 .boat .met svg { color: #21833f }
 .need { flex: 1 }
 
+.outcome { position: absolute; inset: 0.9rem 0.9rem auto auto }
+
+.banner {
+  display: grid;
+  gap: 0.4rem;
+  justify-items: center;
+  min-width: 19rem;
+  padding: 0.9rem 1.2rem 1rem;
+  border-radius: 0.8rem;
+  background: var(--paper);
+  box-shadow: 0 0.4rem 1.5rem rgb(18 48 63 / 0.3);
+  animation: drop-in 0.5s ease-out;
+}
+
+.banner h2, .sheet h2 { font: 700 1.45rem var(--font-heading) }
+.banner .row { --gap: 0.5rem; margin-top: 0.3rem }
+.banner .stars { font-size: 1.6rem }
+
+@keyframes drop-in { from { opacity: 0; translate: 0 -1rem } }
+
+.stars { display: flex; gap: 0.1em; color: #c9bc9c }
+.stars svg { display: block; width: 1em; height: 1em }
+.stars .earned svg { color: #c98a0e; fill: #ffc933 }
+
+.sheet { width: 40rem; max-width: calc(100vw - 1.5rem); background: var(--paper); color: var(--ink) }
+.sheet header { display: flex; align-items: center; justify-content: space-between }
+
+.levels { display: grid; grid-template-columns: repeat(auto-fill, minmax(15rem, 1fr)); gap: 0.5rem }
+
+.levels button {
+  display: flex;
+  gap: 0.5rem;
+  align-items: center;
+  justify-content: space-between;
+  padding: 0.75rem 0.9rem;
+  border: 1px solid var(--rule);
+  border-radius: 0.7rem;
+  background: #fffcf4;
+}
+
+.levels button:hover, .levels [aria-current="true"] { border-color: var(--primary); background: #e6f2f5 }
+.level-title { font: 700 1.05rem var(--font-heading) }
+
 /* On a narrow screen, the log runs on below the sea. */
 @media (max-width: 50rem) and (orientation: portrait), (max-width: 36rem) {
   .game {
@@ -163,5 +207,8 @@
   .casts { inset: 0.5rem 0.5rem auto auto; padding: 0.3rem 0.55rem 0.45rem }
   .casts strong { font-size: 0.95rem }
   .floats span { width: 0.55rem; height: 0.55rem }
+  .outcome { inset: 0.5rem 0.5rem auto auto }
+  .banner { gap: 0.15rem; min-width: 0; padding: 0.5rem 0.7rem; font-size: 0.8rem }
+  .banner h2, .banner .stars { font-size: 1.1rem }
   .tools, .boats { padding: 0.5rem 0.8rem }
 }

@@ -1,26 +1,40 @@
 import icons { Icon }
 import ./boats { Boats }
+import ./outcome { Outcome }
 import ./play
 import ./rules/forecast { describe_tile }
+import ./sea_chart { SeaChart }
 import ./stage { Stage }
+
+var is_choosing_level = false
 
 view Page() {
   <main class="game light">
     <Heading/>
     <div class="stage">
-      <Stage/>
+      <Stage key={play.waters}/>
       <Casts/>
       <Readout/>
+      <Outcome/>
     </div>
     <Boats/>
     <Tools/>
+    if @is_choosing_level { <SeaChart on.close={@is_choosing_level = false}/> }
   </main>
 }
 
 view Heading() {
   <header class="heading">
-    <h1>"Islands on a Fishing Line"</h1>
-    <h2>{play.voyage.level.title}</h2>
+    <div class="masthead">
+      <h1>"Islands on a Fishing Line"</h1>
+      <button class="small" on.click={@is_choosing_level = true}>
+        <Icon name={icons.map}/>"Levels"
+      </button>
+    </div>
+    <h2>
+      if play.waters is :charted(number) { "{number}. " }
+      {play.voyage.level.title}
+    </h2>
     <p class="story">{play.voyage.level.story}</p>
   </header>
 }

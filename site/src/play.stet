@@ -1,12 +1,18 @@
 // The game in progress, and all that the player can do to it.
+import storage
 import extra/undo
-import ./rules/campaign { levels }
 import ./rules/forecast { Forecast }
 import ./rules/hex { Tile }
+import ./rules/logbook { Logbook, Waters }
 import ./rules/voyage { Voyage }
 
-pub var voyage = Voyage(levels[0])
-var history = undo.History<Voyage>.new()
+live saved = storage.slot("logbook", Logbook {})
+pub live logbook = @saved.value
+
+// Each tab plays its own voyage, and only reads the saved one as it opens.
+pub var waters = @logbook.waters
+pub var voyage = Voyage.replay(@waters.level(), @logbook.casts)
+var history = history_of(@voyage)
 
 // The tile that the hook hangs over.
 pub var aim: Tile? = none
@@ -24,19 +30,50 @@ pub live forecast = if @aim is some(tile) and @stage == :fishing {
 // For each boat, its home, or else the landing that comes closest to being one.
 pub live prospects = @voyage.prospects()
 
+// The steps that led to a voyage, so that Undo still works after a reload.
+fn history_of(reached: Voyage) -> undo.History<Voyage> {
+  var steps = undo.History<Voyage>.new()
+  for count in 0..reached.casts.size {
+    steps.record(Voyage.replay(reached.level, reached.casts[..count]))
+  }
+
+  steps
+}
+
+// Choosing the level that's being played leaves it as it is, unless it's over.
+pub fn sail_to(chosen: Waters) {
+  if chosen == @waters and @stage == :fishing { return }
+  @waters = chosen
+  @voyage = Voyage(chosen.level())
+  @history.clear()
+  @aim = none
+  save()
+}
+
 pub fn aim_at(tile: Tile?) { @aim = tile }
 
 // A cast that's refused does nothing. The forecast has already said why.
 pub fn cast() {
   tile = @aim else return
   @history.change(edit @voyage, it => it.cast(tile)) catch _ { return }
+  save()
 }
 
-pub fn undo_cast() { @history.undo(edit @voyage) }
+pub fn undo_cast() {
+  if @history.undo(edit @voyage) { save() }
+}
 
-pub fn redo_cast() { @history.redo(edit @voyage) }
+pub fn redo_cast() {
+  if @history.redo(edit @voyage) { save() }
+}
 
 pub fn start_over() {
   fresh = Voyage(@voyage.level)
   @history.change(edit @voyage, it => it = copy fresh)
+  save()
+}
+
+fn save() {
+  (current, casts, is_won) = (@waters, @voyage.casts, @voyage.stage() == :won)
+  @saved.change(it => it.record(current, casts, is_won))
 }

@@ -1,7 +1,9 @@
 // The steps that a player takes, for the page's tests.
 import test_tabs { BrowserTab, css, open_blank_tab }
 import ./picture/layout { Camera, Point, top }
+import ./rules/hex { Tile }
 import ./rules/samples { at }
+import ./rules/voyage { Level, Voyage }
 
 pub const sea = css("canvas")
 
@@ -34,3 +36,22 @@ pub fn click(tab: BrowserTab, times: Int = 1) {
 pub fn casts_left(tab: BrowserTab) -> Text { tab.texts(css(".casts strong")).join("") }
 
 pub fn readout(tab: BrowserTab) -> Text { tab.texts(css(".readout > *")).join(" | ") }
+
+pub fn choose_level(tab: BrowserTab, title: Str) {
+  tab.click("Levels")
+  tab.click(css(".level-title", text: title))
+}
+
+// Clicks each tile in turn, near its far corner, which nothing can hide.
+pub fn cast_at(tab: BrowserTab, level: Level, casts: [Tile]) {
+  box = tab.bounding_box(sea)
+  camera = Camera { width: box.width, height: box.height }
+  var voyage = Voyage(level)
+  for tile in casts {
+    point = camera.to_canvas(top(tile, F64(voyage.coast.seabed.heights[tile])).plus(0.0, -18.0))
+    tab.point_at(sea, 1.0, 1.0)
+    tab.point_at(sea, point.x, point.y)
+    click(tab)
+    voyage.cast(tile)
+  }
+}

@@ -1,0 +1,97 @@
+import test_tabs { BrowserTab, css, open_tab, role }
+import ./player { cast_at, casts_left, choose_level, click, open_game, point_at }
+import ./rules/campaign { levels }
+
+with test_tabs
+
+fn title(tab: BrowserTab) -> Text { tab.texts(css(".heading h2")).join("") }
+
+fn banner(tab: BrowserTab) -> List<Text> { tab.texts(css(".banner :is(h2, p)")) }
+
+fn stars_on_chart(tab: BrowserTab, number: Int) -> Int {
+  tab.click("Levels")
+  stars = tab.count(css(".levels button:nth-child({number}) .earned"))
+  tab.click("Close")
+  stars
+}
+
+test "all ten levels can be won with the mouse, one after another" {
+  set_time_limit(3m)
+  tab = open_game()
+  for i, level in levels {
+    expect title(tab) == "{i + 1}. {level.title}"
+    cast_at(tab, level, level.solution)
+    expect tab.is_visible(role(:img, "3 of 3 stars"))
+    expect banner(tab)[0] == if i < 9 { "Everyone is ashore" } else { "Ummock sits down at last" }
+    tab.click("Sail on")
+  }
+}
+
+test "a wasteful win earns fewer stars, and takes no more casts" {
+  tab = open_game()
+  point_at(tab, 0, 5, -3)
+  click(tab)
+  point_at(tab, 0, 0, 0)
+  click(tab, times: 5)
+  expect banner(tab) == ["Everyone is ashore", "You took 4 casts, and par is 3."]
+  expect tab.count(css(".banner .earned")) == 2
+  expect (stars_on_chart(tab, 1), stars_on_chart(tab, 2)) == (2, 0)
+  tab.click("Play again")
+  expect casts_left(tab) == "6 casts left" and banner(tab).is_empty()
+}
+
+test "running out of casts offers a way back" {
+  tab = open_game()
+  cast_at(tab, levels[0], [0, 1, 2, 3, 4, 5])
+  expect banner(tab) == ["Out of casts", "1 boat is still waiting."]
+  expect stars_on_chart(tab, 1) == 0
+  tab.click("Take one back")
+  expect casts_left(tab) == "1 cast left"
+  click_anywhere(tab)
+  tab.click("Try again")
+  expect casts_left(tab) == "6 casts left"
+}
+
+fn click_anywhere(tab: BrowserTab) {
+  point_at(tab, 0, 5, -3)
+  click(tab)
+}
+
+test "a reload keeps the level, its casts and their undo" {
+  tab = open_game()
+  choose_level(tab, "2. The Needle")
+  cast_at(tab, levels[1], levels[1].solution[..3])
+  tab.click("Undo")
+  tab.reload()
+  expect (title(tab), casts_left(tab)) == ("2. The Needle", "6 casts left")
+  tab.click("Undo")
+  tab.click("Undo")
+  expect casts_left(tab) == "8 casts left" and tab.is_disabled("Undo")
+}
+
+test "choosing the same level keeps its casts, and Undo doesn't reach into another" {
+  tab = open_game()
+  click_anywhere(tab)
+  choose_level(tab, "1. First Bite")
+  expect casts_left(tab) == "5 casts left"
+  choose_level(tab, "10. Somewhere to Sit")
+  expect casts_left(tab) == "16 casts left" and tab.is_disabled("Undo")
+  expect tab.count(css(".boat")) == 4
+}
+
+test "two tabs play their own voyages, and keep each other's stars" {
+  first = open_game()
+  second = open_game()
+  choose_level(second, "3. The Drowned Wood")
+  cast_at(first, levels[0], levels[0].solution)
+  cast_at(second, levels[2], levels[2].solution)
+  expect title(first) == "1. First Bite"
+  expect (stars_on_chart(first, 1), stars_on_chart(first, 3)) == (3, 3)
+}
+
+test "a damaged save starts a new game" {
+  tab = open_game()
+  tab.store(:local, "logbook", each("\{", `{"casts": [500]}`, `{"waters": {"charted": 11}}`))
+  tab.reload()
+  expect (title(tab), casts_left(tab)) == ("1. First Bite", "6 casts left")
+}

@@ -1,0 +1,55 @@
+// The banner at the end of a voyage. It sits in the sky, so that the islands stay in view.
+import icons { Icon }
+import ./play
+import ./rules/campaign { levels }
+
+pub view Outcome() {
+  <div class="outcome" role="status">
+    match play.stage {
+      :fishing => {}
+      :won => <Won/>
+      :out_of_casts => <OutOfCasts/>
+    }
+  </div>
+}
+
+view Won() {
+  level = play.voyage.level
+  used = play.voyage.casts.size
+  is_finale = play.waters == :charted(levels.size)
+
+  <div class="banner">
+    <Stars count={level.stars_for(used)}/>
+    <h2>
+      if is_finale { "Ummock sits down at last" } else { "Everyone is ashore" }
+    </h2>
+    <p>"You took {used.with_noun("cast", "casts")}, and par is {level.par()}."</p>
+    <div class="row">
+      <button on.click={play.start_over()}>"Play again"</button>
+      <button class="primary" on.click={play.sail_to(play.waters.next())}>
+        "Sail on"<Icon name={icons.arrow_right}/>
+      </button>
+    </div>
+  </div>
+}
+
+view OutOfCasts() {
+  waiting = play.voyage.homes.count(home => home is none)
+
+  <div class="banner">
+    <h2>"Out of casts"</h2>
+    <p>"{waiting.with_noun("boat is", "boats are")} still waiting."</p>
+    <div class="row">
+      <button on.click={play.undo_cast()}>"Take one back"</button>
+      <button class="primary" on.click={play.start_over()}>"Try again"</button>
+    </div>
+  </div>
+}
+
+pub view Stars(count: Int) {
+  <span class="stars" role="img" aria-label="{count} of 3 stars">
+    for i in 0..3 {
+      <span class.earned={i < count}><Icon name={icons.star}/></span>
+    }
+  </span>
+}

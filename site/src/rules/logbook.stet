@@ -1,0 +1,49 @@
+// What's remembered between visits: the player's best results, and the voyage that's under way.
+import json { Json }
+import ./campaign { levels }
+import ./hex { Tile }
+import ./voyage { Level, Voyage }
+
+pub type LevelNumber = Int where 1 <= it <= 10
+
+// Names a level.
+pub type Waters = charted(number: LevelNumber)
+Waters is Json
+
+pub fn Waters.level(self) -> Level {
+  match self {
+    :charted(number) => levels[number - 1]
+  }
+}
+
+pub fn Waters.next(self) -> Waters {
+  match self {
+    :charted(number) => :charted(LevelNumber.of(number + 1) else 1)
+  }
+}
+
+// Only casts are saved, and not heights, so a saved game can't hold a seabed that breaks the rules.
+pub data Logbook {
+  waters: Waters = :charted(1),
+  casts: List<Tile> = [],
+  // The fewest casts that each level has been won in, by its number.
+  best: Map<Int, Int> = Map(),
+}
+
+Logbook is Json
+
+pub fn Logbook.record(edit self, waters: Waters, casts: [Tile], is_won: Bool) {
+  // A result is never lost, or replaced by a worse one.
+  claim every number, before in old @best { @best.get(number) is some(after) and after <= before }
+
+  @waters = waters
+  @casts = casts
+  if is_won and waters is :charted(number) {
+    @best[number] = min(casts.size, @best.get(number) else casts.size)
+  }
+}
+
+pub fn Logbook.stars(self, number: LevelNumber) -> Int {
+  casts = @best.get(number) else return 0
+  levels[number - 1].stars_for(casts)
+}

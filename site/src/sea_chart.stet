@@ -1,0 +1,35 @@
+// The dialog in which a level is chosen.
+import icons { Icon }
+import widgets/dialog { Dialog }
+import ./outcome { Stars }
+import ./play
+import ./rules/campaign { levels }
+import ./rules/logbook { Waters }
+
+pub view SeaChart(on.close) {
+  fn choose(waters: Waters) {
+    play.sail_to(waters)
+    on.close()
+  }
+
+  <Dialog class="sheet light" aria-label="Levels" on.close={on.close()}>
+    <header>
+      <h2>"Where to fish"</h2>
+      <button class="ghost icon" aria-label="Close" on.click={on.close()}>
+        <Icon name={icons.x}/>
+      </button>
+    </header>
+    <div class="levels">
+      for i, level in levels key i {
+        <button
+          class="plain"
+          aria-current={play.waters == :charted(i + 1)}
+          on.click={choose(:charted(i + 1))}
+        >
+          <span class="level-title">"{i + 1}. {level.title}"</span>
+          <Stars count={play.logbook.stars(i + 1)}/>
+        </button>
+      }
+    </div>
+  </Dialog>
+}
