@@ -15,12 +15,16 @@
   display: grid;
   grid-template:
     "stage heading" auto
-    "stage boats" minmax(0, 1fr)
+    "stage log" minmax(0, 1fr)
     "stage tools" auto / minmax(0, 1fr) 22.5rem;
   height: 100dvh;
   background: var(--paper);
   color: var(--ink);
 }
+
+.game button:not(.primary, .plain, .ghost) { background: #efe2c3; color: var(--ink) }
+.game button:not(.primary, .plain, .ghost):hover:enabled { background: #e6d5ac }
+.game .tools button[aria-pressed="true"]:enabled { background: #c6e1e8 }
 
 .game :is(h1, h2, h3, p, ul) { margin: 0 }
 
@@ -33,6 +37,8 @@
   cursor: pointer;
   touch-action: none;
 }
+
+.stage canvas:focus-visible { outline: 2px solid rgb(255 255 255 / 0.6); outline-offset: -4px }
 
 .heading { grid-area: heading; display: grid; gap: 0.4rem; padding: 1.1rem 1.25rem 0.75rem }
 .masthead { display: flex; gap: 0.3rem; align-items: center }
@@ -100,14 +106,23 @@
 
 .tools button { padding-inline: 0.3rem; white-space: nowrap }
 
-.boats {
-  grid-area: boats;
+.log {
+  grid-area: log;
   display: grid;
-  gap: 0.5rem;
-  align-content: start;
+  gap: 1rem;
+  align-content: space-between;
   padding: 0.25rem 1.25rem 0.75rem;
   overflow-y: auto;
 }
+
+.boats { display: grid; gap: 0.5rem }
+
+.slopes { display: grid; grid-template-columns: repeat(3, 1fr); gap: 0.4rem 1rem; margin: 0; font-size: 0.8rem; text-align: center }
+.slopes figcaption { grid-column: 1 / -1; margin: 0; font-size: inherit; color: var(--faded-ink) }
+.slopes svg { display: block; width: 100%; max-width: 6rem; margin: 0 auto 0.2rem; border-bottom: 2px solid #2b7fa0 }
+.ground-sand { fill: #e6c67e }
+.ground-clay { fill: #c9784a }
+.ground-rock { fill: #7f7f96 }
 
 /* These match the sails in src/picture/settlers.stet. */
 .crew-1 { --crew: #e2492f }
@@ -173,6 +188,11 @@
 .sheet { width: 40rem; max-width: calc(100vw - 1.5rem); background: var(--paper); color: var(--ink) }
 .sheet header { display: flex; align-items: center; justify-content: space-between }
 
+.help { font-size: 0.9rem }
+.help dl { margin: 0 }
+.sheet[open] { display: grid; gap: 0.8rem }
+.sheet > * { margin: 0 }
+
 .levels { display: grid; grid-template-columns: repeat(auto-fill, minmax(15rem, 1fr)); gap: 0.5rem }
 
 .levels button {
@@ -196,7 +216,7 @@
       "heading" auto
       "stage" min(112vw, 70dvh)
       "tools" auto
-      "boats" 1fr / minmax(0, 1fr);
+      "log" 1fr / minmax(0, 1fr);
     height: auto;
     min-height: 100dvh;
   }
@@ -210,5 +230,5 @@
   .outcome { inset: 0.5rem 0.5rem auto auto }
   .banner { gap: 0.15rem; min-width: 0; padding: 0.5rem 0.7rem; font-size: 0.8rem }
   .banner h2, .banner .stars { font-size: 1.1rem }
-  .tools, .boats { padding: 0.5rem 0.8rem }
+  .tools, .log { padding: 0.5rem 0.8rem }
 }

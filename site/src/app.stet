@@ -1,15 +1,20 @@
 import icons { Icon }
 import ./boats { Boats }
+import ./help { Help, Slopes }
+import ./keys
 import ./outcome { Outcome }
 import ./play
 import ./rules/forecast { describe_tile }
 import ./sea_chart { SeaChart }
+import ./settings
 import ./stage { Stage }
 
-var is_choosing_level = false
+type Sheet = levels | help
+
+var sheet: Sheet? = none
 
 view Page() {
-  <main class="game light">
+  <main class="game light" on.keydown={keys.press(event)}>
     <Heading/>
     <div class="stage">
       <Stage key={play.waters}/>
@@ -17,9 +22,10 @@ view Page() {
       <Readout/>
       <Outcome/>
     </div>
-    <Boats/>
+    <div class="log"><Boats/><Slopes/></div>
     <Tools/>
-    if @is_choosing_level { <SeaChart on.close={@is_choosing_level = false}/> }
+    if @sheet == :levels { <SeaChart on.close={@sheet = none}/> }
+    if @sheet == :help { <Help on.close={@sheet = none}/> }
   </main>
 }
 
@@ -27,9 +33,10 @@ view Heading() {
   <header class="heading">
     <div class="masthead">
       <h1>"Islands on a Fishing Line"</h1>
-      <button class="small" on.click={@is_choosing_level = true}>
+      <button class="small" on.click={@sheet = :levels}>
         <Icon name={icons.map}/>"Levels"
       </button>
+      <button class="small icon" aria-label="How to play" on.click={@sheet = :help}><Icon name={icons.circle_question_mark}/></button>
     </div>
     <h2>
       if play.waters is :charted(number) { "{number}. " }
@@ -75,5 +82,6 @@ view Tools() {
     <button disabled={play.voyage.casts.is_empty()} on.click={play.start_over()}>
       <Icon name={icons.rotate_ccw}/>"Start over"
     </button>
+    <button aria-pressed={settings.shows_heights} on.click={settings.toggle_heights()}><Icon name={icons.ruler}/>"Heights"</button>
   </div>
 }

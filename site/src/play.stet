@@ -2,7 +2,7 @@
 import storage
 import extra/undo
 import ./rules/forecast { Forecast }
-import ./rules/hex { Tile }
+import ./rules/hex { Direction, Tile, middle, step }
 import ./rules/logbook { Logbook, Waters }
 import ./rules/voyage { Voyage }
 
@@ -51,6 +51,8 @@ pub fn sail_to(chosen: Waters) {
 }
 
 pub fn aim_at(tile: Tile?) { @aim = tile }
+
+pub fn move_aim(direction: Direction) { @aim = @aim.map(tile => step(tile, direction)) else middle }
 
 // A cast that's refused does nothing. The forecast has already said why.
 pub fn cast() {

@@ -5,6 +5,7 @@ import ./picture/layout { Camera, Point, tile_under }
 import ./picture/motion { Motion }
 import ./picture/picture { Frame }
 import ./play
+import ./settings
 
 // How far a pointer can stray, in pixels, and still mean the same spot.
 const mouse_slack = 6.0
@@ -18,8 +19,12 @@ var resting_at: Point? = none
 
 pub view Stage() {
   <canvas
-    role="img"
-    aria-label="The sea"
+    id="sea"
+    role="application"
+    tabindex="0"
+    aria-label="The sea. The arrow keys move the hook, and Enter hauls."
+    on.keydown.enter={if not event.repeat { play.cast() }}
+    on.keydown.space.prevent={if not event.repeat { play.cast() }}
     on.mount={await animate(element)}
     on.pointerdown={if event.button == 0 { @pointers.press(event) }}
     on.pointermove={move(event)}
@@ -78,7 +83,7 @@ fn animate(canvas: HTMLCanvasElement) {
     frame = Frame {
       voyage: play.voyage,
       forecast: play.forecast,
-      prospects: play.prospects,
+      prospects: play.prospects, shows_heights: settings.shows_heights,
       motion,
     }
 

@@ -1,10 +1,11 @@
 // The marks that show what a cast would do, and the spray that one throws up.
 import browser
-import ../rules/forecast { Forecast }
+import ../rules/forecast { Forecast, signed }
 import ../rules/hex { Tile }
+import ../rules/seabed { deepest }
 import ./layout { Point }
 import ./motion { Splash, splash_time }
-import ./paint { Pen, fill, ink, rgb, stroke, trace_hexagon, trace_oval, white }
+import ./paint { Pen, fill, ink, rgb, stroke, trace_hexagon, trace_oval, white, write }
 
 const gold = rgb(0xffd23f)
 const warning = rgb(0xff6b57)
@@ -29,6 +30,11 @@ pub fn draw_aim(pen: Pen, forecast: Forecast, at: Point) {
   trace_hexagon(pen, at)
   stroke(pen, ink.css(0.6), 5.0)
   stroke(pen, (if forecast.snag is none { white } else { warning }).css(), 2.6)
+}
+
+pub fn draw_height(pen: Pen, height: Int, at: Point) {
+  color = if height > 0 { ink.css() } else { white.css(if height == deepest { 0.4 } else { 0.95 }) }
+  write(pen, signed(height), at.plus(0.0, 12.5), 11.0, color)
 }
 
 pub fn draw_splash(pen: Pen, splash: Splash) {

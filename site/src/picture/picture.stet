@@ -19,6 +19,7 @@ pub data Frame {
   voyage: read Voyage,
   forecast: Forecast?,
   prospects: [Landing?],
+  shows_heights: Bool,
   motion: read Motion,
 }
 
@@ -111,6 +112,10 @@ fn make_room(at: Point, crew: Int, crowd: Int) -> Point {
 }
 
 fn Frame.draw_marks(self, pen: Pen, tile: Tile) {
+  if @shows_heights {
+    marks.draw_height(pen, @voyage.coast.seabed.heights[tile], @top(tile))
+  }
+
   if @motion.is_hauling() { return }
   if @forecast is some(forecast) { marks.draw_pull(pen, forecast, tile, @top(tile)) }
 }

@@ -52,3 +52,20 @@ pub const middle: Tile = 63
 
 // The rim is the outermost ring, where the boats wait.
 pub fn is_rim(tile: Tile) -> Bool { distance(tile, middle) == radius }
+
+pub type Direction = north | south | west | east
+
+// The neighbor in a direction, or the same tile at the edge. No tile is due north or south of
+// another, so those steps zigzag, and keep to a column.
+pub fn step(from: Tile, direction: Direction) -> Tile {
+  Hex { q, r } = hex_of(from)
+  zig = r.floor_mod(2)
+  to = match direction {
+    :west => tile_at(q - 1, r)
+    :east => tile_at(q + 1, r)
+    :north => tile_at(q + zig, r - 1)
+    :south => tile_at(q + zig - 1, r + 1)
+  }
+
+  to else from
+}

@@ -13,3 +13,14 @@ test "a tile's neighbors are the tiles on its six sides" {
     expect is_rim(tile) == (neighbors(tile).size < 6)
   }
 }
+
+test "a step goes to a neighbor, and the opposite step comes back" {
+  tile = each(0..tile_count)
+  (there, back) = each((Direction.north, Direction.south), (Direction.west, Direction.east))
+  next = step(tile, there)
+  expect if next == tile {
+    is_rim(tile)
+  } else {
+    distance(tile, next) == 1 and step(next, back) == tile
+  }
+}

@@ -1,0 +1,53 @@
+// The rules, in the player's words.
+import icons { Icon }
+import widgets/dialog { Dialog }
+import widgets/shortcuts
+import ./keys
+import ./rules/seabed { Material, deepest, highest }
+import ./rules/forecast { signed }
+
+pub view Help(on.close) {
+  <Dialog class="sheet help light" aria-label="How to play" on.close={on.close()}>
+    <header>
+      <h2>"How to play"</h2>
+      <button class="ghost icon" aria-label="Close" on.click={on.close()}><Icon name={icons.x}/></button>
+    </header>
+    <p>
+      "Find every boat a home before your casts run out. Each cast lifts one tile by one step. "
+      "Heights run from {signed(deepest)} to {highest}, and ground is dry from 1 up."
+    </p>
+    <p>
+      "If a tile would stand too far above a neighbor, it drags that one up too, and so on. "
+      "Arrows show what a cast would lift, and gold shows what would come out of the water. "
+      "The outer ring has to stay under water, for the boats."
+    </p>
+    <Slopes/>
+    <p>
+      "A boat sails to the nearest shore that meets all its needs. It moves if a nearer one comes up, "
+      "and leaves if you spoil its home. While it waits, its card is ticked for the shore that comes "
+      "closest to suiting it, which has a marker with a question mark."
+    </p>
+    <p>"An anchor marks a harbor, and a lagoon is bright green. Win within par for three stars."</p>
+    <h3>"Keys"</h3>
+    <p>"Move the hook, and then press Enter or Space to haul."</p>
+    <shortcuts.Sheet commands={keys.commands}/>
+  </Dialog>
+}
+
+// A side view of the hill that each material makes.
+pub view Slopes() {
+  <figure class="slopes">
+    <figcaption>"How far ground can stand above its neighbors"</figcaption>
+    for material in Material.all {
+      <div class="ground-{material.name}">
+        <svg viewBox="0 0 70 28" aria-hidden="true">
+          for column in 0..7 {
+            height = 7 * max(4 - (column - 3).abs() * material.steepest, 0)
+            <rect x={column * 10} y={28 - height} width="9.4" height={height} rx="1"/>
+          }
+        </svg>
+        <p><strong>{material.label}</strong>" {material.steepest.with_noun("step", "steps")}"</p>
+      </div>
+    }
+  </figure>
+}
