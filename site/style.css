@@ -88,6 +88,7 @@
   pointer-events: none;
 }
 
+.readout .hint { flex: 100%; font-weight: 700; color: #ffd23f }
 .for-touch { display: none }
 
 @media (hover: none) and (pointer: coarse) {

@@ -61,10 +61,11 @@ view Casts() {
 
 view Readout() {
   <p class="readout" role="status">
+    if play.hint is some(hint) { <span class="hint">{hint.advice()}</span> }
     if play.forecast is some(forecast) {
       <strong>{describe_tile(play.voyage.coast, forecast.hooked)}</strong>
       <span>{forecast.summary()}</span>
-    } else if play.stage == :fishing {
+    } else if play.stage == :fishing and play.hint is none {
       <span class="for-mouse">"Point at the seabed to see what would rise. Click to haul."</span>
       <span class="for-touch">"Tap the seabed to see what would rise. Tap again to haul."</span>
     }
@@ -82,6 +83,7 @@ view Tools() {
     <button disabled={play.voyage.casts.is_empty()} on.click={play.start_over()}>
       <Icon name={icons.rotate_ccw}/>"Start over"
     </button>
+    <button disabled={play.stage == :won} on.click={play.ask_for_hint()}><Icon name={icons.lightbulb}/>"Hint"</button>
     <button aria-pressed={settings.shows_heights} on.click={settings.toggle_heights()}><Icon name={icons.ruler}/>"Heights"</button>
   </div>
 }

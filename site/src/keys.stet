@@ -4,7 +4,7 @@ import ./play
 import ./rules/hex { Direction }
 import ./settings
 
-pub type Action = move(Direction) | undo | redo | start_over | toggle_heights
+pub type Action = move(Direction) | undo | redo | start_over | hint | toggle_heights
 
 pub const commands: List<Command<Action>> = [
   Command { id: :move(:north), label: "Move the hook north", keys: "up" },
@@ -14,6 +14,7 @@ pub const commands: List<Command<Action>> = [
   Command { id: :undo, label: "Undo", keys: "z" },
   Command { id: :redo, label: "Redo", keys: "y" },
   Command { id: :start_over, label: "Start over", keys: "r" },
+  Command { id: :hint, label: "Hint", keys: "h" },
   Command { id: :toggle_heights, label: "Show or hide heights", keys: "n" },
 ]
 
@@ -30,6 +31,7 @@ pub fn press(event: KeyEvent) {
     :undo => play.undo_cast()
     :redo => play.redo_cast()
     :start_over => play.start_over()
+    :hint => play.ask_for_hint()
     :toggle_heights => settings.toggle_heights()
   }
 }

@@ -3,6 +3,7 @@ import storage
 import extra/undo
 import ./rules/forecast { Forecast }
 import ./rules/hex { Direction, Tile, middle, step }
+import ./rules/hint { hint_for }
 import ./rules/logbook { Logbook, Waters }
 import ./rules/voyage { Voyage }
 
@@ -16,6 +17,11 @@ var history = history_of(@voyage)
 
 // The tile that the hook hangs over.
 pub var aim: Tile? = none
+
+// A hint stays up through any undos that it asks for, and goes with the next cast.
+var wants_hint = false
+pub live hint = if @wants_hint { hint_for(@voyage) } else { none }
+pub live hinted_tile = if @hint is some(advice) and advice.undos == 0 { some(advice.tile) } else { none }
 
 pub live stage = @voyage.stage()
 pub live can_undo = @history.can_undo()
@@ -47,6 +53,7 @@ pub fn sail_to(chosen: Waters) {
   @voyage = Voyage(chosen.level())
   @history.clear()
   @aim = none
+  @wants_hint = false
   save()
 }
 
@@ -58,8 +65,11 @@ pub fn move_aim(direction: Direction) { @aim = @aim.map(tile => step(tile, direc
 pub fn cast() {
   tile = @aim else return
   @history.change(edit @voyage, it => it.cast(tile)) catch _ { return }
+  @wants_hint = false
   save()
 }
+
+pub fn ask_for_hint() { @wants_hint = @stage != :won }
 
 pub fn undo_cast() {
   if @history.undo(edit @voyage) { save() }

@@ -83,7 +83,9 @@ fn animate(canvas: HTMLCanvasElement) {
     frame = Frame {
       voyage: play.voyage,
       forecast: play.forecast,
-      prospects: play.prospects, shows_heights: settings.shows_heights,
+      prospects: play.prospects,
+      hinted: play.hinted_tile,
+      shows_heights: settings.shows_heights,
       motion,
     }
 

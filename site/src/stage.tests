@@ -1,5 +1,6 @@
-import test_tabs { css, open_blank_tab }
-import ./player { casts_left, click, open_game, point_at, readout, sea, spot }
+import test_tabs { css, open_blank_tab, wait }
+import ./player { cast_at, casts_left, click, open_game, point_at, readout, sea, spot }
+import ./rules/campaign { levels }
 
 with test_tabs
 
@@ -73,4 +74,22 @@ test "casts can be undone and redone, and so can starting over" {
   expect casts_left(tab) == "6 casts left"
   tab.click("Undo")
   expect casts_left(tab) == "4 casts left"
+}
+
+test "a hint rings a tile, once the casts that it objects to are undone" {
+  tab = open_game()
+  tab.set_reduced_motion(true)
+  ring = spot(tab, 0, 0, 0).plus(spot(tab, 1, 0, 0).distance(spot(tab, 0, 0, 0)) * 0.36, 0.0)
+  cast_at(tab, levels[0], [0, 1, 2, 3])
+  tab.click("Hint")
+  wait(200ms)
+  expect readout(tab) == "Ummock would take back 1 cast first."
+  expect tab.color_at(sea, ring.x, ring.y).r < 150
+  tab.click("Undo")
+  wait(200ms)
+  expect readout(tab) == "Ummock has his eye on the ringed tile."
+  expect tab.color_at(sea, ring.x, ring.y).r == 255
+  point_at(tab, 0, 0, 0)
+  click(tab)
+  expect tab.count(css(".hint")) == 0
 }

@@ -3,7 +3,7 @@ import browser
 import ../rules/forecast { Forecast, signed }
 import ../rules/hex { Tile }
 import ../rules/seabed { deepest }
-import ./layout { Point }
+import ./layout { Point, half_depth, half_width }
 import ./motion { Splash, splash_time }
 import ./paint { Pen, fill, ink, rgb, stroke, trace_hexagon, trace_oval, white, write }
 
@@ -30,6 +30,13 @@ pub fn draw_aim(pen: Pen, forecast: Forecast, at: Point) {
   trace_hexagon(pen, at)
   stroke(pen, ink.css(0.6), 5.0)
   stroke(pen, (if forecast.snag is none { white } else { warning }).css(), 2.6)
+}
+
+pub fn draw_hint(pen: Pen, at: Point, time: F64) {
+  size = 0.72 + (time * 4.0).sin() * 0.06
+  trace_oval(pen, at, half_width * size, half_depth * size)
+  stroke(pen, ink.css(0.7), 7.0)
+  stroke(pen, gold.css(), 4.0)
 }
 
 pub fn draw_height(pen: Pen, height: Int, at: Point) {

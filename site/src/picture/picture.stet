@@ -19,6 +19,7 @@ pub data Frame {
   voyage: read Voyage,
   forecast: Forecast?,
   prospects: [Landing?],
+  hinted: Tile?,
   shows_heights: Bool,
   motion: read Motion,
 }
@@ -42,6 +43,7 @@ pub fn Frame.draw(self, pen: Pen, camera: Camera) {
   @draw_land(pen)
   for splash in @motion.splashes { marks.draw_splash(pen, splash) }
   if @forecast is some(forecast) { marks.draw_aim(pen, forecast, @top(forecast.hooked)) }
+  if @hinted is some(tile) { marks.draw_hint(pen, @top(tile), @motion.time) }
   giant.draw_line(pen, @motion)
   pen.restore()
 }

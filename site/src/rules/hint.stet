@@ -1,0 +1,36 @@
+// Hints, which come from the level's own solution.
+import ./hex { Tile }
+import ./voyage { Level, Voyage }
+
+// After taking back `undos` casts, a cast at `tile` leads to a win.
+pub data Hint { undos: Int, tile: Tile }
+
+// Keeps as many of the player's casts as the solution can still be finished from. A cleverer player
+// may be able to win from where the hint says to go back.
+pub fn hint_for(voyage: Voyage) -> Hint? {
+  if voyage.stage() == :won { return none }
+  for undos in 0..=voyage.casts.size {
+    kept = voyage.casts[..voyage.casts.size - undos]
+    rest = still_to_cast(voyage.level, kept)
+    if Voyage.replay(voyage.level, kept + rest).stage() == :won {
+      return Hint { undos, tile: try rest.first() }
+    }
+  }
+
+  none
+}
+
+// The solution, without the casts that have been made already in whatever order.
+fn still_to_cast(level: Level, made: [Tile]) -> List<Tile> {
+  var rest = copy level.solution
+  for tile in made {
+    if rest.find(tile) is some(index) { _ = rest.remove(index) }
+  }
+
+  rest
+}
+
+pub fn Hint.advice(self) -> Text {
+  if @undos == 0 { return "Ummock has his eye on the ringed tile." }
+  "Ummock would take back {@undos.with_noun("cast", "casts")} first."
+}
