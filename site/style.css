@@ -208,6 +208,7 @@
 }
 
 .levels button:hover, .levels [aria-current="true"] { border-color: var(--primary); background: #e6f2f5 }
+.levels .uncharted { grid-column: 1 / -1; flex-wrap: wrap; border-style: dashed }
 .level-title { font: 700 1.05rem var(--font-heading) }
 
 /* On a narrow screen, the log runs on below the sea. */

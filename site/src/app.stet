@@ -36,7 +36,9 @@ view Heading() {
       <button class="small" on.click={@sheet = :levels}>
         <Icon name={icons.map}/>"Levels"
       </button>
-      <button class="small icon" aria-label="How to play" on.click={@sheet = :help}><Icon name={icons.circle_question_mark}/></button>
+      <button class="small icon" aria-label="How to play" on.click={@sheet = :help}>
+        <Icon name={icons.circle_question_mark}/>
+      </button>
     </div>
     <h2>
       if play.waters is :charted(number) { "{number}. " }
@@ -83,7 +85,11 @@ view Tools() {
     <button disabled={play.voyage.casts.is_empty()} on.click={play.start_over()}>
       <Icon name={icons.rotate_ccw}/>"Start over"
     </button>
-    <button disabled={play.stage == :won} on.click={play.ask_for_hint()}><Icon name={icons.lightbulb}/>"Hint"</button>
-    <button aria-pressed={settings.shows_heights} on.click={settings.toggle_heights()}><Icon name={icons.ruler}/>"Heights"</button>
+    <button disabled={play.stage == :won} on.click={play.ask_for_hint()}>
+      <Icon name={icons.lightbulb}/>"Hint"
+    </button>
+    <button aria-pressed={settings.shows_heights} on.click={settings.toggle_heights()}>
+      <Icon name={icons.ruler}/>"Heights"
+    </button>
   </div>
 }

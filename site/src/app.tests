@@ -1,6 +1,7 @@
 import test_tabs { BrowserTab, css, open_tab, role }
 import ./player { cast_at, casts_left, choose_level, click, open_game, point_at }
 import ./rules/campaign { levels }
+import ./rules/uncharted { SeaNumber, uncharted_level }
 
 with test_tabs
 
@@ -25,6 +26,8 @@ test "all ten levels can be won with the mouse, one after another" {
     expect banner(tab)[0] == if i < 9 { "Everyone is ashore" } else { "Ummock sits down at last" }
     tab.click("Sail on")
   }
+
+  expect title(tab) == "Uncharted Sea 1"
 }
 
 test "a wasteful win earns fewer stars, and takes no more casts" {
@@ -94,4 +97,15 @@ test "a damaged save starts a new game" {
   tab.store(:local, "logbook", each("\{", `{"casts": [500]}`, `{"waters": {"charted": 11}}`))
   tab.reload()
   expect (title(tab), casts_left(tab)) == ("1. First Bite", "6 casts left")
+}
+
+test "an uncharted sea outlasts a reload, and leads on to the next" {
+  tab = open_game()
+  choose_level(tab, "Uncharted waters")
+  number = title(tab).strip_prefix("Uncharted Sea ")?.to_int() else panic("no number")
+  level = uncharted_level(SeaNumber(number))
+  tab.reload()
+  cast_at(tab, level, level.solution)
+  tab.click("Sail on")
+  expect title(tab) == "Uncharted Sea {number + 1}"
 }

@@ -10,7 +10,9 @@ pub view Help(on.close) {
   <Dialog class="sheet help light" aria-label="How to play" on.close={on.close()}>
     <header>
       <h2>"How to play"</h2>
-      <button class="ghost icon" aria-label="Close" on.click={on.close()}><Icon name={icons.x}/></button>
+      <button class="ghost icon" aria-label="Close" on.click={on.close()}>
+        <Icon name={icons.x}/>
+      </button>
     </header>
     <p>
       "Find every boat a home before your casts run out. Each cast lifts one tile by one step. "

@@ -21,7 +21,12 @@ pub var aim: Tile? = none
 // A hint stays up through any undos that it asks for, and goes with the next cast.
 var wants_hint = false
 pub live hint = if @wants_hint { hint_for(@voyage) } else { none }
-pub live hinted_tile = if @hint is some(advice) and advice.undos == 0 { some(advice.tile) } else { none }
+
+pub live hinted_tile = if @hint is some(advice) and advice.undos == 0 {
+  some(advice.tile)
+} else {
+  none
+}
 
 pub live stage = @voyage.stage()
 pub live can_undo = @history.can_undo()

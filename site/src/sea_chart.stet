@@ -5,6 +5,7 @@ import ./outcome { Stars }
 import ./play
 import ./rules/campaign { levels }
 import ./rules/logbook { Waters }
+import ./rules/uncharted { sea_count }
 
 pub view SeaChart(on.close) {
   fn choose(waters: Waters) {
@@ -30,6 +31,10 @@ pub view SeaChart(on.close) {
           <Stars count={play.logbook.stars(i + 1)}/>
         </button>
       }
+      <button class="plain uncharted" on.click={choose(:uncharted(1 + Random.below(sea_count)))}>
+        <span class="level-title">"Uncharted waters"</span>
+        <span>"One of {sea_count} more seas, at random"</span>
+      </button>
     </div>
   </Dialog>
 }

@@ -40,7 +40,12 @@ pub fn draw_hint(pen: Pen, at: Point, time: F64) {
 }
 
 pub fn draw_height(pen: Pen, height: Int, at: Point) {
-  color = if height > 0 { ink.css() } else { white.css(if height == deepest { 0.4 } else { 0.95 }) }
+  color = if height > 0 {
+    ink.css()
+  } else {
+    white.css(if height == deepest { 0.4 } else { 0.95 })
+  }
+
   write(pen, signed(height), at.plus(0.0, 12.5), 11.0, color)
 }
 

@@ -2,23 +2,26 @@
 import json { Json }
 import ./campaign { levels }
 import ./hex { Tile }
+import ./uncharted { SeaNumber, uncharted_level }
 import ./voyage { Level, Voyage }
 
 pub type LevelNumber = Int where 1 <= it <= 10
 
 // Names a level.
-pub type Waters = charted(number: LevelNumber)
+pub type Waters = charted(number: LevelNumber) | uncharted(sea: SeaNumber)
 Waters is Json
 
 pub fn Waters.level(self) -> Level {
   match self {
     :charted(number) => levels[number - 1]
+    :uncharted(sea) => uncharted_level(sea)
   }
 }
 
 pub fn Waters.next(self) -> Waters {
   match self {
-    :charted(number) => :charted(LevelNumber.of(number + 1) else 1)
+    :charted(number) => if number < levels.size { :charted(number + 1) } else { :uncharted(1) }
+    :uncharted(sea) => :uncharted(SeaNumber.of(sea + 1) else 1)
   }
 }
 
