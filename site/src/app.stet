@@ -91,5 +91,8 @@ view Tools() {
     <button aria-pressed={settings.shows_heights} on.click={settings.toggle_heights()}>
       <Icon name={icons.ruler}/>"Heights"
     </button>
+    <button aria-pressed={settings.has_sound} on.click={settings.toggle_sound()}>
+      <Icon name={if settings.has_sound { icons.volume_2 } else { icons.volume_x }}/>"Sound"
+    </button>
   </div>
 }

@@ -109,3 +109,11 @@ test "an uncharted sea outlasts a reload, and leads on to the next" {
   tab.click("Sail on")
   expect title(tab) == "Uncharted Sea {number + 1}"
 }
+
+test "sound stays off once it's turned off" {
+  tab = open_game()
+  expect tab.attribute("Sound", "aria-pressed") == "true"
+  tab.click("Sound")
+  tab.reload()
+  expect tab.attribute("Sound", "aria-pressed") == "false"
+}

@@ -34,7 +34,7 @@ view Won() {
 }
 
 view OutOfCasts() {
-  waiting = play.voyage.homes.count(home => home is none)
+  waiting = play.voyage.waiting()
 
   <div class="banner">
     <h2>"Out of casts"</h2>

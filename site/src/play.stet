@@ -6,6 +6,7 @@ import ./rules/hex { Direction, Tile, middle, step }
 import ./rules/hint { hint_for }
 import ./rules/logbook { Logbook, Waters }
 import ./rules/voyage { Voyage }
+import ./sound
 
 live saved = storage.slot("logbook", Logbook {})
 pub live logbook = @saved.value
@@ -68,10 +69,13 @@ pub fn move_aim(direction: Direction) { @aim = @aim.map(tile => step(tile, direc
 
 // A cast that's refused does nothing. The forecast has already said why.
 pub fn cast() {
-  tile = @aim else return
-  @history.change(edit @voyage, it => it.cast(tile)) catch _ { return }
+  planned = copy @forecast else return
+  waiting_before = @voyage.waiting()
+  @history.change(edit @voyage, it => it.cast(planned.hooked)) catch _ { return sound.snag() }
   @wants_hint = false
   save()
+  sound.haul(planned.rising.size)
+  if @voyage.waiting() < waiting_before { sound.chime(@stage == :won) }
 }
 
 pub fn ask_for_hint() { @wants_hint = @stage != :won }

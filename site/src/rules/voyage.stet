@@ -54,6 +54,8 @@ pub fn Voyage.replay(level: Level, casts: [Tile]) -> Voyage {
 
 pub fn Voyage.casts_left(self) -> Int { @level.cast_limit - @casts.size }
 
+pub fn Voyage.waiting(self) -> Int { @homes.count(home => home is none) }
+
 pub fn Voyage.prospects(self) -> List<Landing?> {
   List.filled_by(@homes.size, i => if @homes[i] is none {
     @level.boats[i].prospect(@coast)
