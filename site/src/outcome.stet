@@ -1,7 +1,6 @@
 // The banner at the end of a voyage. It sits in the sky, so that the islands stay in view.
 import icons { Icon }
 import ./play
-import ./rules/campaign { levels }
 
 pub view Outcome() {
   <div class="outcome" role="status">
@@ -16,12 +15,11 @@ pub view Outcome() {
 view Won() {
   level = play.voyage.level
   used = play.voyage.casts.size
-  is_finale = play.waters == :charted(levels.size)
 
   <div class="banner">
     <Stars count={level.stars_for(used)}/>
     <h2>
-      if is_finale { "Ummock sits down at last" } else { "Everyone is ashore" }
+      if level.is_finale { "Ummock sits down at last" } else { "Everyone is ashore" }
     </h2>
     <p>"You took {used.with_noun("cast", "casts")}, and par is {level.par()}."</p>
     <div class="row">

@@ -2,13 +2,14 @@
 import browser
 import ./layout { Point }
 import ./motion { Motion }
-import ./paint { Pen, Shape, fill, ink, rgb, stamp, stroke, trace_oval, white }
+import ./paint { Pen, Shape, fill, ink, rgb, stamp, stroke, trace_oval, white, write }
 import ./sprites
 
 const waterline = Point { x: -282.0, y: -182.0 }
 
+const far_arm: List<Shape> = [Shape { color: 0xcf8f1f, line: 27.0, path: "M42 -98Q78 -72 88 -88" }]
+
 const body: List<Shape> = [
-  Shape { color: 0xcf8f1f, line: 27.0, path: "M42 -98Q78 -72 88 -88" },
   Shape {
     color: 0xedb032,
     path: "M-72 0C-86 -66 -66 -118 -16 -124C32 -128 68 -96 68 -44L66 0Q0 16 -72 0Z",
@@ -53,6 +54,15 @@ const near_arm: List<Shape> = [
   Shape { color: 0x7f9fa8, line: 1.5, path: "M57 -62l7 5M53 -56l8 5M91 -99l7 5M87 -94l8 5" },
 ]
 
+const at_rest: List<Shape> = [
+  Shape { color: 0x2b5d78, line: 38.0, path: "M-38 -2L-14 24L-18 56M36 -2L66 20L70 50" },
+  Shape { color: 0x4a2e22, line: 27.0, path: "M-22 76l24 4M66 70l24 4" },
+  Shape { color: 0xbd7f17, line: 30.0, path: "M-46 -86Q-62 -36 -12 -32M50 -82Q76 -40 34 -32" },
+  Shape { color: 0xf5c04a, line: 26.0, path: "M-46 -87Q-62 -37 -12 -33M50 -83Q76 -41 34 -33" },
+  Shape { color: 0x9dbcc0, line: 24.0, path: "M0 -32h22" },
+  Shape { color: 0x12303f, line: 2.2, path: "M-7 -151q6 5 12 0M25 -151q6 5 12 0" },
+]
+
 // The hook's bend is at the origin, and its eye is `hook_length` above that.
 const hook_length = 26.0
 const hook_path = "M0 -26v18a7 7 0 1 1 -14 0v-5l4 4"
@@ -84,14 +94,40 @@ pub fn draw_giant(pen: Pen, motion: Motion) {
   }
 
   draw_leaning(pen, motion, () => {
-    stamp(pen, body, Point {})
-    stamp(pen, head, Point {})
-    stamp(pen, sprites.pine, Point { x: -8.0, y: -193.0 }, size: 0.8)
+    stamp(pen, far_arm, Point {})
+    draw_figure(pen)
     draw_eyes(pen, motion)
   })
 
   draw_rod(pen, motion)
   draw_leaning(pen, motion, () => stamp(pen, near_arm, Point {}))
+}
+
+// He dozes on top of his island.
+pub fn draw_seated(pen: Pen, seat: Point, time: F64) {
+  pen.save()
+  pen.translate(seat.x, seat.y)
+  pen.scale(0.7, 0.7 + (time * 1.2).sin() * 0.006)
+  draw_figure(pen)
+  stamp(pen, at_rest, Point {})
+  for i in 0..3 {
+    rise = (time * 0.2 + F64(i) / 3.0) % 1.0
+    write(
+      pen,
+      "z",
+      Point { x: 62.0 + rise * 40.0, y: -170.0 - rise * 56.0 },
+      16.0 + rise * 16.0,
+      ink.css(1.0 - rise),
+    )
+  }
+
+  pen.restore()
+}
+
+fn draw_figure(pen: Pen) {
+  stamp(pen, body, Point {})
+  stamp(pen, head, Point {})
+  stamp(pen, sprites.pine, Point { x: -8.0, y: -193.0 }, size: 0.8)
 }
 
 fn draw_leaning(pen: Pen, motion: Motion, draw: fn()) {

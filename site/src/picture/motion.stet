@@ -24,6 +24,9 @@ pub type Motion {
   pub readonly hook: Point = idle_hook,
   pub readonly splashes: List<Splash> = [],
   pub readonly vessels: List<Vessel>,
+  // The tile that the giant sits on at the very end, and how far he has faded across to it.
+  pub readonly seat: Tile? = none,
+  pub readonly seated: F64 = 0.0,
   haul: Haul? = none,
   casts_seen: Int = 0,
 }
@@ -42,6 +45,8 @@ pub fn Motion.advance(edit self, seconds: F64, voyage: Voyage, aim: Tile?) {
   }
 
   for crew, home in voyage.homes { @vessels[crew].advance(seconds, voyage.coast, home) }
+  @seat = voyage.giants_seat()
+  @seated = if @seat is none { 0.0 } else { min(@seated + seconds / 2.5, 1.0) }
   @hook = @hook.toward(@hook_goal(aim), easing(seconds, 16.0))
 }
 

@@ -54,6 +54,13 @@ pub fn stamp(
   pen.restore()
 }
 
+pub fn faded(pen: Pen, opacity: F64, draw: fn()) {
+  if opacity <= 0.0 { return }
+  pen.global_alpha = opacity
+  draw()
+  pen.global_alpha = 1
+}
+
 fn outline(pen: Pen, color: Str, width: F64, path: Path2D) {
   pen.stroke_style = color
   pen.line_width = width

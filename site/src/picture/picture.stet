@@ -9,10 +9,11 @@ import ./giant
 import ./layout { Camera, Point, center, half_depth, sea_level, top }
 import ./marks
 import ./motion { Motion }
-import ./paint { Pen, fill, rgb, stamp, trace_hexagon, white }
+import ./paint { Pen, faded, fill, rgb, stamp, trace_hexagon, white }
 import ./settlers
 import ./sprites
 import ./terrain
+import ./wildlife
 
 // All that a frame shows.
 pub data Frame {
@@ -37,22 +38,29 @@ pub fn Frame.draw(self, pen: Pen, camera: Camera) {
   pen.line_cap = :round
   pen.line_join = :round
   draw_backdrop(pen, camera, @motion.time)
+  wildlife.draw_gulls(pen, @motion.time)
   @draw_seabed(pen)
+  wildlife.draw_fish(pen, @motion.time)
   @draw_surface(pen)
-  giant.draw_giant(pen, @motion)
+  standing = max(1.0 - @motion.seated * 2.0, 0.0)
+  faded(pen, standing, () => giant.draw_giant(pen, @motion))
   @draw_land(pen)
   for splash in @motion.splashes { marks.draw_splash(pen, splash) }
   if @forecast is some(forecast) { marks.draw_aim(pen, forecast, @top(forecast.hooked)) }
   if @hinted is some(tile) { marks.draw_hint(pen, @top(tile), @motion.time) }
-  giant.draw_line(pen, @motion)
+  faded(pen, standing, () => giant.draw_line(pen, @motion))
+  @draw_seated_giant(pen)
   pen.restore()
 }
 
 fn Frame.draw_seabed(self, pen: Pen) {
   for tile in all_tiles {
-    pen.global_alpha = if is_rim(tile) { 0.5 } else { 1.0 }
-    terrain.draw_sunken(pen, tile, @voyage.coast.seabed.grounds[tile], @height(tile))
-    pen.global_alpha = 1
+    ground = @voyage.coast.seabed.grounds[tile]
+    faded(
+      pen,
+      if is_rim(tile) { 0.5 } else { 1.0 },
+      () => terrain.draw_sunken(pen, tile, ground, @height(tile)),
+    )
     if not @is_dry(tile) { @draw_marks(pen, tile) }
   }
 }
@@ -105,6 +113,11 @@ fn Frame.draw_settlers(self, pen: Pen, tile: Tile) {
       settlers.draw_house(pen, crew, at, vessel.built, @motion.time)
     }
   }
+}
+
+fn Frame.draw_seated_giant(self, pen: Pen) {
+  seat = @motion.seat else return
+  faded(pen, @motion.seated * 2.0 - 1.0, () => giant.draw_seated(pen, @top(seat), @motion.time))
 }
 
 // Crews that share a tile each take a corner of it.

@@ -26,11 +26,16 @@ pub fn draw_boat(pen: Pen, crew: Int, vessel: Vessel, at: Point, time: F64) {
   swell = time * 1.7 + F64(crew) * 2.0
   side = if vessel.faces_west { -1.0 } else { 1.0 }
   sail = Shape { color: crew_colors[crew], path: "M1 -39q20 10 18 29h-18z" }
+
+  // A boat that's tied up is drawn smaller, so that it doesn't hide the house.
+  size = 1.0 - vessel.built * 0.28
   pen.save()
   pen.global_alpha = vessel.opacity
-  trace_oval(pen, at.plus(0.0, 5.0), 22.0 + swell.sin() * 1.5, 5.5)
+  pen.translate(at.x, at.y)
+  pen.scale(size, size)
+  trace_oval(pen, Point { y: 5.0 }, 22.0 + swell.sin() * 1.5, 5.5)
   fill(pen, white.css(0.35))
-  pen.translate(at.x, at.y + swell.sin())
+  pen.translate(0, swell.sin())
   pen.rotate(swell.cos() * 0.05)
   pen.scale(side, 1)
   stamp(pen, [sail], Point {})

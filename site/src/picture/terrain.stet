@@ -64,7 +64,7 @@ pub fn draw_risen(pen: Pen, tile: Tile, ground: Ground, height: F64) {
 fn draw_top(pen: Pen, at: Point, color: Color) {
   trace_hexagon(pen, at)
   fill(pen, color.css())
-  stroke(pen, color.mix(ink, 0.14).css(), 0.8)
+  stroke(pen, color.mix(ink, 0.18).css(), 0.8)
 }
 
 // The two faces that look south. The light comes from the east.
@@ -119,8 +119,10 @@ fn draw_life(pen: Pen, tile: Tile, ground: Ground, at: Point, height: F64) {
     }
     :wreck => stamp(pen, sprites.wreck, at, haze: haze * 0.45, haze_color: water)
     :bare => {
+      // In the deeps, a crab would only look like a smudge.
+      if haze > 0.9 { return }
       spot = at.plus(scatter(tile, 1) * 20.0 - 10.0, scatter(tile, 2) * 6.0 + 6.0)
-      stamp(pen, creature_on(tile, ground.material), spot, haze: haze * 0.85, haze_color: water)
+      stamp(pen, creature_on(tile, ground.material), spot, haze: haze * 0.6, haze_color: water)
     }
   }
 }

@@ -275,7 +275,7 @@ fn somewhere_to_sit() -> Level {
     """
   Level {
     title: "Somewhere to Sit",
-    story: "Everyone else has a home. The last boat carries Ummock's own kettle and blankets, and a giant needs a very large chair.",
+    story: "Only four boats are left, and the first carries Ummock's own kettle and blankets. A giant needs a very large chair.",
     seabed: charted(chart_text),
     boats: [
       Boat {
@@ -288,6 +288,7 @@ fn somewhere_to_sit() -> Level {
       Boat { crew: "The Bell Ringer", anchorage: at(6, 0), needs: [:cliff, :islet(2)] },
     ],
     cast_limit: 16,
+    is_finale: true,
     solution: [
       at(-1, -2), at(1, -1), at(1, -1), at(1, -1), at(1, -1), at(-1, 3), at(-1, 3), at(-1, 3),
       at(-2, 0), at(-1, 3),

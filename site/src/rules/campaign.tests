@@ -13,3 +13,10 @@ test "every level is won by the last cast of its solution, with casts to spare" 
   expect (voyage.stage(), voyage.casts) == (:won, level.solution)
   expect voyage.casts_left() >= 3
 }
+
+test "the giant sits on his hill once the last level is won, and not before" {
+  finale = levels[9]
+  expect Voyage.replay(finale, finale.solution).giants_seat() == at(1, -1)
+  expect Voyage.replay(finale, finale.solution[..9]).giants_seat() is none
+  expect Voyage.replay(levels[0], levels[0].solution).giants_seat() is none
+}

@@ -64,8 +64,8 @@ pub fn Need.detail(self) -> Text {
   match self {
     :beach => "a shore of sand"
     :cliff => "a rock shore, {cliff_height} or more high"
-    :harbor => "water at −1 or deeper, with land on {harbor_sides} sides"
-    :lagoon => "water cut off from the sea, beside the island"
+    :harbor => "sea at −1 or deeper, with land on {harbor_sides} or more sides"
+    :lagoon => "water that the island helps to cut off from the sea"
     :wreck => "a wreck on the island"
     :timber(forests) => "{forests.with_noun("forest", "forests")} on the island"
     :hill(height) => "an island that reaches height {height}"

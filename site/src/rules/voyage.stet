@@ -1,7 +1,8 @@
 // One attempt at a level: the casts that have been made, and what has come of them.
 import ./boat { Boat }
 import ./coast { Coast }
-import ./hex { Tile }
+import ./flood { flood }
+import ./hex { Tile, all_tiles }
 import ./need { Landing }
 import ./seabed { Seabed, Snag, is_haul }
 
@@ -13,6 +14,8 @@ pub data Level {
   cast_limit: Size,
   // The shortest way to win that's known, which sets par.
   solution: List<Tile>,
+  // In the finale, the first boat is the giant's own.
+  is_finale: Bool = false,
 }
 
 pub fn Level.par(self) -> Int { @solution.size }
@@ -67,6 +70,14 @@ pub fn Voyage.prospects(self) -> List<Landing?> {
 pub fn Voyage.stage(self) -> Stage {
   if @homes.all(home => home is not none) { return :won }
   if @casts_left() == 0 { :out_of_casts } else { :fishing }
+}
+
+// The top of the giant's own island, once he has won it.
+pub fn Voyage.giants_seat(self) -> Tile? {
+  if not @level.is_finale or @stage() != :won { return none }
+  home = try try @homes.first()
+  walking = flood(home.shore, (_, to) => @coast.seabed.is_land(to))
+  all_tiles.filter(tile => walking[tile] is not none).max_by(tile => @coast.seabed.heights[tile])
 }
 
 pub fn Voyage.cast(edit self, tile: Tile) {
