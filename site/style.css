@@ -81,7 +81,8 @@
   flex-wrap: wrap;
   gap: 0 0.75rem;
   justify-content: center;
-  padding: 0.6rem;
+  padding: 1rem 0.6rem 0.6rem;
+  background: linear-gradient(transparent, rgb(11 54 84 / 0.85) 60%);
   color: white;
   text-align: center;
   text-shadow: 0 1px 3px var(--ink);
@@ -123,6 +124,7 @@
 .slopes svg { display: block; width: 100%; max-width: 6rem; margin: 0 auto 0.2rem; border-bottom: 2px solid #2b7fa0 }
 .ground-sand { fill: #e6c67e }
 .ground-clay { fill: #c9784a }
+.turf { fill: #86bd5a }
 .ground-rock { fill: #7f7f96 }
 
 /* These match the sails in src/picture/settlers.stet. */
@@ -176,7 +178,7 @@
   animation: drop-in 0.5s ease-out;
 }
 
-.banner h2, .sheet h2 { font: 700 1.45rem var(--font-heading) }
+.banner h2, .leaflet h2 { font: 700 1.45rem var(--font-heading) }
 .banner .row { --gap: 0.5rem; margin-top: 0.3rem }
 .banner .stars { font-size: 1.6rem }
 
@@ -186,13 +188,14 @@
 .stars svg { display: block; width: 1em; height: 1em }
 .stars .earned svg { color: #c98a0e; fill: #ffc933 }
 
-.sheet { width: 40rem; max-width: calc(100vw - 1.5rem); background: var(--paper); color: var(--ink) }
-.sheet header { display: flex; align-items: center; justify-content: space-between }
+.leaflet { width: 40rem; max-width: calc(100vw - 1.5rem); background: var(--paper); color: var(--ink) }
+.leaflet header { display: flex; align-items: center; justify-content: space-between }
 
 .help { font-size: 0.9rem }
-.help dl { margin: 0 }
-.sheet[open] { display: grid; gap: 0.8rem }
-.sheet > * { margin: 0 }
+.help dl { display: block; columns: 14rem; column-gap: 2rem }
+.help dl > * { break-inside: avoid }
+.leaflet[open] { display: grid; gap: 0.8rem }
+.leaflet > * { margin: 0 }
 
 .levels { display: grid; grid-template-columns: repeat(auto-fill, minmax(15rem, 1fr)); gap: 0.5rem }
 

@@ -117,3 +117,10 @@ test "sound stays off once it's turned off" {
   tab.reload()
   expect tab.attribute("Sound", "aria-pressed") == "false"
 }
+
+test "the page outlasts random use" {
+  set_time_limit(2m)
+  tab = open_game()
+  tab.run_random_steps(60)
+  expect tab.count(css("canvas")) == 1
+}

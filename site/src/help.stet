@@ -7,7 +7,7 @@ import ./rules/seabed { Material, deepest, highest }
 import ./rules/forecast { signed }
 
 pub view Help(on.close) {
-  <Dialog class="sheet help light" aria-label="How to play" on.close={on.close()}>
+  <Dialog class="leaflet help light" aria-label="How to play" on.close={on.close()}>
     <header>
       <h2>"How to play"</h2>
       <button class="ghost icon" aria-label="Close" on.click={on.close()}>
@@ -25,11 +25,13 @@ pub view Help(on.close) {
     </p>
     <Slopes/>
     <p>
-      "A boat sails to the nearest shore that meets all its needs. It moves if a nearer one comes up, "
+      "A boat takes the shore that meets all its needs and is the shortest sail from its anchorage. It moves if a nearer one comes up, "
       "and leaves if you spoil its home. While it waits, its card is ticked for the shore that comes "
       "closest to suiting it, which has a marker with a question mark."
     </p>
-    <p>"An anchor marks a harbor, and a lagoon is bright green. Win within par for three stars."</p>
+    <p>
+      "An anchor marks a harbor, a lagoon is bright green, and clay grows grass once it's dry. Win within par for three stars."
+    </p>
     <h3>"Keys"</h3>
     <p>"Move the hook, and then press Enter or Space to haul."</p>
     <shortcuts.Sheet commands={keys.commands}/>
@@ -46,6 +48,9 @@ pub view Slopes() {
           for column in 0..7 {
             height = 7 * max(4 - (column - 3).abs() * material.steepest, 0)
             <rect x={column * 10} y={28 - height} width="9.4" height={height} rx="1"/>
+            if material == :clay and height > 0 {
+              <rect class="turf" x={column * 10} y={28 - height} width="9.4" height="3" rx="1"/>
+            }
           }
         </svg>
         <p><strong>{material.label}</strong>" {material.steepest.with_noun("step", "steps")}"</p>

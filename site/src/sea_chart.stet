@@ -13,7 +13,7 @@ pub view SeaChart(on.close) {
     on.close()
   }
 
-  <Dialog class="sheet light" aria-label="Levels" on.close={on.close()}>
+  <Dialog class="leaflet light" aria-label="Levels" on.close={on.close()}>
     <header>
       <h2>"Where to fish"</h2>
       <button class="ghost icon" aria-label="Close" on.click={on.close()}>

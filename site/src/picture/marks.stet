@@ -40,13 +40,11 @@ pub fn draw_hint(pen: Pen, at: Point, time: F64) {
 }
 
 pub fn draw_height(pen: Pen, height: Int, at: Point) {
-  color = if height > 0 {
-    ink.css()
-  } else {
-    white.css(if height == deepest { 0.4 } else { 0.95 })
-  }
-
-  write(pen, signed(height), at.plus(0.0, 12.5), 11.0, color)
+  if height == deepest { return write(pen, signed(height), at, 9.0, white.css(0.35)) }
+  (paper, figure) = if height > 0 { (white, ink) } else { (ink, white) }
+  trace_oval(pen, at, if height < 0 { 9.0 } else { 6.5 }, 6.0)
+  fill(pen, paper.css(0.6))
+  write(pen, signed(height), at.plus(0.0, 0.5), 9.5, figure.css())
 }
 
 pub fn draw_splash(pen: Pen, splash: Splash) {

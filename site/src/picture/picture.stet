@@ -1,7 +1,7 @@
 // Paints one frame, from the back to the front.
 import browser
 import ../rules/forecast { Forecast }
-import ../rules/hex { Tile, all_tiles, hex_of, is_rim, radius }
+import ../rules/hex { Tile, all_tiles, hex_of, is_rim, neighbors, radius }
 import ../rules/need { Landing }
 import ../rules/voyage { Voyage }
 import ./backdrop { draw_backdrop, draw_waves }
@@ -45,6 +45,7 @@ pub fn Frame.draw(self, pen: Pen, camera: Camera) {
   standing = max(1.0 - @motion.seated * 2.0, 0.0)
   faded(pen, standing, () => giant.draw_giant(pen, @motion))
   @draw_land(pen)
+  if @shows_heights { @draw_heights(pen) }
   for splash in @motion.splashes { marks.draw_splash(pen, splash) }
   if @forecast is some(forecast) { marks.draw_aim(pen, forecast, @top(forecast.hooked)) }
   if @hinted is some(tile) { marks.draw_hint(pen, @top(tile), @motion.time) }
@@ -115,6 +116,20 @@ fn Frame.draw_settlers(self, pen: Pen, tile: Tile) {
   }
 }
 
+// A number moves toward its tile's far corner when the ground in front hides the middle.
+fn Frame.draw_heights(self, pen: Pen) {
+  for tile in all_tiles {
+    at = @top(tile)
+    front = neighbors(tile).filter(other => hex_of(other).r > hex_of(tile).r)
+    clear = front.map(other => @top(other).y - half_depth + 3.0 - at.y).min() else half_depth
+    marks.draw_height(
+      pen,
+      @voyage.coast.seabed.heights[tile],
+      at.plus(0.0, clear.clamp(-14.0, 9.0)),
+    )
+  }
+}
+
 fn Frame.draw_seated_giant(self, pen: Pen) {
   seat = @motion.seat else return
   faded(pen, @motion.seated * 2.0 - 1.0, () => giant.draw_seated(pen, @top(seat), @motion.time))
@@ -127,10 +142,6 @@ fn make_room(at: Point, crew: Int, crowd: Int) -> Point {
 }
 
 fn Frame.draw_marks(self, pen: Pen, tile: Tile) {
-  if @shows_heights {
-    marks.draw_height(pen, @voyage.coast.seabed.heights[tile], @top(tile))
-  }
-
   if @motion.is_hauling() { return }
   if @forecast is some(forecast) { marks.draw_pull(pen, forecast, tile, @top(tile)) }
 }

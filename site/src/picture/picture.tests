@@ -1,0 +1,76 @@
+// These read the canvas back, to check that it shows the game as it stands.
+import test_tabs { BrowserTab, TestColor, wait }
+import ../player { cast_at, choose_level, click, open_game, point_at, sea, spot }
+import ../rules/campaign { levels }
+import ../rules/samples { at }
+
+with test_tabs
+
+fn still_game() -> BrowserTab {
+  tab = open_game()
+  tab.set_reduced_motion(true)
+  tab
+}
+
+// The color at a point of the picture, in the next frame.
+fn color(tab: BrowserTab, point: Point) -> TestColor {
+  wait(150ms)
+  box = tab.bounding_box(sea)
+  pixel = Camera { width: box.width, height: box.height }.to_canvas(point)
+  tab.color_at(sea, pixel.x, pixel.y)
+}
+
+fn is_near(seen: TestColor, hex: Int) -> Bool {
+  wanted = rgb(hex)
+  (F64(seen.r) - wanted.red).abs()
+      + (F64(seen.g) - wanted.green).abs()
+      + (F64(seen.b) - wanted.blue).abs()
+    < 24.0
+}
+
+// A spot on a tile's top that nothing stands on.
+fn bare_spot(q: Int, r: Int, height: Int) -> Point { top(at(q, r), F64(height)).plus(-19.0, -6.0) }
+
+test "water darkens with depth, and a haul turns it to sand until it's undone" {
+  tab = still_game()
+  greens = [0, 1, 2, 3].map(q => color(tab, bare_spot(-q, 0, -q)).g)
+  expect greens[0] > greens[1] > greens[2] > greens[3]
+  cast_at(tab, levels[0], levels[0].solution[..1])
+  tab.hover("Undo")
+  expect is_near(color(tab, bare_spot(0, 0, 1)), 0xf5dfa6)
+  expect color(tab, bare_spot(-1, 0, 0)).g == greens[0]
+  tab.click("Undo")
+  expect color(tab, bare_spot(0, 0, 0)).g == greens[0]
+}
+
+test "gold marks just the tiles that would surface" {
+  tab = still_game()
+  before = [0, -1].map(q => color(tab, bare_spot(q, 0, q)))
+  point_at(tab, 0, 0, 0)
+  expect color(tab, bare_spot(0, 0, 0)).r > before[0].r + 30
+  expect color(tab, bare_spot(-1, 0, -1)) == before[1]
+}
+
+test "a boat leaves its anchorage, and builds on the nearest beach" {
+  tab = still_game()
+  anchored_sail = center(at(-3, 6)).plus(3.0, -30.0)
+  expect is_near(color(tab, anchored_sail), 0xe2492f)
+  cast_at(tab, levels[0], levels[0].solution)
+  expect not is_near(color(tab, anchored_sail), 0xe2492f)
+
+  // Three beaches are as near as each other, and the western one is first in reading order.
+  roof = top(at(-2, 2), 1.0).plus(5.0, -9.0)
+  expect is_near(color(tab, roof), 0xe2492f)
+}
+
+test "a lagoon turns green as it closes, and a harbor gets an anchor" {
+  tab = still_game()
+  choose_level(tab, "10. Somewhere to Sit")
+  lagoon = center(at(-1, -1)).plus(0.0, -6.0)
+  expect color(tab, lagoon).g < 180
+  cast_at(tab, levels[9], levels[9].solution[..9])
+  tab.hover("Undo")
+  expect color(tab, lagoon).g > 200
+  choose_level(tab, "9. Fire Under Water")
+  expect color(tab, center(at(0, -1))).r > 200 and color(tab, center(at(1, -1))).r < 150
+}
