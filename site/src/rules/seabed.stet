@@ -27,9 +27,13 @@ pub type Snag = too_high | rim_would_surface
 pub type Seabed { pub readonly grounds: Grounds, pub readonly heights: Heights }
   claim slopes_hold(@grounds, @heights)
   // The boats that wait on the rim are never stranded, or cut off from each other.
-  claim every tile: Tile {
-    if is_rim(tile) { @heights[tile] <= 0 }
+  claim rim_is_wet(@heights)
+
+spec fn rim_is_wet(heights: Heights) -> Bool {
+  every tile: Tile {
+    if is_rim(tile) { heights[tile] <= 0 }
   }
+}
 
 spec fn slopes_hold(grounds: Grounds, heights: Heights) -> Bool {
   every tile: Tile {
@@ -90,10 +94,14 @@ pub fn Seabed.haul(edit self, hooked: Tile) {
   claim fails == (old @snag(hooked) is not none)
   claim if fails { self == old self } else { is_haul(old self, hooked, self) }
 
+  // A haul is refused only if there's no lawful way to make it and keep the rim wet.
+  claim every other: Heights {
+    if is_outcome(old self, hooked, other) and rim_is_wet(other) { succeeds }
+  }
+
   // Nothing sinks, and nothing leaps by more than a step.
   claim every tile: Tile { 0 <= @heights[tile] - old @heights[tile] <= 1 }
 
-  if @snag(hooked) is some(snag) { fail snag }
   pulled = @pull(hooked)
   prove every other: Heights {
     every tile: Tile {
@@ -105,6 +113,7 @@ pub fn Seabed.haul(edit self, hooked: Tile) {
     has_to_rise(self, hooked, other, tile)
   }
 
+  if @snag(hooked) is some(snag) { fail snag }
   for tile in 0..tile_count {
     if pulled[tile] is not none { @heights[tile] += 1 }
   }
