@@ -114,7 +114,7 @@ fn safe_harbor() -> Level {
     """
   Level {
     title: "Safe Harbor",
-    story: "Traders want deep water with land around it. Sand would drag the bottom up too, so build with something steeper.",
+    story: "Traders want deep water with land around it. Sand drags up whatever is beside it, so let rock face the water.",
     seabed: charted(chart_text),
     boats: [Boat { crew: "The Salt Traders", anchorage: at(-3, 6), needs: [:harbor, :room(7)] }],
     cast_limit: 7,
