@@ -1,5 +1,6 @@
 import test_tabs { css }
-import ./player { click, open_game, point_at }
+import ./player { cast_at, choose_level, click, open_game, point_at }
+import ./rules/campaign { levels }
 
 with test_tabs
 
@@ -19,6 +20,17 @@ test "a card ticks off needs and counts the island as it grows" {
   expect tab.texts(css(".tally")) == ["has 18"] and tab.texts(css(".state")) == ["Settled"]
   tab.click("Undo")
   expect tab.texts(css(".state")) == ["Waiting"]
+}
+
+test "each of several cards is measured against its own shore" {
+  tab = open_game()
+  choose_level(tab, "10. Somewhere to Sit")
+  cast_at(tab, levels[9], levels[9].solution[..8])
+  expect tab.texts(css(".state")) == ["Settled", "Waiting", "Settled", "Waiting"]
+  expect tab.texts(css(".crew-1 .tally")) == ["has 5", "has 24", "has 4"]
+  expect tab.texts(css(".crew-2 .met strong")) == ["A beach:"]
+  expect tab.texts(css(".crew-4 .met strong")) == ["Quiet:"]
+  expect tab.texts(css(".crew-4 .tally")) == ["has 1"]
 }
 
 test "the page fits a phone" {

@@ -1,4 +1,4 @@
-import test_tabs { css, open_blank_tab, wait }
+import test_tabs { BrowserTab, css, open_blank_tab, wait }
 import ./player { cast_at, casts_left, click, open_game, point_at, readout, sea, spot }
 import ./rules/campaign { levels }
 
@@ -13,16 +13,33 @@ test "pointing says what a cast would do, and clicking does it" {
   expect casts_left(tab) == "6 casts left"
   click(tab)
   expect casts_left(tab) == "5 casts left"
+  expect tab.texts(css(".casts p")) == ["5 casts left · par 3"]
   expect tab.count(css(".floats .spent")) == 1
   expect readout(tab).starts_with("Sand at 1, dry")
 }
 
+// A spot at the front of the middle tile, which its neighbor covers after two hauls.
+fn near_edge(tab: BrowserTab) -> Point { spot(tab, 0, 0, 0).toward(spot(tab, 0, 1, -1), 0.4) }
+
 test "the hook stays on its tile while the land rises under a resting mouse" {
   tab = open_game()
-  point = spot(tab, 0, 0, 0)
-  tab.point_at(sea, point.x + 12.0, point.y + 14.0)
-  click(tab, times: 2)
-  expect readout(tab).starts_with("Sand at 2, dry")
+  point = near_edge(tab)
+  tab.point_at(sea, point.x, point.y)
+  click(tab, times: 3)
+  expect tab.is_visible("You took 3 casts, and par is 3.")
+}
+
+test "the hook stays on its tile under a finger that taps one spot" {
+  tab = open_blank_tab()
+  tab.add_touch_screen()
+  tab.visit("/")
+  point = near_edge(tab)
+  for _ in 0..4 {
+    tab.finger_down(sea, point.x, point.y)
+    tab.finger_up()
+  }
+
+  expect tab.is_visible("You took 3 casts, and par is 3.")
 }
 
 test "a click on the sky, a right click and a drag cast nothing" {
