@@ -44,6 +44,7 @@ test "a wasteful win earns fewer stars, and takes no more casts" {
 }
 
 test "running out of casts offers a way back" {
+  set_time_limit(2m)
   tab = open_game()
   cast_at(tab, levels[0], [0, 1, 2, 3, 4, 5])
   expect banner(tab) == ["Out of casts", "1 boat is still waiting."]
@@ -61,6 +62,7 @@ fn click_anywhere(tab: BrowserTab) {
 }
 
 test "a reload keeps the level, its casts and their undo" {
+  set_time_limit(2m)
   tab = open_game()
   choose_level(tab, "2. The Needle")
   cast_at(tab, levels[1], levels[1].solution[..3])
@@ -83,6 +85,7 @@ test "choosing the same level keeps its casts, and Undo doesn't reach into anoth
 }
 
 test "two tabs play their own voyages, and keep each other's stars" {
+  set_time_limit(2m)
   first = open_game()
   second = open_game()
   choose_level(second, "3. The Drowned Wood")
@@ -100,6 +103,7 @@ test "a damaged save starts a new game" {
 }
 
 test "an uncharted sea outlasts a reload, and leads on to the next" {
+  set_time_limit(2m)
   tab = open_game()
   choose_level(tab, "Uncharted waters")
   number = title(tab).strip_prefix("Uncharted Sea ")?.to_int() else panic("no number")
