@@ -95,6 +95,16 @@ test "two tabs play their own voyages, and keep each other's stars" {
   expect (stars_on_chart(first, 1), stars_on_chart(first, 3)) == (3, 3)
 }
 
+test "a save that the first release wrote still opens where it left off" {
+  tab = open_game()
+  save = `{"waters":{"charted":2},"casts":[73,41,41],"best":[[1,4]]}`
+  tab.store(:local, "logbook", save)
+  tab.reload()
+  expect (title(tab), casts_left(tab)) == ("2. The Needle", "5 casts left")
+  expect tab.texts(css(".crew-1 .tally")) == ["has 2", "has 1"]
+  expect stars_on_chart(tab, 1) == 2
+}
+
 test "a damaged save starts a new game" {
   tab = open_game()
   tab.store(:local, "logbook", each("\{", `{"casts": [500]}`, `{"waters": {"charted": 11}}`))
