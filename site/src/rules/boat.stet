@@ -2,13 +2,14 @@
 // nearer shore turns up, and puts to sea again if its own is spoiled.
 import ./coast { Coast, sailing_from }
 import ./flood { Steps }
-import ./hex { Tile, neighbors, tile_count }
+import ./hex { Tile, hex_of, neighbors, tile_count, tiles_are_in_reading_order }
 import ./need { Landing, Need }
 
 pub data Boat { crew: Text, anchorage: Tile, needs: List<Need> }
 
 // The nearest landing that meets all the boat's needs, by the tiles that it has to sail from its
-// anchorage. Of several that are as near, it takes the first shore in reading order.
+// anchorage. Of several that are as near, it takes the first shore in reading order, and then the
+// first berth.
 pub fn Boat.home(self, coast: Coast) -> Landing? {
   spec sailing = sailing_from(coast.seabed, @anchorage)
   claim if result is some(home) { @can_settle(coast, sailing, home.shore, home.berth) }
@@ -18,15 +19,39 @@ pub fn Boat.home(self, coast: Coast) -> Landing? {
     }
   }
 
+  // A tie goes to the most northern shore and then the most western, and so does one between
+  // berths.
+  claim every shore: Tile, berth: Tile {
+    if @can_settle(coast, sailing, shore, berth)
+        and result is some(home)
+        and sailing[home.berth] == sailing[berth] {
+      if shore == home.shore {
+        berth == home.berth or is_further_north_or_west(home.berth, berth)
+      } else {
+        is_further_north_or_west(home.shore, shore)
+      }
+    }
+  }
+
   // Nobody builds under water, and no boat that waits afloat is sent onto dry land.
   claim if result is some(home) and coast.seabed.heights[@anchorage] <= 0 {
     coast.seabed.heights[home.shore] >= 1 and coast.seabed.heights[home.berth] <= 0
   }
 
+  prove every a: Tile, b: Tile { is_further_north_or_west(a, b) == (a < b) } by {
+    tiles_are_in_reading_order(a, b)
+  }
+
   steps = sailing_from(coast.seabed, @anchorage)
   landings(coast, steps)
     .filter(landing => @needs.all(need => need.is_met(coast, landing)))
-    .min_by(landing => steps[landing.berth] else 0)
+    .min_by(landing => (steps[landing.berth] else 0, landing.shore, landing.berth))
+}
+
+spec fn is_further_north_or_west(a: Tile, b: Tile) -> Bool {
+  opaque
+
+  hex_of(a).r < hex_of(b).r or (hex_of(a).r == hex_of(b).r and hex_of(a).q < hex_of(b).q)
 }
 
 spec fn Boat.can_settle(self, coast: Coast, sailing: Steps, shore: Tile, berth: Tile) -> Bool {

@@ -41,6 +41,15 @@ pub fn tile_at(q: Int, r: Int) -> Tile? { Tile.of(try hexes.find(Hex { q, r })) 
 
 pub fn neighbors(tile: Tile) -> [Tile] { neighbor_table[tile] }
 
+pub proof fn neighbors_are_one_step_apart(a: Tile, b: Tile) {
+  claim neighbors(a).has(b) == (distance(a, b) == 1)
+}
+
+// Of two tiles, the one with the lower number is further north, or else further west in their row.
+pub proof fn tiles_are_in_reading_order(a: Tile, b: Tile) {
+  claim (a < b) == ((hex_of(a).r, hex_of(a).q) < (hex_of(b).r, hex_of(b).q))
+}
+
 // The number of steps between two tiles, as the gull flies.
 pub fn distance(from: Tile, to: Tile) -> Int {
   q = hexes[from].q - hexes[to].q
