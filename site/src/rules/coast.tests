@@ -58,3 +58,25 @@ test "islands and lagoons match a slow model" (is_dry: [Bool; tile_count], tile:
     expect (coast.places[tile] == :lagoon) == not region.any(other => is_rim(other))
   }
 }
+
+// A seabed of rock, which stands steeply enough for land to have deep water beside it.
+fn rocks(heights: [(Tile, Height)]) -> Coast {
+  var soundings = [Sounding { ground: Ground { material: :rock } }; tile_count]
+  for (tile, height) in heights { soundings[tile].height = height }
+  Coast(chart.build(soundings) else panic("snagged"))
+}
+
+test "water is a harbor with land on three, four or five sides, and a lagoon with six" {
+  places = [0, 1, 2, 3, 4, 5, 6].map(
+    sides => rocks(neighbors(middle)[..sides].map(tile => (tile, Height(1)))).places[middle]
+  )
+  expect places == [:sea, :sea, :sea, :harbor, :harbor, :harbor, :lagoon]
+}
+
+test "an island doesn't have a lagoon because another one does" {
+  ring = neighbors(at(-3, 0))
+  disc = neighbors(at(3, 0)) + [at(3, 0)]
+  coast = rocks((ring + disc).map(tile => (tile, Height(1))))
+  expect coast.islands[ring[0]] == Island { size: 6, peak: 1, has_lagoon: true }
+  expect coast.islands[disc[0]] == Island { size: 7, peak: 1 }
+}

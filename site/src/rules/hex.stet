@@ -62,6 +62,11 @@ pub const middle: Tile = 63
 // The rim is the outermost ring, where the boats wait.
 pub fn is_rim(tile: Tile) -> Bool { distance(tile, middle) == radius }
 
+// The rim is unbroken: it can be followed from any of its tiles to the first.
+pub proof fn rim_leads_back(tile: Tile) {
+  claim if is_rim(tile) and tile > 0 { any earlier in 0..tile { is_rim(earlier) and neighbors(earlier).has(tile) } }
+}
+
 pub type Direction = north | south | west | east
 
 // The neighbor in a direction, or the same tile at the edge. No tile is due north or south of
