@@ -1,6 +1,7 @@
 // What settlers ask for, both as a rule and in the words that the player reads.
-import ./coast { Coast, harbor_sides }
-import ./hex { Tile }
+import ./coast { Coast, harbor_sides, is_harbor, is_lagoon, island_of }
+import ./hex { Tile, neighbors }
+import ./seabed { Seabed }
 
 const cliff_height = 2
 
@@ -19,6 +20,8 @@ pub type Need =
 pub data Landing { shore: Tile, berth: Tile }
 
 pub fn Need.is_met(self, coast: Coast, landing: Landing) -> Bool {
+  claim if coast.seabed.heights[landing.shore] >= 1 { result == @is_true_of(coast.seabed, landing) }
+
   material = coast.seabed.grounds[landing.shore].material
   height = coast.seabed.heights[landing.shore]
   island = coast.islands[landing.shore]
@@ -30,6 +33,25 @@ pub fn Need.is_met(self, coast: Coast, landing: Landing) -> Bool {
     :wreck => island.wrecks > 0
     :timber(forests) => island.forests >= forests
     :hill(lowest) => island.peak >= lowest
+    :room(tiles) => island.size >= tiles
+    :islet(tiles) => island.size <= tiles
+  }
+}
+
+// What the player is told that each need means, in terms of the ground itself.
+spec fn Need.is_true_of(self, seabed: Seabed, landing: Landing) -> Bool {
+  (grounds, heights) = (seabed.grounds, seabed.heights)
+  island = island_of(seabed, landing.shore)
+  match self {
+    :beach => grounds[landing.shore].material == :sand
+    :cliff => grounds[landing.shore].material == :rock and heights[landing.shore] >= 2
+    :harbor => is_harbor(seabed, landing.berth)
+    :lagoon => any tile in island {
+      any side in neighbors(tile) { is_lagoon(seabed, side) }
+    }
+    :wreck => any tile in island { grounds[tile].feature == :wreck }
+    :timber(forests) => island.count(tile => grounds[tile].feature == :forest) >= forests
+    :hill(height) => any tile in island { heights[tile] >= height }
     :room(tiles) => island.size >= tiles
     :islet(tiles) => island.size <= tiles
   }
