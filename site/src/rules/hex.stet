@@ -64,7 +64,9 @@ pub fn is_rim(tile: Tile) -> Bool { distance(tile, middle) == radius }
 
 // The rim is unbroken: it can be followed from any of its tiles to the first.
 pub proof fn rim_leads_back(tile: Tile) {
-  claim if is_rim(tile) and tile > 0 { any earlier in 0..tile { is_rim(earlier) and neighbors(earlier).has(tile) } }
+  claim if is_rim(tile) and tile > 0 {
+    any earlier in 0..tile { is_rim(earlier) and neighbors(earlier).has(tile) }
+  }
 }
 
 pub type Direction = north | south | west | east

@@ -39,6 +39,19 @@ pub fn Logbook.record(edit self, waters: Waters, casts: [Tile], is_won: Bool) {
   // A result is never lost, or replaced by a worse one.
   claim every number, before in old @best { @best.get(number) is some(after) and after <= before }
 
+  // Only a win on a charted level counts, and only for that level.
+  claim every number: Int {
+    if is_won and waters is :charted(won) and won == number {
+      @best.get(number) is some(best)
+        and best <= casts.size
+        and (best == casts.size or best == (old @best).get(number))
+    } else {
+      @best.get(number) == (old @best).get(number)
+    }
+  }
+
+  claim @waters == waters and @casts == casts
+
   @waters = waters
   @casts = casts
   if is_won and waters is :charted(number) {

@@ -16,6 +16,13 @@ pub table Material | label: Str | steepest: Int {
   rock             | "Rock"     | 3
 }
 
+// The other claims take their limits from the code, so this holds those to the rules.
+pub proof fn limits_are_as_stated(seabed: Seabed, tile: Tile) {
+  claim (Material.sand.steepest, Material.clay.steepest, Material.rock.steepest) == (1, 2, 3)
+  claim (deepest, highest) == (-3, 6)
+  claim seabed.is_land(tile) == (seabed.heights[tile] >= 1)
+}
+
 pub type Feature = bare | forest | wreck
 
 // What a tile is made of and what stands on it, neither of which ever changes.

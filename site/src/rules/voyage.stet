@@ -1,7 +1,6 @@
 // One attempt at a level: the casts that have been made, and what has come of them.
 import ./boat { Boat }
-import ./coast { Coast }
-import ./flood { flood }
+import ./coast { Coast, walking_from }
 import ./hex { Tile, all_tiles }
 import ./need { Landing }
 import ./seabed { Seabed, Snag, is_haul }
@@ -21,6 +20,11 @@ pub data Level {
 pub fn Level.par(self) -> Int { @solution.size }
 
 pub fn Level.stars_for(self, casts: Int) -> Int {
+  spec over_par = casts - @solution.size
+  claim (result == 3) == (over_par <= 0)
+  claim (result == 2) == (1 <= over_par <= 2)
+  claim (result == 1) == (over_par >= 3)
+
   if casts <= @par() { 3 } else if casts <= @par() + 2 { 2 } else { 1 }
 }
 
@@ -40,6 +44,7 @@ pub type Voyage {
 
 pub fn Voyage.new(level: Level) -> Voyage {
   claim result.casts.is_empty() and result.coast.seabed == level.seabed
+  claim result.level == level
 
   coast = Coast(level.seabed)
   Voyage { level, casts: [], coast, homes: level.boats.map(boat => boat.home(coast)) }
@@ -47,8 +52,16 @@ pub fn Voyage.new(level: Level) -> Voyage {
 
 // Makes the casts in order, and stops at the first one that's refused.
 pub fn Voyage.replay(level: Level, casts: [Tile]) -> Voyage {
+  claim result.level == level
+  claim result.casts.size <= casts.size and result.casts == casts[..result.casts.size]
+  claim if casts.get(result.casts.size) is some(next) {
+    result.stage() != :fishing or result.coast.seabed.snag(next) is not none
+  }
+
   var voyage = Voyage(level)
-  for tile in casts {
+  for made, tile in casts {
+    invariant voyage.level == level and voyage.casts == casts[..made]
+
     voyage.cast(tile) catch _ { break }
   }
 
@@ -68,6 +81,10 @@ pub fn Voyage.prospects(self) -> List<Landing?> {
 }
 
 pub fn Voyage.stage(self) -> Stage {
+  spec is_everyone_home = every crew in 0..@level.boats.size { @homes[crew] is not none }
+  claim (result == :won) == is_everyone_home
+  claim (result == :out_of_casts) == (not is_everyone_home and @casts.size == @level.cast_limit)
+
   if @homes.all(home => home is not none) { return :won }
   if @casts_left() == 0 { :out_of_casts } else { :fishing }
 }
@@ -76,7 +93,7 @@ pub fn Voyage.stage(self) -> Stage {
 pub fn Voyage.giants_seat(self) -> Tile? {
   if not @level.is_finale or @stage() != :won { return none }
   home = try try @homes.first()
-  walking = flood(home.shore, (_, to) => @coast.seabed.is_land(to))
+  walking = walking_from(@coast.seabed, home.shore)
   all_tiles.filter(tile => walking[tile] is not none).max_by(tile => @coast.seabed.heights[tile])
 }
 
