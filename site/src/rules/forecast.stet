@@ -1,7 +1,7 @@
 // What a cast would do, so that the player can see it before spending one.
 import ./coast { Coast }
 import ./hex { Tile, all_tiles }
-import ./seabed { Seabed, Snag }
+import ./seabed { Seabed, Snag, is_haul }
 
 pub data Forecast {
   hooked: Tile,
@@ -13,8 +13,22 @@ pub data Forecast {
 
 // Makes the haul on a copy, so that a forecast can't differ from the real thing.
 pub fn Forecast.new(seabed: Seabed, hooked: Tile) -> Forecast {
+  claim result.hooked == hooked and result.snag == seabed.snag(hooked)
+  claim if result.snag is not none { result.rising.is_empty() and result.surfacing.is_empty() }
+  claim every real: Seabed, tile: Tile {
+    if result.snag is none and is_haul(seabed, hooked, real) {
+      result.rising.has(tile) == (real.heights[tile] > seabed.heights[tile])
+        and result.surfacing.has(tile) == (seabed.heights[tile] <= 0 and real.heights[tile] >= 1)
+    }
+  }
+
   var after = copy seabed
   after.haul(hooked) catch snag { return Forecast { hooked, snag } }
+  prove every real: Seabed, tile: Tile {
+    if is_haul(seabed, hooked, real) { real.heights[tile] == after.heights[tile] }
+  }
+
+  prove every tile: Tile { all_tiles[tile] == tile }
   rising = all_tiles.filter(tile => after.heights[tile] > seabed.heights[tile])
   Forecast {
     hooked,

@@ -8,6 +8,8 @@ pub data Hint { undos: Int, tile: Tile }
 // Keeps as many of the player's casts as the solution can still be finished from. A cleverer player
 // may be able to win from where the hint says to go back.
 pub fn hint_for(voyage: Voyage) -> Hint? {
+  claim if result is some(hint) { voyage.stage() != :won and leads_to_win(voyage, hint) }
+
   if voyage.stage() == :won { return none }
   for undos in 0..=voyage.casts.size {
     kept = voyage.casts[..voyage.casts.size - undos]
@@ -18,6 +20,13 @@ pub fn hint_for(voyage: Voyage) -> Hint? {
   }
 
   none
+}
+
+spec fn leads_to_win(voyage: Voyage, hint: Hint) -> Bool {
+  if not 0 <= hint.undos <= voyage.casts.size { return false }
+  kept = voyage.casts[..voyage.casts.size - hint.undos]
+  rest = still_to_cast(voyage.level, kept)
+  rest.first() == hint.tile and Voyage.replay(voyage.level, kept + rest).stage() == :won
 }
 
 // The solution, without the casts that have been made already in whatever order.

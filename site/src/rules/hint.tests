@@ -1,5 +1,6 @@
 import ./campaign { levels }
 import ./hex { middle }
+import ./uncharted { SeaNumber, sea_count, uncharted_level }
 
 test "a hint keeps casts that do no harm, and says how many others to take back" {
   expect hint_for(Voyage(levels[0])) == Hint { undos: 0, tile: middle }
@@ -10,12 +11,38 @@ test "a hint keeps casts that do no harm, and says how many others to take back"
 
 test "following the hints wins, whatever was cast before" (number: u8, casts: List<Tile>) {
   set_time_limit(2m)
-  level = levels[number % 10]
-  var voyage = Voyage.replay(level, casts)
+  var voyage = Voyage.replay(levels[number % 10], casts)
+  _ = follow_hints(edit voyage)
+  expect voyage.stage() == :won
+}
+
+// Takes back what each hint says to, and casts where it points. Returns how many were followed.
+fn follow_hints(edit voyage: Voyage) -> Int {
+  var followed = 0
   while hint_for(voyage) is some(hint) {
-    voyage = Voyage.replay(level, voyage.casts[..voyage.casts.size - hint.undos])
+    voyage = Voyage.replay(voyage.level, voyage.casts[..voyage.casts.size - hint.undos])
     voyage.cast(hint.tile)
+    followed += 1
   }
 
+  followed
+}
+
+test "the hints alone win every level in par" {
+  set_time_limit(5m)
+  number = each(0..levels.size + sea_count)
+  level = levels.get(number) else uncharted_level(SeaNumber(number - levels.size + 1))
+  var voyage = Voyage(level)
+  expect follow_hints(edit voyage) == level.par()
+  expect (voyage.stage(), voyage.casts.size) == (:won, level.par())
+}
+
+test "following the hints wins an uncharted sea, whatever was cast before" (
+  sea: SeaNumber,
+  casts: List<Tile>,
+) {
+  set_time_limit(5m)
+  var voyage = Voyage.replay(uncharted_level(sea), casts)
+  _ = follow_hints(edit voyage)
   expect voyage.stage() == :won
 }
