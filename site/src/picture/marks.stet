@@ -12,6 +12,8 @@ const warning = rgb(0xff6b57)
 
 // A tile that would rise gets an arrow, which is gold if it would come out of the water.
 pub fn draw_pull(pen: Pen, forecast: Forecast, tile: Tile, at: Point) {
+  claim (stroke called) == forecast.rising.has(tile)
+
   if not forecast.rising.has(tile) { return }
   is_surfacing = forecast.surfacing.has(tile)
   if is_surfacing {
@@ -40,6 +42,9 @@ pub fn draw_hint(pen: Pen, at: Point, time: F64) {
 }
 
 pub fn draw_height(pen: Pen, height: Int, at: Point) {
+  claim before write(_, text, _, _, _) { text == signed(height) }
+  claim write.calls.size == 1
+
   if height == deepest { return write(pen, signed(height), at, 9.0, white.css(0.35)) }
   (paper, figure) = if height > 0 { (white, ink) } else { (ink, white) }
   trace_oval(pen, at, if height < 0 { 9.0 } else { 6.5 }, 6.0)

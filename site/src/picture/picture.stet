@@ -1,7 +1,7 @@
 // Paints one frame, from the back to the front.
 import browser
 import ../rules/forecast { Forecast }
-import ../rules/hex { Tile, all_tiles, hex_of, is_rim, neighbors, radius }
+import ../rules/hex { Tile, all_tiles, hex_of, is_rim, neighbors, radius, tile_count }
 import ../rules/need { Landing }
 import ../rules/voyage { Voyage }
 import ./backdrop { draw_backdrop, draw_waves }
@@ -118,7 +118,15 @@ fn Frame.draw_settlers(self, pen: Pen, tile: Tile) {
 
 // A number moves toward its tile's far corner when the ground in front hides the middle.
 fn Frame.draw_heights(self, pen: Pen) {
-  for tile in all_tiles {
+  // Each tile gets one number, in order, and that's its true height even while it's moving.
+  claim marks.draw_height.calls.size == tile_count
+  claim before marks.draw_height(_, height, _) {
+    @voyage.coast.seabed.heights.get(marks.draw_height.calls.size) is some(real) and height == real
+  }
+
+  for tile in 0..tile_count {
+    invariant marks.draw_height.calls.size == tile
+
     at = @top(tile)
     front = neighbors(tile).filter(other => hex_of(other).r > hex_of(tile).r)
     clear = front.map(other => @top(other).y - half_depth + 3.0 - at.y).min() else half_depth

@@ -2,6 +2,7 @@
 import test_tabs { BrowserTab, TestColor, wait }
 import ../player { cast_at, choose_level, click, open_game, point_at, sea, spot }
 import ../rules/campaign { levels }
+import ../rules/hex { middle }
 import ../rules/samples { at }
 
 with test_tabs
@@ -13,11 +14,15 @@ fn still_game() -> BrowserTab {
 }
 
 // The color at a point of the picture, in the next frame.
-fn color(tab: BrowserTab, point: Point) -> TestColor {
+fn color(tab: BrowserTab, point: Point) -> TestColor { colors(tab, [point])[0] }
+
+fn colors(tab: BrowserTab, points: [Point]) -> List<TestColor> {
   wait(150ms)
   box = tab.bounding_box(sea)
-  pixel = Camera { width: box.width, height: box.height }.to_canvas(point)
-  tab.color_at(sea, pixel.x, pixel.y)
+  points.map(point => {
+    pixel = Camera { width: box.width, height: box.height }.to_canvas(point)
+    tab.color_at(sea, pixel.x, pixel.y)
+  })
 }
 
 fn is_near(seen: TestColor, hex: Int) -> Bool {
@@ -49,6 +54,53 @@ test "gold marks just the tiles that would surface" {
   point_at(tab, 0, 0, 0)
   expect color(tab, bare_spot(0, 0, 0)).r > before[0].r + 30
   expect color(tab, bare_spot(-1, 0, -1)) == before[1]
+}
+
+// Thin lines need more pixels than usual to show their own color.
+fn sharp_game() -> BrowserTab {
+  tab = still_game()
+  tab.resize(1280, 800, pixel_ratio: 2.0)
+  tab
+}
+
+test "arrows mark just the tiles that then rise, wet or dry, and are gold on those that surface" {
+  set_time_limit(2m)
+  tab = sharp_game()
+  level = levels[0]
+  cast_at(tab, level, [middle])
+  tab.hover("Undo")
+  before = Voyage.replay(level, [middle]).coast.seabed.heights
+  after = Voyage.replay(level, [middle, middle]).coast.seabed.heights
+  tips = all_tiles.map(tile => top(tile, F64(before[tile])).plus(0.0, -14.0))
+  unmarked = colors(tab, tips)
+  point_at(tab, 0, 0, 1)
+  marked = colors(tab, tips)
+  arrows = all_tiles.filter(tile => marked[tile] != unmarked[tile] and marked[tile].r > 200)
+  expect arrows == all_tiles.filter(tile => after[tile] > before[tile])
+  expect arrows.filter(tile => is_near(marked[tile], 0xffd23f))
+    == all_tiles.filter(tile => (before[tile], after[tile]) == (0, 1))
+}
+
+// How many strokes a line down the middle of a tile's number crosses. In any plain font, that's two
+// for a 0, one for a 1, and three for a 2.
+fn strokes_of_number(tab: BrowserTab, height: Int) -> Int {
+  label = top(middle, F64(height)).plus(0.0, 9.5)
+  column = colors(tab, List.filled_by(27, i => label.plus(0.0, F64(i - 13) * 0.4)))
+  is_inked = column.map(seen => if height > 0 { seen.g < 110 } else { seen.r > 190 })
+  List.filled_by(26, i => is_inked[i + 1] and not is_inked[i]).count(begins => begins)
+}
+
+test "Heights writes a tile's height on it, and keeps up with the hauls" {
+  set_time_limit(2m)
+  tab = sharp_game()
+  expect strokes_of_number(tab, 0) == 0
+  tab.click("Heights")
+  for height, strokes in [2, 1, 3] {
+    tab.hover("Heights")
+    expect strokes_of_number(tab, height) == strokes
+    point_at(tab, 0, 0, height)
+    click(tab)
+  }
 }
 
 test "a boat leaves its anchorage, and builds on the nearest beach" {

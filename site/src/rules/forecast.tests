@@ -13,3 +13,10 @@ test "a tile is described by its ground, its height and its water" {
   expect describe_tile(coast, at(3, 0)) == "Rock at −2, in a harbor"
   expect describe_tile(coast, at(-3, 0)) == "Sand at 0, in a lagoon"
 }
+
+test signed {
+  -3 => "−3"
+  -1 => "−1"
+  0  => "0"
+  6  => "6"
+}
