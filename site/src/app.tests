@@ -74,6 +74,21 @@ test "a reload keeps the level, its casts and their undo" {
   expect casts_left(tab) == "8 casts left" and tab.is_disabled("Undo")
 }
 
+test "a reload keeps a winning cast that was redone, and taking one back keeps its stars" {
+  set_time_limit(2m)
+  tab = open_game()
+  cast_at(tab, levels[0], levels[0].solution)
+  tab.click("Undo")
+  tab.reload()
+  expect (banner(tab).size, stars_on_chart(tab, 1)) == (0, 3)
+  point_at(tab, 0, 0, 2)
+  click(tab)
+  tab.click("Undo")
+  tab.click("Redo")
+  tab.reload()
+  expect banner(tab) == ["Everyone is ashore", "You took 3 casts, and par is 3."]
+}
+
 test "choosing the same level keeps its casts, and Undo doesn't reach into another" {
   tab = open_game()
   click_anywhere(tab)
@@ -119,6 +134,8 @@ test "an uncharted sea outlasts a reload, and leads on to the next" {
   number = title(tab).strip_prefix("Uncharted Sea ")?.to_int() else panic("no number")
   level = uncharted_level(SeaNumber(number))
   tab.reload()
+  tab.click("Hint")
+  expect tab.texts(css(".hint")) == ["Ummock has his eye on the ringed tile."]
   cast_at(tab, level, level.solution)
   tab.click("Sail on")
   expect title(tab) == "Uncharted Sea {number + 1}"
