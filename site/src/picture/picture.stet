@@ -125,8 +125,6 @@ fn Frame.draw_heights(self, pen: Pen) {
   }
 
   for tile in 0..tile_count {
-    invariant marks.draw_height.calls.size == tile
-
     at = @top(tile)
     front = neighbors(tile).filter(other => hex_of(other).r > hex_of(tile).r)
     clear = front.map(other => @top(other).y - half_depth + 3.0 - at.y).min() else half_depth

@@ -14,7 +14,6 @@ pub fn flood(start: Tile, can_cross: fn(Tile, Tile) -> Bool) -> Steps {
   steps[start] = 0
   var ring = 0, is_spreading = true
   while is_spreading {
-    invariant steps[start] == 0
     invariant every tile: Tile {
       if steps[tile] is some(count) {
         count <= ring
@@ -22,6 +21,7 @@ pub fn flood(start: Tile, can_cross: fn(Tile, Tile) -> Bool) -> Steps {
       }
     }
 
+    // A count never changes once it's set, so a way back stays one.
     invariant every tile: Tile { tile == start or has_way_back(steps, tile, can_cross) }
 
     // Every ring but the last takes in a tile, so there can't be more rings than tiles.
@@ -44,15 +44,13 @@ fn spread(edit steps: Steps, ring: Int, can_cross: fn(Tile, Tile) -> Bool) -> Bo
 
   var has_grown = false
   for from in 0..tile_count {
+    // The three claims hold for the part of the ring that's done.
     invariant has_added(old steps, steps, ring, has_grown, can_cross)
     invariant unreached(steps) + Int(has_grown) <= unreached(old steps)
     invariant every tile in 0..from { is_surrounded(steps, tile, ring, can_cross) }
 
     if steps[from] != ring { continue }
     for at, to in neighbors(from) {
-      invariant has_added(old steps, steps, ring, has_grown, can_cross)
-      invariant unreached(steps) + Int(has_grown) <= unreached(old steps)
-      invariant steps[from] == ring
       invariant every tile in 0..from { is_surrounded(steps, tile, ring, can_cross) }
       invariant every done in neighbors(from)[..at] {
         if can_cross(from, done) { steps[done] is not none }

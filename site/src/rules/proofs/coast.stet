@@ -54,7 +54,6 @@ proof fn walks_back(seabed: Seabed, start: Tile, end: Tile, via: Tile) {
   } by {
     neighbors_are_one_step_apart(last, via)
     neighbors_are_one_step_apart(via, last)
-    prove distance(via, last) == distance(last, via)
     if far > 0 and there[last] == far - 1 { walks_back(seabed, start, end, last) }
   }
 }
