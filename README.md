@@ -29,43 +29,73 @@ The brief left these open, so they're this game's choices:
 - A cast is refused, at no cost, if it would lift a tile past 6, or beach the outer ring where the
   boats wait.
 - "Nearest" counts the tiles that a boat has to sail from its anchorage. A tie goes to the most
-  northern shore, and then the most western. Boats may share a shore.
+  northern shore, and then the most western. A tie between that shore's berths is broken in the same
+  way. Boats may share a shore.
+- An island is dry tiles that are joined. A lagoon is water that can't be sailed to from the outer
+  ring, and an island has one if it borders one. A harbor is open sea at −1 or deeper, with land on
+  three or more sides, and a boat that needs one ties up in it.
 - Homes follow the coast as it stands. A boat moves if a nearer shore comes up, and puts to sea again
   if its own is spoiled.
 - Par is the shortest known solution, and may be beatable, above all in a generated level. Par earns
   three stars, up to two casts more earn two, and any other win earns one. Stars are kept for the ten
   charted levels only.
+- A saved game is a level's number and its casts, so a level must never change once it's released.
 
 ## What's proved
 
 These hold for every seabed and every cast, in any call that returns.
 
-- No slope ever exceeds what its material allows, and the outer ring is always under water.
+- No slope ever exceeds one step for sand, two for clay or three for rock. The outer ring is always
+  under water, and is all one open sea.
 - A haul raises the hooked tile by exactly one step. Nothing sinks or rises by more than a step, and
   there's no lawful outcome that leaves any tile lower.
 - A haul is refused only when it can't be made within those rules, and then nothing changes.
-- A voyage never has more casts than its limit, and each cast that's made is counted once.
-- After every cast, each boat's home is a shore that it can reach and that meets all its needs, and
-  no such shore is nearer. A boat waits only if there's none. The search that counts the tiles to
-  sail finds the shortest ways.
-- Recording a result never loses a level's best one, or makes it worse.
+- A forecast names just the tiles that the haul would raise, and just those that would surface.
+- The survey finds every harbor and lagoon, and takes nothing else for one. Each island's size, peak,
+  forests, wrecks and lagoon are its own, from whichever of its tiles it's measured.
+- Each of the nine kinds of need is met exactly when the ground has what it asks for.
+- After every cast, each boat's home is a shore that it can reach and that meets all its needs. No
+  such shore is nearer, and ties are broken as above. A boat waits only if there's none. The search
+  that counts the tiles to sail always ends, keeps to the water, and finds the shortest ways.
+- A level is won exactly when every boat is settled, and is out of casts exactly when one is still
+  waiting at the limit. A win's stars follow from par as above.
+- A voyage never has more casts than its limit, and each cast that's made is counted once. Replaying
+  a save makes its casts in order, and stops early only at one that has to be refused.
+- Recording a result keeps the level and its casts. A win on a charted level becomes that level's
+  best unless there's a better one, and no other best changes.
+- The code that marks a tile draws on it exactly if the forecast has it rising. The code that shows
+  heights writes one number for each tile, and that's its true height.
 
-The proofs take as given which tiles are neighbors and which are the outer ring, what each need
-means, and the survey that finds islands, harbors and lagoons. Those are only tested.
+Where the proofs stop:
+
+- They take as given where each tile lies, how distance is counted, and which tiles are the outer
+  ring. Those are tested for all 127 tiles.
+- They don't cover the page's handlers, so that it makes, shows and saves the right voyage is only
+  tested. So are where a mark lands on the canvas, how it looks, and how a height is spelled.
+- A hint is checked on every call: it's given only if the solution, finished from there, is seen to
+  win. That there's always a hint to give is only tested.
 
 ## What's only tested
 
-- Hauls, islands and lagoons, against slow models. Harbors, needs and ties, against examples that were
-  worked by hand.
-- That all 510 levels can be won in par, and that following the hints wins a charted level.
-- The page, in Chromium: the mouse, touch and keys, undo, saving, two tabs, the cards and the forecast.
-  All ten charted levels are played through, and the canvas is read back at chosen points.
+- That all 510 levels can be won in par, and that the hints alone win each in par. Hints are also
+  followed after random casts, on charted and uncharted seas.
+- That every level still has the seabed, anchorages, needs, par and limit that it was released with,
+  by the fingerprints in site/src/rules/released_levels.txt, and that an old save still opens.
+- Reading a chart, the words and counts on the cards, and which shore a waiting boat's card is
+  measured against, by examples that were worked by hand.
+- The page, in Chromium: the mouse, touch and keys, two tabs, the cards and the forecast. All ten
+  charted levels are played through. Undo, redo, starting over, changing level, reloading and what's
+  saved are compared with a model, for every pair of moves.
+- The canvas is read back at chosen points. Those include every tile's arrow for one cast, and the
+  shapes of the numbers 0, 1 and 2.
 
-Nothing checks how the sounds sound, or the height numbers that are painted on the canvas.
+Hauls, islands and lagoons are also tested against slow models, in case a claim is wrong. Nothing
+checks how the sounds sound, or that par is the shortest solution.
 
 ## The code
 
-- site/src/rules has the game, with no vars or views. Start with seabed.stet and boat.stet.
+- site/src/rules has the game, with no vars or views. Start with seabed.stet and boat.stet. The
+  survey's lemmas are in its folder proofs.
 - site/src/picture paints a frame, and moves things smoothly toward the state of the game.
 - site/src/play.stet has that state, and the files beside it have the views, keys and sounds.
 
