@@ -1,7 +1,9 @@
 // The steps that a player takes, for the page's tests.
+import json
 import test_tabs { BrowserTab, css, open_blank_tab }
 import ./picture/layout { Camera, Point, top }
 import ./rules/hex { Tile }
+import ./rules/logbook { Logbook }
 import ./rules/samples { at }
 import ./rules/voyage { Level, Voyage }
 
@@ -9,6 +11,15 @@ pub const sea = css("canvas")
 
 pub fn open_game() -> BrowserTab {
   tab = open_blank_tab()
+  tab.set_frame_rate(10)
+  tab.visit("/")
+  tab
+}
+
+pub fn open_on_phone(width: Int, height: Int) -> BrowserTab {
+  tab = open_blank_tab()
+  tab.add_touch_screen()
+  tab.resize(width, height)
   tab.set_frame_rate(10)
   tab.visit("/")
   tab
@@ -31,6 +42,15 @@ pub fn click(tab: BrowserTab, times: Int = 1) {
     tab.pointer_down()
     tab.pointer_up()
   }
+}
+
+pub fn touch(tab: BrowserTab, point: Point) {
+  tab.finger_down(sea, point.x, point.y)
+  tab.finger_up()
+}
+
+pub fn saved(tab: BrowserTab) -> Logbook {
+  json.decode<Logbook>(tab.stored(:local, "logbook") else panic("Nothing is saved."))
 }
 
 pub fn casts_left(tab: BrowserTab) -> Text { tab.texts(css(".casts strong")).join("") }

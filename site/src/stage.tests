@@ -1,6 +1,9 @@
 import test_tabs { BrowserTab, css, open_blank_tab, wait }
-import ./player { cast_at, casts_left, click, open_game, point_at, readout, sea, spot }
+import ./player {
+  cast_at, casts_left, click, open_game, open_on_phone, point_at, readout, saved, sea, spot, touch,
+}
 import ./rules/campaign { levels }
+import ./rules/hex { middle }
 
 with test_tabs
 
@@ -40,6 +43,36 @@ test "the hook stays on its tile under a finger that taps one spot" {
   }
 
   expect tab.is_visible("You took 3 casts, and par is 3.")
+}
+
+test "a tap that corrects a near miss aims, and doesn't haul the tile that was missed" {
+  tab = open_on_phone(360, 700)
+  touch(tab, near_edge(tab))
+  touch(tab, spot(tab, 0, 1, -1))
+  expect casts_left(tab) == "6 casts left"
+  expect readout(tab).starts_with("Sand at −1")
+}
+
+test "a click hauls the tile under the mouse, after the keys have moved the hook away" {
+  tab = open_game()
+  point_at(tab, 0, 0, 0)
+  click(tab)
+  for _ in 0..4 { tab.press("left") }
+  click(tab)
+  expect saved(tab).casts == [middle, middle]
+}
+
+test "a click hauls the tile that's forecast, after Undo has lowered it under the mouse" {
+  tab = open_game()
+  cast_at(tab, levels[0], [middle, middle])
+  far_corner = spot(tab, 0, 0, 2).plus(0.0, -20.0)
+  tab.point_at(sea, 1.0, 1.0)
+  tab.point_at(sea, far_corner.x, far_corner.y)
+  tab.press("z")
+  tab.press("z")
+  expect readout(tab).starts_with("Sand at 0")
+  click(tab)
+  expect saved(tab).casts == [middle]
 }
 
 test "a click on the sky, a right click and a drag cast nothing" {
