@@ -1,9 +1,12 @@
 import test_tabs { BrowserTab, css, open_blank_tab, wait }
 import ./player {
-  cast_at, casts_left, click, open_game, open_on_phone, point_at, readout, saved, sea, spot, touch,
+  cast_at, casts_left, choose_level, click, open_game, open_on_phone, point_at, readout, saved, sea,
+  spot, touch,
 }
 import ./rules/campaign { levels }
-import ./rules/hex { middle }
+import ./rules/hex { Tile, hex_of, middle, neighbors }
+import ./rules/samples { at }
+import ./rules/voyage { Level, Voyage }
 
 with test_tabs
 
@@ -73,6 +76,57 @@ test "a click hauls the tile that's forecast, after Undo has lowered it under th
   expect readout(tab).starts_with("Sand at 0")
   click(tab)
   expect saved(tab).casts == [middle]
+}
+
+test "a finger hauls only a tile that it has tapped twice running, however close the taps are" {
+  set_time_limit(3m)
+  tab = open_on_phone(360, 700)
+
+  // The seabed is flat here, so two tiles meet halfway between their middles.
+  missed = spot(tab, 0, 4, -3)
+  for tile in neighbors(at(0, 4)).filter(tile => hex_of(tile).r >= 4) {
+    wanted = spot(tab, hex_of(tile).q, hex_of(tile).r, -3)
+    for share in [0.55, 1.0] {
+      touch(tab, missed.toward(wanted, 0.45))
+      touch(tab, missed.toward(wanted, share))
+      expect casts_left(tab) == "6 casts left"
+      touch(tab, wanted)
+      expect saved(tab).casts == [tile]
+      tab.click("Undo")
+    }
+  }
+}
+
+test "a click hauls the tile that the mouse chose, whatever key was pressed in between" {
+  set_time_limit(3m)
+  has_clicked = each(false, true)
+  tab = open_game()
+  choose_level(tab, "3. The Drowned Wood")
+  for edge in [-20.0, 14.0] {
+    for key in ["enter", "z", "y", "r", "left"] {
+      // This leaves the middle tile at height 0, with a cast to undo and one to redo.
+      tab.press("r")
+      cast_at(tab, levels[2], [middle, middle])
+      tab.press("z")
+      point = spot(tab, 0, 0, 0).plus(0.0, edge)
+      tab.point_at(sea, 1.0, 1.0)
+      tab.point_at(sea, point.x, point.y)
+      if has_clicked { click(tab) }
+      tab.press(key)
+      before = saved(tab).casts
+      click(tab)
+
+      // Once an arrow has taken the hook away, the mouse chooses again, from what's there now.
+      chosen = if key == "left" { tile_at_point(tab, levels[2], before, point) } else { middle }
+      expect saved(tab).casts == before + [chosen]
+    }
+  }
+}
+
+fn tile_at_point(tab: BrowserTab, level: Level, casts: [Tile], point: Point) -> Tile {
+  box = tab.bounding_box(sea)
+  in_picture = Camera { width: box.width, height: box.height }.to_picture(point.x, point.y)
+  tile_under(Voyage.replay(level, casts).coast.seabed, in_picture) else panic("That's the sky.")
 }
 
 test "a click on the sky, a right click and a drag cast nothing" {
