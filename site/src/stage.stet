@@ -5,6 +5,7 @@ import ./picture/layout { Camera, Point, tile_under }
 import ./picture/motion { Motion }
 import ./picture/picture { Frame }
 import ./play
+import ./rules/seabed { Seabed }
 import ./settings
 
 // How far a pointer can stray, in pixels, and still mean the same spot.
@@ -13,9 +14,11 @@ const finger_slack = 14.0
 
 var pointers = gestures.Pointers.new()
 
-// Where the pointer last chose a tile. Land moves under a pointer that's resting, so the hook stays
-// on that tile until the pointer leaves this spot, and a second click hauls the same tile again.
-var resting_at: Point? = none
+// Where the pointer last chose a tile, and the seabed as it was then. Land moves under a pointer
+// that's resting, so the hook stays on that tile, and a second click hauls the same one again.
+data Rest { spot: Point, seabed: Seabed }
+
+var rest: Rest? = none
 
 pub view Stage() {
   <canvas
@@ -43,25 +46,31 @@ fn move(event: PointerEvent) {
 fn tap(event: PointerEvent) {
   aimed_before = copy play.aim
   follow(event)
-  @resting_at = Point { x: event.x, y: event.y }
+  if edit @rest is some(rest) { rest.spot = Point { x: event.x, y: event.y } }
   if not event.touch or play.aim == aimed_before { play.cast() }
 }
 
 fn follow(event: PointerEvent) {
+  spot = Point { x: event.x, y: event.y }
+  point = Camera { width: event.width, height: event.height }.to_picture(event.x, event.y)
   slack = if event.touch { finger_slack } else { mouse_slack }
-  if @resting_at is some(spot)
-      and play.aim is not none
-      and spot.distance(Point { x: event.x, y: event.y }) < slack {
+
+  // Being near isn't enough, since the next tile may be nearer than the slack, and a key may have
+  // taken the hook elsewhere.
+  if @rest is some(rest)
+      and rest.spot.distance(spot) < slack
+      and play.aim is some(hooked)
+      and tile_under(rest.seabed, point) == hooked {
     return
   }
 
-  @resting_at = none
-  camera = Camera { width: event.width, height: event.height }
-  play.aim_at(tile_under(play.voyage.coast.seabed, camera.to_picture(event.x, event.y)))
+  seabed = play.voyage.coast.seabed
+  @rest = Rest { spot, seabed }
+  play.aim_at(tile_under(seabed, point))
 }
 
 fn leave() {
-  @resting_at = none
+  @rest = none
   play.aim_at(none)
 }
 
