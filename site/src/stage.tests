@@ -1,3 +1,4 @@
+import json
 import test_tabs { BrowserTab, css, open_blank_tab, wait }
 import ./player {
   cast_at, casts_left, choose_level, click, open_game, open_on_phone, point_at, readout, saved, sea,
@@ -5,6 +6,7 @@ import ./player {
 }
 import ./rules/campaign { levels }
 import ./rules/hex { Tile, hex_of, middle, neighbors }
+import ./rules/logbook { Logbook }
 import ./rules/samples { at }
 import ./rules/voyage { Level, Voyage }
 
@@ -164,6 +166,27 @@ test "a finger aims with one tap and hauls with the next, unless it's interrupte
   tab.finger_down(sea, point.x + 5.0, point.y)
   tab.finger_up()
   expect casts_left(tab) == "5 casts left"
+}
+
+fn resume(tab: BrowserTab, logbook: Logbook) {
+  tab.store(:local, "logbook", json.encode(logbook))
+  tab.reload()
+}
+
+// A browser sends no click for the second half of a double tap, so these taps are further apart.
+fn haul_slowly(tab: BrowserTab, point: Point) {
+  for _ in 0..2 {
+    touch(tab, point)
+    wait(600ms)
+  }
+}
+
+// On a phone that's held sideways, the banner comes down over the northern rows.
+test "the tap that ends a voyage doesn't also press the Try again that appears under it" {
+  tab = open_on_phone(740, 300)
+  resume(tab, Logbook { casts: [126, 125, 124, 123, 122] })
+  haul_slowly(tab, spot(tab, 6, -6, -3))
+  expect casts_left(tab) == "0 casts left" and tab.is_visible("Out of casts")
 }
 
 test "casts can be undone and redone, and so can starting over" {
