@@ -6,7 +6,7 @@ import ./player {
 }
 import ./rules/campaign { levels }
 import ./rules/hex { Tile, hex_of, middle, neighbors }
-import ./rules/logbook { Logbook }
+import ./rules/logbook { Logbook, Waters }
 import ./rules/samples { at }
 import ./rules/voyage { Level, Voyage }
 
@@ -187,6 +187,19 @@ test "the tap that ends a voyage doesn't also press the Try again that appears u
   resume(tab, Logbook { casts: [126, 125, 124, 123, 122] })
   haul_slowly(tab, spot(tab, 6, -6, -3))
   expect casts_left(tab) == "0 casts left" and tab.is_visible("Out of casts")
+}
+
+test "on every charted level, the winning tap makes its cast and does nothing else" {
+  set_time_limit(3m)
+  tab = open_on_phone(740, 300)
+  for i, level in levels {
+    (waters, earlier) = (Waters.charted(i + 1), level.solution[..level.par() - 1])
+    resume(tab, Logbook { waters, casts: earlier })
+    last = level.solution[earlier.size]
+    height = Voyage.replay(level, earlier).coast.seabed.heights[last]
+    haul_slowly(tab, spot(tab, hex_of(last).q, hex_of(last).r, height).plus(0.0, -5.0))
+    expect (saved(tab).waters, saved(tab).casts) == (waters, level.solution)
+  }
 }
 
 test "casts can be undone and redone, and so can starting over" {
