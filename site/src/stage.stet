@@ -32,6 +32,8 @@ pub view Stage() {
     on.pointerdown={if event.button == 0 { @pointers.press(event) }}
     on.pointermove={move(event)}
     on.pointerup={if @pointers.lift(event) { tap(event) }}
+    // Otherwise the browser follows a tap with a click, on any banner that the cast brought down.
+    on.touchend.prevent={}
     on.pointercancel={@pointers.cancel(event)}
     on.pointerleave={if not event.touch { leave() }}
   ></canvas>
