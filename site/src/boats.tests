@@ -1,5 +1,5 @@
-import test_tabs { css }
-import ./player { cast_at, choose_level, click, open_game, point_at }
+import test_tabs { css, wait }
+import ./player { cast_at, choose_level, click, open_game, open_on_phone, point_at }
 import ./rules/campaign { levels }
 
 with test_tabs
@@ -38,4 +38,10 @@ test "the page fits a phone" {
   tab.resize(360, 700)
   expect not tab.overflows_horizontally(css("html"))
   expect tab.bounding_box(css("canvas")).height > 300.0
+}
+
+test "a phone that's held sideways has room for a boat's card" {
+  tab = open_on_phone(844, 340)
+  choose_level(tab, "10. Somewhere to Sit")
+  expect tab.bounding_box(css(".log")).height >= tab.bounding_box(css(".crew-1")).height
 }
