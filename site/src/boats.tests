@@ -45,3 +45,27 @@ test "a phone that's held sideways has room for a boat's card" {
   choose_level(tab, "10. Somewhere to Sit")
   expect tab.bounding_box(css(".log")).height >= tab.bounding_box(css(".crew-1")).height
 }
+
+test "on a screen of any shape, each card can be scrolled wholly into view" {
+  set_time_limit(3m)
+  tab = open_on_phone(390, 800)
+  choose_level(tab, "10. Somewhere to Sit")
+
+  // These include both sides of each size at which the layout changes.
+  screens = [
+    (320, 568), (568, 320), (577, 300), (740, 300), (844, 340), (900, 480), (900, 481), (800, 900),
+    (801, 900), (1280, 600),
+  ]
+  for (width, height) in screens {
+    tab.resize(width, height)
+    for crew in 1..=4 {
+      card = css(".crew-{crew}")
+      tab.hover(card)
+      (box, log) = (tab.bounding_box(card), tab.bounding_box(css(".log")))
+      tools = tab.bounding_box(css(".tools"))
+      (top, bottom) = (box.y + 1.0, box.y + box.height - 1.0)
+      expect max(log.y, 0.0) <= top and bottom <= min(log.y + log.height, F64(height))
+      expect bottom <= tools.y or tools.y + tools.height <= top
+    }
+  }
+}
