@@ -214,6 +214,17 @@
 .levels .uncharted { grid-column: 1 / -1; flex-wrap: wrap; border-style: dashed }
 .level-title { font: 700 1.05rem var(--font-heading) }
 
+/* A short screen can't spare room for the heading, so that scrolls with the log, beside the sea. */
+@media (max-height: 30rem) and (width > 36rem) {
+  html { scroll-padding-bottom: 8rem }
+  .game { grid-template-rows: auto 1fr auto; height: auto; min-height: 100dvh }
+  .stage { position: sticky; top: 0; height: 100dvh }
+  .heading { gap: 0.15rem; padding-block: 0.5rem }
+  .heading h2 { font-size: 1.3rem }
+  .story { font-size: 0.8rem }
+  .tools { position: sticky; bottom: 0; padding-block: 0.4rem; background: var(--paper) }
+}
+
 /* On a narrow screen, the log runs on below the sea. */
 @media (max-width: 50rem) and (orientation: portrait), (max-width: 36rem) {
   .game {
