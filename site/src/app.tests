@@ -110,6 +110,45 @@ test "two tabs play their own voyages, and keep each other's stars" {
   expect (stars_on_chart(first, 1), stars_on_chart(first, 3)) == (3, 3)
 }
 
+test "a voyage is still there after a look at another level" {
+  tab = open_game()
+  click_anywhere(tab)
+  choose_level(tab, "2. The Needle")
+  choose_level(tab, "1. First Bite")
+  expect casts_left(tab) == "5 casts left"
+}
+
+test "a cast in one tab doesn't erase the voyage in another" {
+  set_time_limit(2m)
+  first = open_game()
+  second = open_game()
+  choose_level(first, "10. Somewhere to Sit")
+  cast_at(first, levels[9], levels[9].solution[..3])
+  click_anywhere(second)
+  first.reload()
+  choose_level(first, "10. Somewhere to Sit")
+  expect casts_left(first) == "13 casts left"
+}
+
+test "starting over with nothing cast doesn't erase what another tab has cast" {
+  first = open_game()
+  second = open_game()
+  click_anywhere(first)
+  second.press("r")
+  first.reload()
+  expect casts_left(first) == "5 casts left"
+}
+
+test "choosing the level again when it's out of casts can be undone" {
+  set_time_limit(2m)
+  tab = open_game()
+  cast_at(tab, levels[0], [0, 1, 2, 3, 4, 5])
+  choose_level(tab, "1. First Bite")
+  expect casts_left(tab) == "6 casts left"
+  tab.press("z")
+  expect casts_left(tab) == "0 casts left"
+}
+
 test "a save that the first release wrote still opens where it left off" {
   tab = open_game()
   save = `{"waters":{"charted":2},"casts":[73,41,41],"best":[[1,4]]}`
