@@ -1,7 +1,6 @@
 // Undo, redo and saving, against a model that's only lists of casts.
-import json
 import test_tabs { BrowserTab }
-import ./player { casts_left, choose_level, click, open_game, point_at }
+import ./player { casts_left, choose_level, click, open_game, point_at, saved }
 import ./rules/campaign { levels }
 import ./rules/logbook { LevelNumber }
 import ./rules/samples { at }
@@ -13,6 +12,8 @@ type Move = cast | undo | redo | start_over | reload | change_level
 data Model {
   number: LevelNumber = 1,
   casts: List<Tile> = [],
+  // The casts on whichever of the first two levels isn't being played.
+  other_casts: List<Tile> = [],
   past: List<List<Tile>> = [],
   future: List<List<Tile>> = [],
 }
@@ -20,6 +21,12 @@ data Model {
 fn Model.change_to(edit self, take casts: List<Tile>) {
   if casts == @casts { return }
   @past.push(replace(edit @casts, casts))
+  @future.clear()
+}
+
+// A voyage that's opened can be undone a cast at a time.
+fn Model.reopen(edit self) {
+  @past = List.filled_by(@casts.size, count => @casts[..count])
   @future.clear()
 }
 
@@ -46,11 +53,11 @@ fn Model.make(edit self, move: Move, tab: BrowserTab) {
     }
     :reload => {
       tab.reload()
-      @past = List.filled_by(@casts.size, count => @casts[..count])
-      @future.clear()
+      @reopen()
     }
     :change_level => {
-      self = Model { number: 3 - @number }
+      self = Model { number: 3 - @number, casts: @other_casts, other_casts: @casts }
+      @reopen()
       choose_level(tab, "{@number}. {levels[@number - 1].title}")
     }
   }
@@ -62,11 +69,12 @@ test "after any two moves, the page and its save have the casts that the model h
   tab = open_game()
   var model = Model {}
   for second in Move.all {
-    // The first four moves leave a cast to undo and one to redo.
-    for move in [Move.change_level, :cast, :cast, :undo, first, second] {
+    // The first five moves leave a cast to undo and one to redo.
+    for move in [Move.change_level, :start_over, :cast, :cast, :undo, first, second] {
       model.make(move, tab)
-      kept = json.decode<Logbook>(tab.stored(:local, "logbook") else panic("Nothing is saved."))
+      kept = saved(tab)
       expect (kept.waters, kept.casts) == (:charted(model.number), model.casts)
+      expect kept.casts_to_resume(:charted(3 - model.number)) == model.other_casts
       expect casts_left(tab)
         == "{levels[model.number - 1].cast_limit - model.casts.size} casts left"
       expect (tab.is_enabled("Undo"), tab.is_enabled("Redo"))

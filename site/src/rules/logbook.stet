@@ -35,6 +35,11 @@ pub data Logbook {
 
 Logbook is Json
 
+// The casts that a level picks up from, when the player comes back to it.
+pub fn Logbook.casts_to_resume(self, waters: Waters) -> List<Tile> {
+  if waters == @waters { @casts } else { [] }
+}
+
 pub fn Logbook.record(edit self, waters: Waters, casts: [Tile], is_won: Bool) {
   // A result is never lost, or replaced by a worse one.
   claim every number, before in old @best { @best.get(number) is some(after) and after <= before }
@@ -51,6 +56,12 @@ pub fn Logbook.record(edit self, waters: Waters, casts: [Tile], is_won: Bool) {
   }
 
   claim @waters == waters and @casts == casts
+
+  // A voyage is kept until it's won, whatever is played on other levels.
+  claim if is_won { @casts_to_resume(waters).is_empty() } else { @casts_to_resume(waters) == casts }
+  claim every other: Waters {
+    other == waters or @casts_to_resume(other) == (old self).casts_to_resume(other)
+  }
 
   @waters = waters
   @casts = casts
