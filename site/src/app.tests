@@ -159,6 +159,31 @@ test "a save that the first release wrote still opens where it left off" {
   expect stars_on_chart(tab, 1) == 2
 }
 
+test "an unfinished sea from the first release's save is on the chart until it's won" {
+  set_time_limit(2m)
+  tab = open_game()
+  level = uncharted_level(7)
+  save = `{"waters":{"uncharted":7},"casts":[CAST],"best":[]}`
+  tab.store(:local, "logbook", save.replace("CAST", "{level.solution[0]}"))
+  tab.reload()
+  choose_level(tab, "1. First Bite")
+  tab.reload()
+  choose_level(tab, "Uncharted Sea 7")
+  expect (title(tab), casts_left(tab)) == ("Uncharted Sea 7", "8 casts left")
+  tab.click("Undo")
+  cast_at(tab, level, level.solution)
+  tab.click("Sail on")
+  tab.click("Levels")
+  expect tab.texts(css(".level-title"))[10..] == ["Uncharted waters"]
+}
+
+test "a level picks up from casts that this tab hasn't yet heard of" {
+  tab = open_game()
+  tab.store(:local, "logbook", `{"waters":{"charted":2},"casts":[73,41]}`, is_heard: false)
+  choose_level(tab, "2. The Needle")
+  expect casts_left(tab) == "6 casts left"
+}
+
 test "a damaged save starts a new game" {
   tab = open_game()
   tab.store(:local, "logbook", each("\{", `{"casts": [500]}`, `{"waters": {"charted": 11}}`))

@@ -11,7 +11,7 @@ import ./sound
 live saved = storage.slot("logbook", Logbook {})
 pub live logbook = @saved.value
 
-// Each tab plays its own voyage, and only reads the saved one as it opens.
+// Each tab plays its own voyage, and only reads a saved one as it opens or changes level.
 pub var waters = @logbook.waters
 pub var voyage = Voyage.replay(@waters.level(), @logbook.casts)
 var history = history_of(@voyage)
@@ -52,12 +52,19 @@ fn history_of(reached: Voyage) -> undo.History<Voyage> {
   steps
 }
 
-// Choosing the level that's being played leaves it as it is, unless it's over.
+// A level picks up where it was left. Choosing the one that's being played leaves it as it is,
+// unless it's over.
 pub fn sail_to(chosen: Waters) {
-  if chosen == @waters and @stage == :fishing { return }
+  if chosen == @waters {
+    if @stage != :fishing { start_over() }
+    return
+  }
+
+  // A tab that has been asleep may not have heard what another has cast there.
+  @saved.read_again()
   @waters = chosen
-  @voyage = Voyage(chosen.level())
-  @history.clear()
+  @voyage = Voyage.replay(chosen.level(), @logbook.casts_to_resume(chosen))
+  @history = history_of(@voyage)
   @aim = none
   @wants_hint = false
   save()
@@ -89,6 +96,7 @@ pub fn redo_cast() {
 }
 
 pub fn start_over() {
+  if @voyage.casts.is_empty() { return }
   fresh = Voyage(@voyage.level)
   @history.change(edit @voyage, it => it = copy fresh)
   save()

@@ -31,6 +31,16 @@ pub view SeaChart(on.close) {
           <Stars count={play.logbook.stars(i + 1)}/>
         </button>
       }
+      for sea in play.logbook.unfinished_seas() {
+        <button
+          class="plain"
+          aria-current={play.waters == :uncharted(sea)}
+          on.click={choose(:uncharted(sea))}
+        >
+          <span class="level-title">"Uncharted Sea {sea}"</span>
+          <span class="state">"Unfinished"</span>
+        </button>
+      }
       <button class="plain uncharted" on.click={choose(:uncharted(1 + Random.below(sea_count)))}>
         <span class="level-title">"Uncharted waters"</span>
         <span>"One of {sea_count} more seas, at random"</span>

@@ -1,8 +1,8 @@
-// What's remembered between visits: the player's best results, and the voyage that's under way.
+// What's remembered between visits: the player's best results, and the voyages that are under way.
 import json { Json }
 import ./campaign { levels }
 import ./hex { Tile }
-import ./uncharted { SeaNumber, uncharted_level }
+import ./uncharted { SeaNumber, sea_count, uncharted_level }
 import ./voyage { Level, Voyage }
 
 pub type LevelNumber = Int where 1 <= it <= 10
@@ -27,8 +27,12 @@ pub fn Waters.next(self) -> Waters {
 
 // Only casts are saved, and not heights, so a saved game can't hold a seabed that breaks the rules.
 pub data Logbook {
+  // The voyage that was played last, which is where the page opens.
   waters: Waters = :charted(1),
   casts: List<Tile> = [],
+  is_won: Bool = false,
+  // The casts of the voyages that were left unfinished on other levels.
+  set_aside: Map<Waters, List<Tile>> = Map(),
   // The fewest casts that each level has been won in, by its number.
   best: Map<Int, Int> = Map(),
 }
@@ -37,7 +41,13 @@ Logbook is Json
 
 // The casts that a level picks up from, when the player comes back to it.
 pub fn Logbook.casts_to_resume(self, waters: Waters) -> List<Tile> {
-  if waters == @waters { @casts } else { [] }
+  if waters != @waters { return @set_aside.get(waters) else [] }
+  if @is_won { [] } else { @casts }
+}
+
+pub fn Logbook.unfinished_seas(self) -> List<SeaNumber> {
+  seas = List.filled_by(sea_count, index => SeaNumber(index + 1))
+  seas.filter(sea => not @casts_to_resume(:uncharted(sea)).is_empty())
 }
 
 pub fn Logbook.record(edit self, waters: Waters, casts: [Tile], is_won: Bool) {
@@ -63,8 +73,17 @@ pub fn Logbook.record(edit self, waters: Waters, casts: [Tile], is_won: Bool) {
     other == waters or @casts_to_resume(other) == (old self).casts_to_resume(other)
   }
 
+  last_played = @casts_to_resume(@waters)
+  if last_played.is_empty() {
+    _ = @set_aside.swap_remove(@waters)
+  } else {
+    @set_aside[@waters] = last_played
+  }
+
+  _ = @set_aside.swap_remove(waters)
   @waters = waters
   @casts = casts
+  @is_won = is_won
   if is_won and waters is :charted(number) {
     @best[number] = min(casts.size, @best.get(number) else casts.size)
   }
