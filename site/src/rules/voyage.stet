@@ -41,6 +41,18 @@ pub type Voyage {
 }
   claim @casts.size <= @level.cast_limit
   claim @homes == @level.boats.map(boat => boat.home(@coast))
+  // A save holds only the casts, so they have to account for the ground.
+  claim is_hauled_by(@level.seabed, @casts, @coast.seabed)
+
+// Whether hauling these tiles in order turns one seabed into the other.
+spec fn is_hauled_by(start: Seabed, casts: [Tile], end: Seabed) -> Bool {
+  decreases casts.size
+
+  last = casts.last() else return end == start
+  any before: Seabed {
+    is_hauled_by(start, casts[..casts.size - 1], before) and is_haul(before, last, end)
+  }
+}
 
 pub fn Voyage.new(level: Level) -> Voyage {
   claim result.casts.is_empty() and result.coast.seabed == level.seabed
