@@ -88,11 +88,30 @@ fn landings(coast: Coast, sailing: Steps) -> List<Landing> {
 
 // The landing that comes closest to suiting the boat, to show the player what's still missing.
 pub fn Boat.prospect(self, coast: Coast) -> Landing? {
-  sailing = sailing_from(coast.seabed, @anchorage)
-  landings(coast, sailing).min_by(landing => {
-    unmet = @needs.filter(need => not need.is_met(coast, landing))
-    (unmet.size, unmet.sum(need => shortfall(need, coast, landing)), sailing[landing.berth] else 0)
+  spec sailing = sailing_from(coast.seabed, @anchorage)
+  claim if result is some(best) { is_landing(coast, sailing, best.shore, best.berth) }
+  claim every shore: Tile, berth: Tile {
+    if is_landing(coast, sailing, shore, berth) {
+      result is some(best) and @unticked(coast, best) <= @unticked(coast, Landing { shore, berth })
+    }
+  }
+
+  steps = sailing_from(coast.seabed, @anchorage)
+  landings(coast, steps).min_by(landing => {
+    (@unticked(coast, landing), @total_shortfall(coast, landing), steps[landing.berth] else 0)
   })
+}
+
+fn Boat.unticked(self, coast: Coast, landing: Landing) -> Int {
+  claim result == @needs.size - @needs.count(need => need.is_met(coast, landing))
+
+  @needs.count(need => not need.is_met(coast, landing))
+}
+
+fn Boat.total_shortfall(self, coast: Coast, landing: Landing) -> Int {
+  @needs
+    .filter(need => not need.is_met(coast, landing))
+    .sum(need => shortfall(need, coast, landing))
 }
 
 fn shortfall(need: Need, coast: Coast, landing: Landing) -> Int {

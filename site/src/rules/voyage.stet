@@ -85,6 +85,16 @@ pub fn Voyage.casts_left(self) -> Int { @level.cast_limit - @casts.size }
 pub fn Voyage.waiting(self) -> Int { @homes.count(home => home is none) }
 
 pub fn Voyage.prospects(self) -> List<Landing?> {
+  claim result.size == @level.boats.size
+  claim every crew in 0..result.size {
+    // A house is drawn on its crew's prospect, so that has to be the home once there is one.
+    if @homes[crew] is some(home) {
+      result[crew] == home
+    } else {
+      result[crew] == @level.boats[crew].prospect(@coast)
+    }
+  }
+
   List.filled_by(@homes.size, i => if @homes[i] is none {
     @level.boats[i].prospect(@coast)
   } else {
