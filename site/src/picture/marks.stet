@@ -13,6 +13,7 @@ const warning = rgb(0xff6b57)
 // A tile that would rise gets an arrow, which is gold if it would come out of the water.
 pub fn draw_pull(pen: Pen, forecast: Forecast, tile: Tile, at: Point) {
   claim (stroke called) == forecast.rising.has(tile)
+  claim (fill called) == (forecast.rising.has(tile) and forecast.surfacing.has(tile))
 
   if not forecast.rising.has(tile) { return }
   is_surfacing = forecast.surfacing.has(tile)

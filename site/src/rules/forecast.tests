@@ -16,7 +16,18 @@ test "a tile is described by its ground, its height and its water" {
 
 test signed {
   -3 => "−3"
+  -2 => "−2"
   -1 => "−1"
   0  => "0"
+  1  => "1"
+  2  => "2"
+  3  => "3"
+  4  => "4"
+  5  => "5"
   6  => "6"
+}
+
+test explain {
+  Snag.too_high          => "The rod can't lift it any higher."
+  Snag.rim_would_surface => "That would beach the outer ring, where the boats wait."
 }

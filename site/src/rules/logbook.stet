@@ -90,6 +90,12 @@ pub fn Logbook.record(edit self, waters: Waters, casts: [Tile], is_won: Bool) {
 }
 
 pub fn Logbook.stars(self, number: LevelNumber) -> Int {
+  claim if @best.get(number) is some(best) {
+    result == levels[number - 1].stars_for(best)
+  } else {
+    result == 0
+  }
+
   casts = @best.get(number) else return 0
   levels[number - 1].stars_for(casts)
 }

@@ -87,6 +87,8 @@ pub fn Seabed.pull(self, hooked: Tile) -> Steps {
 
 // What would stop a haul here, if anything would.
 pub fn Seabed.snag(self, hooked: Tile) -> Snag? {
+  claim (result == :too_high) == (@heights[hooked] == 6)
+
   if @heights[hooked] == highest { return :too_high }
   pulled = @pull(hooked)
   if all_tiles.any(tile => pulled[tile] is not none and is_rim(tile) and @heights[tile] == 0) {
