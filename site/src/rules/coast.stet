@@ -107,7 +107,7 @@ fn measure(seabed: Seabed, places: [Place; tile_count], members: [Tile]) -> Isla
 
   Island {
     size: members.size,
-    peak: members.map(tile => seabed.heights[tile]).max() else 0,
+    peak: members.map(tile => seabed.heights[tile]).max() else panic("An island has no tiles."),
     forests: members.count(tile => seabed.grounds[tile].feature == :forest),
     wrecks: members.count(tile => seabed.grounds[tile].feature == :wreck),
     has_lagoon: members.any(tile => neighbors(tile).any(other => places[other] == :lagoon)),

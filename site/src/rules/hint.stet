@@ -8,18 +8,19 @@ pub data Hint { undos: Int, tile: Tile }
 // Keeps as many of the player's casts as the solution can still be finished from. A cleverer player
 // may be able to win from where the hint says to go back.
 pub fn hint_for(voyage: Voyage) -> Hint? {
-  claim if result is some(hint) { voyage.stage() != :won and leads_to_win(voyage, hint) }
+  claim (result is none) == (voyage.stage() == :won)
+  claim if result is some(hint) { leads_to_win(voyage, hint) }
 
   if voyage.stage() == :won { return none }
   for undos in 0..=voyage.casts.size {
     kept = voyage.casts[..voyage.casts.size - undos]
     rest = still_to_cast(voyage.level, kept)
     if Voyage.replay(voyage.level, kept + rest).stage() == :won {
-      return Hint { undos, tile: try rest.first() }
+      return Hint { undos, tile: rest.first() else panic("The voyage went on after it was won.") }
     }
   }
 
-  none
+  panic("The level's solution doesn't win it.")
 }
 
 spec fn leads_to_win(voyage: Voyage, hint: Hint) -> Bool {
