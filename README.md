@@ -15,6 +15,17 @@ progress is kept in the browser.
 
 It's written in Stet, whose pages are experimental. It has only been tried in Chromium.
 
+## Questions for the owner
+
+- **Should par be lowered on the uncharted seas?** It's the length of the solution that a sea was
+  made from, and at least 124 of the 500 can be won in fewer casts, by up to four. Sea 151 has par 8,
+  and four casts at tile 52 win it. Lowering par would change stars and limits on released levels.
+- **Should Hint search for a win?** It follows the level's own solution, so it can turn a player away
+  from a better one. On sea 42, after five casts at tile 51, it says to take back all five, though one
+  at tile 40 wins.
+- **Should two tabs on the same level each keep their casts?** A level has one saved voyage, so the
+  tab that moved last wins. Keeping both would mean asking which one to open.
+
 ## The rules
 
 - Heights are whole steps from −3 to 6, and ground is dry from 1 up.
@@ -36,9 +47,13 @@ The brief left these open, so they're this game's choices:
   three or more sides, and a boat that needs one ties up in it.
 - Homes follow the coast as it stands. A boat moves if a nearer shore comes up, and puts to sea again
   if its own is spoiled.
-- Par is the shortest known solution, and may be beatable, above all in a generated level. Par earns
-  three stars, up to two casts more earn two, and any other win earns one. Stars are kept for the ten
-  charted levels only.
+- Par is the length of a level's own solution, and may be beatable. Par earns three stars, up to two
+  casts more earn two, and any other win earns one. Stars are kept for the ten charted levels only.
+- Each level's voyage is kept until it's won, and picks up where it was left. Unfinished uncharted
+  seas are listed under Levels. The page opens on the level that was played last, in any tab. Redo,
+  and the Undo of a Start over, last only until a reload or a change of level.
+- The hook stays on its tile while land moves under a pointer that's resting. A second tap that lands
+  on another tile only aims, however near it is.
 - A saved game is a level's number and its casts, so a level must never change once it's released.
 
 ## What's proved
@@ -49,7 +64,8 @@ These hold for every seabed and every cast, in any call that returns.
   under water, and is all one open sea.
 - A haul raises the hooked tile by exactly one step. Nothing sinks or rises by more than a step, and
   there's no lawful outcome that leaves any tile lower.
-- A haul is refused only when it can't be made within those rules, and then nothing changes.
+- A haul is refused only when it can't be made within those rules, and then nothing changes. It's
+  put down to height exactly when the hooked tile is at 6.
 - A forecast names just the tiles that the haul would raise, and just those that would surface.
 - The survey finds every harbor and lagoon, and takes nothing else for one. Each island's size, peak,
   forests, wrecks and lagoon are its own, from whichever of its tiles it's measured.
@@ -57,14 +73,19 @@ These hold for every seabed and every cast, in any call that returns.
 - After every cast, each boat's home is a shore that it can reach and that meets all its needs. No
   such shore is nearer, and ties are broken as above. A boat waits only if there's none. The search
   that counts the tiles to sail always ends, keeps to the water, and finds the shortest ways.
+- A waiting boat's card is measured against a shore that it can reach, if there is one, and no other
+  would tick more of its needs. A settled boat's is measured against its home.
 - A level is won exactly when every boat is settled, and is out of casts exactly when one is still
   waiting at the limit. A win's stars follow from par as above.
-- A voyage never has more casts than its limit, and each cast that's made is counted once. Replaying
-  a save makes its casts in order, and stops early only at one that has to be refused.
-- Recording a result keeps the level and its casts. A win on a charted level becomes that level's
-  best unless there's a better one, and no other best changes.
-- The code that marks a tile draws on it exactly if the forecast has it rising. The code that shows
-  heights writes one number for each tile, and that's its true height.
+- A voyage never has more casts than its limit, and each cast that's made is counted once. Its ground
+  is always what those casts haul up, in order, from the level's seabed. Replaying a save makes its
+  casts in order, and stops early only at one that has to be refused.
+- Recording a result keeps the level and its casts, and changes no other level's unfinished voyage. A
+  win on a charted level becomes that level's best unless there's a better one, and no other best
+  changes. A level's stars are those of its best.
+- The code that marks a tile draws a line on it exactly if the forecast has it rising, and fills it
+  exactly if it's surfacing too. The code that shows heights writes one number for each tile, and
+  that's its true height.
 
 Where the proofs stop:
 
@@ -73,7 +94,7 @@ Where the proofs stop:
 - They don't cover the page's handlers, so that it makes, shows and saves the right voyage is only
   tested. So are where a mark lands on the canvas, how it looks, and how a height is spelled.
 - A hint is checked on every call: it's given only if the solution, finished from there, is seen to
-  win. That there's always a hint to give is only tested.
+  win. If there were none to give, the code would panic, and that it never does is only tested.
 
 ## What's only tested
 
@@ -81,16 +102,18 @@ Where the proofs stop:
   followed after random casts, on charted and uncharted seas.
 - That every level still has the seabed, anchorages, needs, par and limit that it was released with,
   by the fingerprints in site/src/rules/released_levels.txt, and that an old save still opens.
-- Reading a chart, the words and counts on the cards, and which shore a waiting boat's card is
-  measured against, by examples that were worked by hand.
+- Reading a chart, the words and counts on the cards, and which of several shores with as many ticks
+  a waiting boat's card is measured against, by examples that were worked by hand.
 - The page, in Chromium: the mouse, touch and keys, two tabs, the cards and the forecast. All ten
   charted levels are played through. Undo, redo, starting over, changing level, reloading and what's
   saved are compared with a model, for every pair of moves.
+- Which tile a click or a tap hauls, near an edge and after a key, and that a winning tap presses
+  nothing else. That every card can be scrolled into view, on ten shapes of screen.
 - The canvas is read back at chosen points. Those include every tile's arrow for one cast, and the
   shapes of the numbers 0, 1 and 2.
 
 Hauls, islands and lagoons are also tested against slow models, in case a claim is wrong. Nothing
-checks how the sounds sound, or that par is the shortest solution.
+checks how the sounds sound, that par is the shortest solution, or a stylus.
 
 ## The code
 
