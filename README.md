@@ -15,17 +15,6 @@ progress is kept in the browser.
 
 It's written in Stet, whose pages are experimental. It has only been tried in Chromium.
 
-## Questions for the owner
-
-- **Should par be lowered on the uncharted seas?** It's the length of the solution that a sea was
-  made from, and at least 124 of the 500 can be won in fewer casts, by up to four. Sea 151 has par 8,
-  and four casts at tile 52 win it. Lowering par would change stars and limits on released levels.
-- **Should Hint search for a win?** It follows the level's own solution, so it can turn a player away
-  from a better one. On sea 42, after five casts at tile 51, it says to take back all five, though one
-  at tile 40 wins.
-- **Should two tabs on the same level each keep their casts?** A level has one saved voyage, so the
-  tab that moved last wins. Keeping both would mean asking which one to open.
-
 ## The rules
 
 - Heights are whole steps from −3 to 6, and ground is dry from 1 up.
@@ -47,11 +36,14 @@ The brief left these open, so they're this game's choices:
   three or more sides, and a boat that needs one ties up in it.
 - Homes follow the coast as it stands. A boat moves if a nearer shore comes up, and puts to sea again
   if its own is spoiled.
-- Par is the length of a level's own solution, and may be beatable. Par earns three stars, up to two
-  casts more earn two, and any other win earns one. Stars are kept for the ten charted levels only.
+- Par is the length of a level's own solution, and stays as released on every level. It's a mark that
+  can be beaten. Par or fewer earns three stars, up to two casts more earn two, and any other win
+  earns one. Stars are kept for the ten charted levels only.
 - Each level's voyage is kept until it's won, and picks up where it was left. Unfinished uncharted
   seas are listed under Levels. The page opens on the level that was played last, in any tab. Redo,
   and the Undo of a Start over, last only until a reload or a change of level.
+- Two tabs on the same level share one saved voyage, and the last to move wins.
+- A stylus acts as a mouse does.
 - The hook stays on its tile while land moves under a pointer that's resting. A second tap that lands
   on another tile only aims, however near it is.
 - A saved game is a level's number and its casts, so a level must never change once it's released.
