@@ -11,6 +11,11 @@ pub fn hint_for(voyage: Voyage) -> Hint? {
   claim (result is none) == (voyage.stage() == :won)
   claim if result is some(hint) { leads_to_win(voyage, hint) }
 
+  // Nobody is told to take back a cast when one or two more would win.
+  claim every tile: Tile {
+    if wins_in_one(voyage, tile) or wins_in_two(voyage, tile) { result?.undos == 0 }
+  }
+
   if voyage.stage() == :won { return none }
   for undos in 0..=voyage.casts.size {
     kept = voyage.casts[..voyage.casts.size - undos]
@@ -21,6 +26,14 @@ pub fn hint_for(voyage: Voyage) -> Hint? {
   }
 
   panic("The level's solution doesn't win it.")
+}
+
+spec fn wins_in_one(voyage: Voyage, tile: Tile) -> Bool {
+  voyage.after(tile) is some(next) and next.stage() == :won
+}
+
+spec fn wins_in_two(voyage: Voyage, first: Tile) -> Bool {
+  voyage.after(first) is some(next) and any second: Tile { wins_in_one(next, second) }
 }
 
 spec fn leads_to_win(voyage: Voyage, hint: Hint) -> Bool {

@@ -1,5 +1,5 @@
 import ./campaign { levels }
-import ./hex { middle }
+import ./hex { all_tiles, middle }
 import ./uncharted { SeaNumber, sea_count, uncharted_level }
 
 test "a hint keeps casts that do no harm, and says how many others to take back" {
@@ -66,4 +66,59 @@ test "following the hints wins an uncharted sea, whatever was cast before" (
   var voyage = Voyage.replay(uncharted_level(sea), casts)
   _ = follow_hints(edit voyage)
   expect voyage.stage() == :won
+}
+
+// The four rules as README.md gives them, with every cast tried for real.
+fn plain_hint(voyage: Voyage) -> Hint? {
+  if voyage.stage() == :won { return none }
+  for undos in 0..=voyage.casts.size {
+    kept = Voyage.replay(voyage.level, voyage.casts[..voyage.casts.size - undos])
+    for tile in all_tiles {
+      if is_won_by(kept, [tile]) { return Hint { undos, tile } }
+    }
+
+    var rest = List<Tile>()
+    for i, tile in kept.level.solution {
+      earlier = kept.level.solution[..i].count(other => other == tile)
+      if earlier >= kept.casts.count(other => other == tile) { rest.push(tile) }
+    }
+
+    if is_won_by(kept, rest) { return Hint { undos, tile: rest[0] } }
+    if undos > 0 { continue }
+    for tile in all_tiles {
+      var next = copy kept
+      next.cast(tile) catch _ { continue }
+      if all_tiles.any(second => is_won_by(next, [second])) { return Hint { undos, tile } }
+    }
+  }
+
+  none
+}
+
+fn is_won_by(voyage: Voyage, casts: [Tile]) -> Bool {
+  var tried = copy voyage
+  for tile in casts {
+    tried.cast(tile) catch _ { return false }
+    if tried.stage() == :won { return true }
+  }
+
+  false
+}
+
+test "a hint is the one that trying every cast gives" (
+  number: u8,
+  followed: u8,
+  strays: List<(Bool, Tile)>,
+) {
+  set_time_limit(10m)
+  level = levels.get(number % 16) else uncharted_level(SeaNumber(number))
+  var voyage = Voyage.replay(level, level.solution[..followed % level.par()])
+
+  // Most tiles are too deep to matter, so half of the stray casts are at shallow or dry ones.
+  for (is_shallow, drawn) in strays {
+    tiles = all_tiles.filter(tile => not is_shallow or voyage.coast.seabed.heights[tile] >= 0)
+    voyage.cast(tiles[drawn % tiles.size]) catch _ { continue }
+  }
+
+  expect hint_for(voyage) == plain_hint(voyage)
 }

@@ -136,3 +136,17 @@ pub fn Voyage.cast(edit self, tile: Tile) {
   @coast = coast
   @casts.push(tile)
 }
+
+// The voyage as one more cast would leave it, or none if that cast would be refused.
+pub fn Voyage.after(self, tile: Tile) -> Voyage? {
+  claim (result is none) == (@stage() != :fishing or @coast.seabed.snag(tile) is not none)
+  claim if result is some(next) {
+    next.level == @level
+      and next.casts == @casts + [tile]
+      and is_haul(@coast.seabed, tile, next.coast.seabed)
+  }
+
+  var next = self
+  next.cast(tile) catch _ { return none }
+  next
+}
