@@ -48,6 +48,20 @@ The brief left these open, so they're this game's choices:
   on another tile only aims, however near it is.
 - A saved game is a level's number and its casts, so a level must never change once it's released.
 
+Hint gives the first of these that applies. A win counts only if it fits in the casts that are left,
+and none of its casts is refused.
+
+1. One cast wins: it rings that tile.
+2. The level's own solution can be finished from here: it rings its next tile.
+3. Two casts win: it rings the first of them.
+4. Otherwise, it says to take back the fewest casts after which 1 or 2 applies.
+
+Where several tiles would do in 1 or 3, it rings the most northern, and then the most western. Tiles
+are numbered in that order, from 0 to 126. A hint stays up through undos and is worked out again after
+each, so it may ring a tile sooner than it said. It has to appear within a second, so **apart from the
+level's own solution, Hint looks only two casts ahead.** It may say to take casts back where three or
+more would win.
+
 ## What's proved
 
 These hold for every seabed and every cast, in any call that returns.
@@ -72,6 +86,9 @@ These hold for every seabed and every cast, in any call that returns.
 - A voyage never has more casts than its limit, and each cast that's made is counted once. Its ground
   is always what those casts haul up, in order, from the level's seabed. Replaying a save makes its
   casts in order, and stops early only at one that has to be refused.
+- A hint is the first of the four above that applies, with ties broken as stated. So it never says to
+  take back a cast when one or two more would win within the limit. Working out which of the
+  solution's casts are still to be made is only tested.
 - Recording a result keeps the level and its casts, and changes no other level's unfinished voyage. A
   win on a charted level becomes that level's best unless there's a better one, and no other best
   changes. A level's stars are those of its best.
@@ -85,13 +102,15 @@ Where the proofs stop:
   ring. Those are tested for all 127 tiles.
 - They don't cover the page's handlers, so that it makes, shows and saves the right voyage is only
   tested. So are where a mark lands on the canvas, how it looks, and how a height is spelled.
-- A hint is checked on every call: it's given only if the solution, finished from there, is seen to
-  win. If there were none to give, the code would panic, and that it never does is only tested.
+- A hint from the level's solution is checked on every call: it's given only if the solution,
+  finished from there, is seen to win. If there were no hint to give, the code would panic, and that
+  it never does is only tested.
 
 ## What's only tested
 
-- That all 510 levels can be won in par, and that the hints alone win each in par. Hints are also
-  followed after random casts, on charted and uncharted seas.
+- That all 510 levels can be won in par, and that the hints alone win each in par or fewer. After
+  random casts, on charted and uncharted seas, hints are followed to a win, and are compared with a
+  model that tries every cast.
 - That every level still has the seabed, anchorages, needs, par and limit that it was released with,
   by the fingerprints in site/src/rules/released_levels.txt, and that an old save still opens.
 - Reading a chart, the words and counts on the cards, and which of several shores with as many ticks

@@ -233,3 +233,44 @@ test "a hint rings a tile, once the casts that it objects to are undone" {
   click(tab)
   expect tab.count(css(".hint")) == 0
 }
+
+test "hints finish a player's own way to win, in par" {
+  tab = open_game()
+  tab.set_reduced_motion(true)
+  resume(tab, Logbook { waters: :charted(9), casts: [73, 73, 73, 60] })
+  for tile in [26, 27] {
+    expect not is_ringed(tab, tile)
+    tab.click("Hint")
+    expect is_ringed(tab, tile)
+    point_at(tab, hex_of(tile).q, hex_of(tile).r, height_of(tab, tile))
+    click(tab)
+  }
+
+  expect tab.is_visible("You took 6 casts, and par is 6.")
+  expect tab.count(css(".banner .earned")) == 3
+}
+
+test "a hint stays up through an Undo, and then rings a cast that wins" {
+  tab = open_game()
+  tab.set_reduced_motion(true)
+  casts: List<Tile> = [73, 73, 73, 60, 26, 126, 125, 124, 123, 122, 121]
+  resume(tab, Logbook { waters: :charted(9), casts })
+  tab.click("Hint")
+  expect readout(tab) == "Ummock would take back 1 cast first." and not is_ringed(tab, 27)
+  tab.click("Undo")
+  expect readout(tab) == "Ummock has his eye on the ringed tile." and is_ringed(tab, 27)
+}
+
+fn height_of(tab: BrowserTab, tile: Tile) -> Int {
+  logbook = saved(tab)
+  Voyage.replay(logbook.waters.level(), logbook.casts).coast.seabed.heights[tile]
+}
+
+fn is_ringed(tab: BrowserTab, tile: Tile) -> Bool {
+  wait(200ms)
+  tile_width = spot(tab, 1, 0, 0).distance(spot(tab, 0, 0, 0))
+  ring =
+    spot(tab, hex_of(tile).q, hex_of(tile).r, height_of(tab, tile)).plus(tile_width * 0.36, 0.0)
+  color = tab.color_at(sea, ring.x, ring.y)
+  (color.r, color.g, color.b) == (0xff, 0xd2, 0x3f)
+}

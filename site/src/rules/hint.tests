@@ -49,13 +49,14 @@ fn follow_hints(edit voyage: Voyage) -> Int {
   followed
 }
 
-test "the hints alone win every level in par" {
+test "the hints alone win every level in par or fewer" {
   set_time_limit(5m)
   number = each(0..levels.size + sea_count)
   level = levels.get(number) else uncharted_level(SeaNumber(number - levels.size + 1))
   var voyage = Voyage(level)
-  expect follow_hints(edit voyage) == level.par()
-  expect (voyage.stage(), voyage.casts.size) == (:won, level.par())
+  followed = follow_hints(edit voyage)
+  expect followed <= level.par()
+  expect (voyage.stage(), voyage.casts.size) == (:won, followed)
 }
 
 test "following the hints wins an uncharted sea, whatever was cast before" (

@@ -40,6 +40,7 @@ pub type Voyage {
   pub readonly homes: List<Landing?>,
 }
   claim @casts.size <= @level.cast_limit
+  claim every boat in @level.boats { boat.home(@coast) returns _ }
   claim @homes == @level.boats.map(boat => boat.home(@coast))
   // A save holds only the casts, so they have to account for the ground.
   claim is_hauled_by(@level.seabed, @casts, @coast.seabed)
