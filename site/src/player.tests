@@ -53,6 +53,11 @@ pub fn saved(tab: BrowserTab) -> Logbook {
   json.decode<Logbook>(tab.stored(:local, "logbook") else panic("Nothing is saved."))
 }
 
+pub fn resume(tab: BrowserTab, logbook: Logbook) {
+  tab.store(:local, "logbook", json.encode(logbook))
+  tab.reload()
+}
+
 pub fn casts_left(tab: BrowserTab) -> Text { tab.texts(css(".casts strong")).join("") }
 
 pub fn readout(tab: BrowserTab) -> Text { tab.texts(css(".readout > *")).join(" | ") }

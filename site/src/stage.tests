@@ -1,8 +1,7 @@
-import json
 import test_tabs { BrowserTab, css, open_blank_tab, wait }
 import ./player {
-  cast_at, casts_left, choose_level, click, open_game, open_on_phone, point_at, readout, saved, sea,
-  spot, touch,
+  cast_at, casts_left, choose_level, click, open_game, open_on_phone, point_at, readout, resume,
+  saved, sea, spot, touch,
 }
 import ./rules/campaign { levels }
 import ./rules/hex { Tile, hex_of, middle, neighbors }
@@ -166,11 +165,6 @@ test "a finger aims with one tap and hauls with the next, unless it's interrupte
   tab.finger_down(sea, point.x + 5.0, point.y)
   tab.finger_up()
   expect casts_left(tab) == "5 casts left"
-}
-
-fn resume(tab: BrowserTab, logbook: Logbook) {
-  tab.store(:local, "logbook", json.encode(logbook))
-  tab.reload()
 }
 
 // A browser sends no click for the second half of a double tap, so these taps are further apart.
