@@ -59,3 +59,49 @@ test "on a phone that's held sideways, a win leaves the islands and the giant in
     box => is_in_view(box, width, height)
   )
 }
+
+// All that a voyage on the last level could put in the picture: each tile at the deepest and at the
+// highest that it can be hauled to, and the giant on each hill that's high enough for him.
+fn what_could_be_made(canvas: BoundingBox) -> List<BoundingBox> {
+  var boxes = List<BoundingBox>()
+  for tile in all_tiles {
+    var seabed = copy levels[9].seabed
+    while seabed.snag(tile) is none { seabed.haul(tile) }
+    peak = top(tile, F64(seabed.heights[tile]))
+    boxes.extend([tile_box(canvas, top(tile, -3.0)), tile_box(canvas, peak)])
+    if seabed.heights[tile] >= 5 { boxes.push(giant_box(canvas, peak)) }
+  }
+
+  boxes
+}
+
+test "either banner is in view and clear of the picture and the tools, however the page is scrolled" {
+  set_time_limit(3m)
+  ending = each(
+    Logbook { waters: :charted(10), casts: levels[9].solution },
+    Logbook { waters: :charted(10), casts: all_tiles[..16] },
+    // The first level has the longest story, which pushes the rest down a narrow screen.
+    Logbook { casts: levels[0].solution },
+    Logbook { casts: all_tiles[..6] },
+  )
+  tab = open_on_phone(390, 800)
+  tab.set_reduced_motion(true)
+  resume(tab, ending)
+  screens = [
+    (800, 380), (740, 300), (390, 800), (1280, 800), (577, 300), (900, 480), (900, 481), (801, 900),
+    (768, 1024), (1247, 704), (1248, 703), (1248, 704), (1248, 1400), (1920, 1080),
+  ]
+  for (width, height) in screens {
+    tab.resize(width, height)
+    for scroll in [-2000.0, 150.0, 2000.0] {
+      tab.scroll_by(css(".tools"), 0.0, scroll)
+      shown = tab.bounding_box(banner)
+      hidden = what_could_be_made(tab.bounding_box(sea)).count(box => box.overlaps(shown))
+      expect (width, height, hidden) == (width, height, 0)
+      expect not tab.bounding_boxes(css(".tools button")).any(box => box.overlaps(shown))
+      for box in tab.bounding_boxes(css(".banner :is(.stars, h2, p, button)")) {
+        expect is_in_view(box, width, height)
+      }
+    }
+  }
+}
