@@ -46,6 +46,10 @@ The brief left these open, so they're this game's choices:
 - A stylus acts as a mouse does.
 - The hook stays on its tile while land moves under a pointer that's resting. A second tap that lands
   on another tile only aims, however near it is.
+- The banner at the end of a voyage covers no tile and not the seated giant, and stays in view as the
+  page scrolls. It's in the sky of a large window, above the side panel in a smaller one, and below
+  the tools on a narrow screen. If that's too short to hold them all, the banner lies along its foot,
+  and the page scrolls out from under it.
 - A saved game is a level's number and its casts, so a level must never change once it's released.
 
 Hint gives the first of these that applies. A win counts only if it fits in the casts that are left,
@@ -120,6 +124,7 @@ Where the proofs stop:
   saved are compared with a model, for every pair of moves.
 - Which tile a click or a tap hauls, near an edge and after a key, and that a winning tap presses
   nothing else. That every card can be scrolled into view, on ten shapes of screen.
+- That both banners are in view and clear of the tiles, the giant and the tools, on 14 shapes of screen.
 - The canvas is read back at chosen points. Those include every tile's arrow for one cast, and the
   shapes of the numbers 0, 1 and 2.
 

@@ -14,6 +14,7 @@
 .game {
   display: grid;
   grid-template:
+    "stage outcome" auto
     "stage heading" auto
     "stage log" minmax(0, 1fr)
     "stage tools" auto / minmax(0, 1fr) 22.5rem;
@@ -89,6 +90,7 @@
   pointer-events: none;
 }
 
+.readout:empty { background: none }
 .readout .hint { flex: 100%; font-weight: 700; color: #ffd23f }
 .for-touch { display: none }
 
@@ -164,24 +166,31 @@
 .boat .met svg { color: #21833f }
 .need { flex: 1 }
 
-.outcome { position: absolute; inset: 0.9rem 0.9rem auto auto }
+/* The banner has a row of its own, off the sea, and stays in view as the page scrolls. */
+.outcome { grid-area: outcome; position: sticky; inset-block: 0; z-index: 1 }
 
 .banner {
   display: grid;
-  gap: 0.4rem;
-  justify-items: center;
-  min-width: 19rem;
-  padding: 0.9rem 1.2rem 1rem;
-  border-radius: 0.8rem;
-  background: var(--paper);
-  box-shadow: 0 0.4rem 1.5rem rgb(18 48 63 / 0.3);
-  animation: drop-in 0.5s ease-out;
+  grid-template: "title title stars" "words buttons buttons" / 1fr auto auto;
+  gap: 0.15rem 0.5rem;
+  align-items: center;
+  padding: 0.35rem 1.25rem 0.4rem;
+  border-block: 1px solid var(--rule);
+  background: #fffcf4;
+  font-size: 0.8rem;
+  line-height: 1.25;
+  animation: fade-in 0.5s ease-out;
 }
 
-.banner h2, .leaflet h2 { font: 700 1.45rem var(--font-heading) }
-.banner .row { --gap: 0.5rem; margin-top: 0.3rem }
-.banner .stars { font-size: 1.6rem }
+.banner h2 { grid-area: title; font: 700 1.15rem var(--font-heading) }
+.banner p { grid-area: words }
+.banner .row { grid-area: buttons; --gap: 0.4rem; flex-wrap: nowrap }
+.banner .stars { grid-area: stars; justify-self: end; font-size: 1.15rem }
 
+/* A voyage that's over needs no count of casts, and that could hide the giant's head. */
+.game:has(.banner) .casts { opacity: 0 }
+
+@keyframes fade-in { from { opacity: 0 } }
 @keyframes drop-in { from { opacity: 0; translate: 0 -1rem } }
 
 .stars { display: flex; gap: 0.1em; color: #c9bc9c }
@@ -189,6 +198,7 @@
 .stars .earned svg { color: #c98a0e; fill: #ffc933 }
 
 .leaflet { width: 40rem; max-width: calc(100vw - 1.5rem); background: var(--paper); color: var(--ink) }
+.leaflet h2 { font: 700 1.45rem var(--font-heading) }
 .leaflet header { display: flex; align-items: center; justify-content: space-between }
 
 .help { font-size: 0.9rem }
@@ -214,10 +224,34 @@
 .levels .uncharted { grid-column: 1 / -1; flex-wrap: wrap; border-style: dashed }
 .level-title { font: 700 1.05rem var(--font-heading) }
 
+/* Only a large window has room for the banner in the sky. */
+@media (min-width: 78rem) and (min-height: 44rem) {
+  .outcome { grid-area: stage; place-self: start end; margin: 0.9rem }
+
+  .banner {
+    display: flex;
+    flex-direction: column;
+    gap: 0.4rem;
+    width: 17rem;
+    padding: 0.9rem 0.6rem 1rem;
+    border: none;
+    border-radius: 0.8rem;
+    background: var(--paper);
+    box-shadow: 0 0.4rem 1.5rem rgb(18 48 63 / 0.3);
+    font: inherit;
+    text-align: center;
+    animation-name: drop-in;
+  }
+
+  .banner h2 { font-size: 1.35rem }
+  .banner .row { --gap: 0.5rem; margin-top: 0.3rem }
+  .banner .stars { font-size: 1.6rem }
+}
+
 /* A short screen can't spare room for the heading, so that scrolls with the log, beside the sea. */
 @media (max-height: 30rem) and (width > 36rem) {
   html { scroll-padding-bottom: 8rem }
-  .game { grid-template-rows: auto 1fr auto; height: auto; min-height: 100dvh }
+  .game { grid-template-rows: auto auto 1fr auto; height: auto; min-height: 100dvh }
   .stage { position: sticky; top: 0; height: 100dvh }
   .heading { gap: 0.15rem; padding-block: 0.5rem }
   .heading h2 { font-size: 1.3rem }
@@ -232,6 +266,7 @@
       "heading" auto
       "stage" min(112vw, 70dvh)
       "tools" auto
+      "outcome" auto
       "log" 1fr / minmax(0, 1fr);
     height: auto;
     min-height: 100dvh;
@@ -243,8 +278,6 @@
   .casts { inset: 0.5rem 0.5rem auto auto; padding: 0.3rem 0.55rem 0.45rem }
   .casts strong { font-size: 0.95rem }
   .floats span { width: 0.55rem; height: 0.55rem }
-  .outcome { inset: 0.5rem 0.5rem auto auto }
-  .banner { gap: 0.15rem; min-width: 0; padding: 0.5rem 0.7rem; font-size: 0.8rem }
-  .banner h2, .banner .stars { font-size: 1.1rem }
+  .banner { padding-inline: 0.8rem }
   .tools, .log { padding: 0.5rem 0.8rem }
 }

@@ -20,8 +20,8 @@ view Page() {
       <Stage key={play.waters}/>
       <Casts/>
       <Readout/>
-      <Outcome/>
     </div>
+    <Outcome/>
     <div class="log"><Boats/><Slopes/></div>
     <Tools/>
     if @sheet == :levels { <SeaChart on.close={@sheet = none}/> }

@@ -1,4 +1,4 @@
-// The banner at the end of a voyage. It sits in the sky, so that the islands stay in view.
+// The banner at the end of a voyage. style.css keeps it clear of the islands.
 import icons { Icon }
 import ./play
 

@@ -1,4 +1,4 @@
-import test_tabs { BrowserTab, css, open_blank_tab, wait }
+import test_tabs { BoundingBox, BrowserTab, css, open_blank_tab, wait }
 import ./player {
   cast_at, casts_left, choose_level, click, open_game, open_on_phone, point_at, readout, resume,
   saved, sea, spot, touch,
@@ -175,12 +175,22 @@ fn haul_slowly(tab: BrowserTab, point: Point) {
   }
 }
 
-// On a phone that's held sideways, the banner comes down over the northern rows.
-test "the tap that ends a voyage doesn't also press the Try again that appears under it" {
+test "the tap that ends a voyage doesn't also press Try again" {
   tab = open_on_phone(740, 300)
   resume(tab, Logbook { casts: [126, 125, 124, 123, 122] })
   haul_slowly(tab, spot(tab, 6, -6, -3))
   expect casts_left(tab) == "0 casts left" and tab.is_visible("Out of casts")
+}
+
+// On a screen this small, the banner still comes up over the sea.
+test "the tap that ends a voyage doesn't press a button that appears under it" {
+  tab = open_on_phone(480, 320)
+  resume(tab, Logbook { casts: [126, 125, 124, 123, 122] })
+  (canvas, point) = (tab.bounding_box(sea), spot(tab, 4, 2, -3))
+  haul_slowly(tab, point)
+  expect casts_left(tab) == "0 casts left"
+  finger = BoundingBox { x: canvas.x + point.x, y: canvas.y + point.y, width: 1.0, height: 1.0 }
+  expect tab.bounding_box("Take one back").overlaps(finger)
 }
 
 test "on every charted level, the winning tap makes its cast and does nothing else" {
