@@ -3,6 +3,7 @@ import browser
 import ../rules/forecast { Forecast, signed }
 import ../rules/hex { Tile }
 import ../rules/seabed { deepest }
+import ./labels { Label }
 import ./layout { Point, half_depth, half_width }
 import ./motion { Splash, splash_time }
 import ./paint { Pen, fill, ink, rgb, stroke, trace_hexagon, trace_oval, white, write }
@@ -42,15 +43,18 @@ pub fn draw_hint(pen: Pen, at: Point, time: F64) {
   stroke(pen, gold.css(), 4.0)
 }
 
-pub fn draw_height(pen: Pen, height: Int, at: Point) {
+pub fn draw_height(pen: Pen, height: Int, label: Label) {
   claim before write(_, text, _, _, _) { text == signed(height) }
   claim write.calls.size == 1
 
-  if height == deepest { return write(pen, signed(height), at, 9.0, white.css(0.35)) }
+  if height == deepest {
+    return write(pen, signed(height), label.at, label.size, white.css(0.35))
+  }
+
   (paper, figure) = if height > 0 { (white, ink) } else { (ink, white) }
-  trace_oval(pen, at, if height < 0 { 9.0 } else { 6.5 }, 6.0)
+  trace_oval(pen, label.at, label.across, label.down)
   fill(pen, paper.css(0.6))
-  write(pen, signed(height), at.plus(0.0, 0.5), 9.5, figure.css())
+  write(pen, signed(height), label.at.plus(0.0, 0.5), label.size, figure.css())
 }
 
 pub fn draw_splash(pen: Pen, splash: Splash) {

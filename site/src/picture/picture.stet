@@ -1,11 +1,12 @@
 // Paints one frame, from the back to the front.
 import browser
 import ../rules/forecast { Forecast }
-import ../rules/hex { Tile, all_tiles, hex_of, is_rim, neighbors, radius, tile_count }
+import ../rules/hex { Tile, all_tiles, hex_of, is_rim, radius, tile_count }
 import ../rules/need { Landing }
 import ../rules/voyage { Voyage }
 import ./backdrop { draw_backdrop, draw_waves }
 import ./giant
+import ./labels { Label, Labels }
 import ./layout { Camera, Point, center, half_depth, sea_level, top }
 import ./marks
 import ./motion { Motion }
@@ -27,11 +28,12 @@ pub data Frame {
 
 fn Frame.height(self, tile: Tile) -> F64 { @motion.heights[tile] }
 
-fn Frame.is_dry(self, tile: Tile) -> Bool { @height(tile) > sea_level }
+pub fn Frame.is_dry(self, tile: Tile) -> Bool { @height(tile) > sea_level }
 
-fn Frame.top(self, tile: Tile) -> Point { top(tile, @height(tile)) }
+pub fn Frame.top(self, tile: Tile) -> Point { top(tile, @height(tile)) }
 
 pub fn Frame.draw(self, pen: Pen, camera: Camera) {
+  labels = Labels(self)
   pen.save()
   pen.translate(camera.origin().x, camera.origin().y)
   pen.scale(camera.scale(), camera.scale())
@@ -42,10 +44,15 @@ pub fn Frame.draw(self, pen: Pen, camera: Camera) {
   @draw_seabed(pen)
   wildlife.draw_fish(pen, @motion.time)
   @draw_surface(pen)
+  for anchor in labels.anchors { stamp(pen, sprites.anchor, anchor.at) }
   standing = max(1.0 - @motion.seated * 2.0, 0.0)
   faded(pen, standing, () => giant.draw_giant(pen, @motion))
   @draw_land(pen)
-  if @shows_heights { @draw_heights(pen) }
+  for marker in labels.markers {
+    faded(pen, @motion.vessels[marker.crew].opacity, () => settlers.draw_marker(pen, marker))
+  }
+
+  if @shows_heights { @draw_heights(pen, labels.heights) }
   for splash in @motion.splashes { marks.draw_splash(pen, splash) }
   if @forecast is some(forecast) { marks.draw_aim(pen, forecast, @top(forecast.hooked)) }
   if @hinted is some(tile) { marks.draw_hint(pen, @top(tile), @motion.time) }
@@ -69,9 +76,7 @@ fn Frame.draw_seabed(self, pen: Pen) {
 fn Frame.draw_surface(self, pen: Pen) {
   draw_waves(pen, @motion.time)
   for tile in all_tiles {
-    place = @voyage.coast.places[tile]
-    if place == :harbor { stamp(pen, sprites.anchor, center(tile)) }
-    if place == :lagoon {
+    if @voyage.coast.places[tile] == :lagoon {
       trace_hexagon(pen, center(tile))
       fill(pen, rgb(0x3df5c4).css(0.6))
     }
@@ -92,32 +97,35 @@ fn Frame.draw_land(self, pen: Pen) {
       if hex_of(tile).r != row or not @is_dry(tile) { continue }
       terrain.draw_risen(pen, tile, @voyage.coast.seabed.grounds[tile], @height(tile))
       @draw_marks(pen, tile)
-      @draw_settlers(pen, tile)
+      @draw_houses(pen, tile)
     }
 
     for crew, vessel in @motion.vessels {
       if (vessel.position.y / (1.5 * half_depth)).round() != F64(row) { continue }
-      crowd = @motion.vessels.count(other => other.position == vessel.position)
-      settlers.draw_boat(pen, crew, vessel, make_room(vessel.position, crew, crowd), @motion.time)
+      settlers.draw_boat(pen, crew, vessel, @mooring(crew), @motion.time)
     }
   }
 }
 
-fn Frame.draw_settlers(self, pen: Pen, tile: Tile) {
-  crowd = @prospects.count(landing => landing?.shore == tile)
+fn Frame.draw_houses(self, pen: Pen, tile: Tile) {
   for crew, vessel in @motion.vessels {
-    if @prospects[crew]?.shore != tile { continue }
-    at = make_room(@top(tile).plus(0.0, 4.0), crew, crowd)
-    if vessel.home is none {
-      settlers.draw_prospect(pen, crew, at)
-    } else {
-      settlers.draw_house(pen, crew, at, vessel.built, @motion.time)
-    }
+    if @prospects[crew]?.shore != tile or vessel.home is none { continue }
+    settlers.draw_house(pen, crew, @plot(crew, tile), vessel.built, @motion.time)
   }
 }
 
-// A number moves toward its tile's far corner when the ground in front hides the middle.
-fn Frame.draw_heights(self, pen: Pen) {
+// Where a crew's boat is drawn.
+pub fn Frame.mooring(self, crew: Int) -> Point {
+  position = @motion.vessels[crew].position
+  make_room(position, crew, @motion.vessels.count(other => other.position == position))
+}
+
+// Where on its shore a crew's house or marker stands.
+pub fn Frame.plot(self, crew: Int, shore: Tile) -> Point {
+  make_room(@top(shore).plus(0.0, 4.0), crew, @prospects.count(landing => landing?.shore == shore))
+}
+
+fn Frame.draw_heights(self, pen: Pen, labels: [Label]) {
   // Each tile gets one number, in order, and that's its true height even while it's moving.
   claim marks.draw_height.calls.size == tile_count
   claim before marks.draw_height(_, height, _) {
@@ -125,14 +133,7 @@ fn Frame.draw_heights(self, pen: Pen) {
   }
 
   for tile in 0..tile_count {
-    at = @top(tile)
-    front = neighbors(tile).filter(other => hex_of(other).r > hex_of(tile).r)
-    clear = front.map(other => @top(other).y - half_depth + 3.0 - at.y).min() else half_depth
-    marks.draw_height(
-      pen,
-      @voyage.coast.seabed.heights[tile],
-      at.plus(0.0, clear.clamp(-14.0, 9.0)),
-    )
+    marks.draw_height(pen, @voyage.coast.seabed.heights[tile], labels[tile])
   }
 }
 

@@ -1,7 +1,8 @@
 // Draws the boats and the houses. Each crew has a color and a number, which its card has too.
 import browser
+import ./labels { Marker }
 import ./layout { Point }
-import ./paint { Pen, Shape, fill, ink, rgb, stamp, stroke, trace_oval, white, write }
+import ./paint { Pen, Shape, fill, rgb, stamp, stroke, trace_oval, trace_polygon, white, write }
 import ./vessel { Vessel }
 
 const crew_colors = [0xe2492f, 0x8a4fd0, 0xd6338a, 0x1f8a5b]
@@ -19,31 +20,22 @@ const walls: List<Shape> = [
   Shape { color: 0xfff9ea, path: "M-10 4v-11l6 -7l6 7v13z" },
   Shape { color: 0xe2d3b6, path: "M2 6v-13l10 -3v12z" },
   Shape { color: 0x4a2e22, path: "M-6 4.6v-7h4v7.7zM5.5 -4l3.5 -1v3.5l-3.5 1z" },
-  Shape { color: 0x4a2e22, line: 1.3, path: "M6 -16v-19" },
 ]
 
 pub fn draw_boat(pen: Pen, crew: Int, vessel: Vessel, at: Point, time: F64) {
   swell = time * 1.7 + F64(crew) * 2.0
-  side = if vessel.faces_west { -1.0 } else { 1.0 }
   sail = Shape { color: crew_colors[crew], path: "M1 -39q20 10 18 29h-18z" }
-
-  // A boat that's tied up is drawn smaller, so that it doesn't hide the house.
-  size = 1.0 - vessel.built * 0.28
   pen.save()
   pen.global_alpha = vessel.opacity
   pen.translate(at.x, at.y)
-  pen.scale(size, size)
+  pen.scale(vessel.size(), vessel.size())
   trace_oval(pen, Point { y: 5.0 }, 22.0 + swell.sin() * 1.5, 5.5)
   fill(pen, white.css(0.35))
   pen.translate(0, swell.sin())
   pen.rotate(swell.cos() * 0.05)
-  pen.scale(side, 1)
+  pen.scale(vessel.side(), 1)
   stamp(pen, [sail], Point {})
   stamp(pen, hull, Point {})
-
-  // The number is written the right way round, whichever way the boat faces.
-  pen.scale(side, 1)
-  write(pen, "{crew + 1}", Point { x: side * 8.5, y: -19.0 }, 12.0, white.css())
   pen.restore()
 }
 
@@ -52,8 +44,6 @@ pub fn draw_house(pen: Pen, crew: Int, at: Point, built: F64, time: F64) {
   stamp(pen, walls, at, size: built)
   stamp(pen, [Shape { color, path: "M-12 -6l8 -10l11 -3l7 9l-11 4l-7 -7l-6 8z" }], at, size: built)
   if built < 1.0 { return }
-  stamp(pen, [Shape { color, path: "M6 -36h13l-2 5.5l2 5.5h-13z" }], at)
-  write(pen, "{crew + 1}", at.plus(11.5, -30.0), 9.0, white.css())
   for puff in 0..3 {
     rise = (time * 0.3 + F64(puff) / 3.0) % 1.0
     trace_oval(
@@ -66,15 +56,42 @@ pub fn draw_house(pen: Pen, crew: Int, at: Point, built: F64, time: F64) {
   }
 }
 
-// Marks the shore that a waiting crew's card is measured against.
-pub fn draw_prospect(pen: Pen, crew: Int, at: Point) {
+pub fn draw_marker(pen: Pen, marker: Marker) {
+  Marker { kind, crew, foot, label } = marker
+  (at, across, down) = (label.at, label.across, label.down)
   color = rgb(crew_colors[crew]).css()
-  pen.begin_path()
-  pen.move_to(at.x, at.y + 4.0)
-  pen.line_to(at.x, at.y - 8.0)
-  stroke(pen, ink.css(0.7), 1.2)
-  trace_oval(pen, at.plus(0.0, -13.0), 8.5, 6.5)
-  fill(pen, white.css(0.9))
-  stroke(pen, color, 1.3)
-  write(pen, "{crew + 1}?", at.plus(0.0, -12.5), 9.0, color)
+  match kind {
+    :sail => {}
+    :flag => {
+      hoist = at.plus(-across, -down)
+      draw_pole(pen, foot, hoist)
+      trace_polygon(pen, [
+        hoist,
+        at.plus(across, -down),
+        at.plus(across - 1.5, 0.0),
+        at.plus(across, down),
+        at.plus(-across, down),
+      ])
+      fill(pen, color)
+    }
+    :prospect => {
+      draw_pole(pen, foot, at)
+      trace_oval(pen, at, across, down)
+      fill(pen, white.css(0.9))
+      stroke(pen, color, 1.3)
+    }
+  }
+
+  (text, figure) = if kind == :prospect {
+    ("{crew + 1}?", color)
+  } else {
+    ("{crew + 1}", white.css())
+  }
+
+  write(pen, text, at.plus(0.0, 0.5), label.size, figure)
+}
+
+fn draw_pole(pen: Pen, foot: Point, tip: Point) {
+  trace_polygon(pen, [foot, tip])
+  stroke(pen, rgb(0x4a2e22).css(), 1.3)
 }

@@ -11,7 +11,7 @@ pub type Vessel {
   // The tile that it's making for next.
   heading: Tile,
   pub readonly position: Point,
-  pub readonly faces_west: Bool,
+  faces_west: Bool,
   pub readonly opacity: F64 = 0.0,
   pub readonly home: Landing? = none,
   // How much of its house has been built, from 0 to 1.
@@ -21,6 +21,13 @@ pub type Vessel {
 pub fn Vessel.new(anchorage: Tile) -> Vessel {
   position = center(anchorage)
   Vessel { anchorage, heading: anchorage, position, faces_west: position.x > 0.0 }
+}
+
+// A boat that's tied up is drawn smaller, so that it doesn't hide the house.
+pub fn Vessel.size(self) -> F64 { 1.0 - @built * 0.28 }
+
+pub fn Vessel.side(self) -> F64 {
+  if @faces_west { -1.0 } else { 1.0 }
 }
 
 pub fn Vessel.advance(edit self, seconds: F64, coast: Coast, home: Landing?) {
