@@ -1,13 +1,18 @@
+import ../rules/boat { Boat }
 import ../rules/campaign { levels }
-import ../rules/voyage { Voyage }
+import ../rules/hex { is_rim }
+import ../rules/need { Need }
+import ../rules/seabed { Ground, Grounds, Seabed }
+import ../rules/uncharted { SeaNumber, sea_count, uncharted_level }
+import ../rules/voyage { Level, Voyage }
 import ./motion { Motion }
 
-// The labels once everything has come to rest.
-fn labels_of(voyage: Voyage, shows_heights: Bool = true) -> Labels {
+// Looks at the frame in which everything has come to rest.
+fn at_rest<T: Owned>(voyage: Voyage, shows_heights: Bool, look: fn(Frame) -> T) -> T {
   var motion = Motion(voyage.level)
   motion.skip(voyage, none)
   prospects = voyage.prospects()
-  Labels(Frame { voyage, forecast: none, prospects, hinted: none, shows_heights, motion })
+  look(Frame { voyage, forecast: none, prospects, hinted: none, shows_heights, motion })
 }
 
 fn Labels.all(self) -> List<Label> { @heights + @anchors + @markers.map(marker => marker.label) }
@@ -17,7 +22,63 @@ fn Labels.is_clear(self, label: Label) -> Bool { @all().count(other => other.ove
 test "after the last level's solution, nothing hides boats 2 and 4 in their berth, or the anchor" {
   voyage = Voyage.replay(levels[9], levels[9].solution)
   expect (voyage.homes[1]?.berth, voyage.homes[3]?.berth) == (some(88), some(88))
-  labels = labels_of(voyage)
+  labels = at_rest(voyage, true, frame => Labels(frame))
   sails = labels.markers.filter(marker => marker.kind == :sail)
   expect labels.is_clear(each(sails[1].label, sails[3].label, labels.anchors[0]))
+}
+
+fn expect_readable(frame: Frame) {
+  labels = Labels(frame)
+  all = labels.all()
+  expect all.filter(label => all.count(other => other.overlaps(label)) > 1) == []
+  expect labels.anchors.size == frame.voyage.coast.places.count(place => place == :harbor)
+  for crew, home in frame.voyage.homes {
+    kinds = labels.markers.filter(marker => marker.crew == crew).map(marker => marker.kind)
+    expect kinds.has(:sail) and kinds.has(:flag) == (home is not none)
+    expect kinds.has(:prospect) == (home is none and frame.prospects[crew] is not none)
+
+    // Boats that share a berth are at least half a hull apart.
+    for other in 0..crew {
+      if home is none or frame.voyage.homes[other]?.berth != home?.berth { continue }
+      expect (frame.mooring(crew).x - frame.mooring(other).x).abs() >= 16.0
+    }
+  }
+}
+
+test "every number and anchor can be read, all through each level's solution" {
+  set_time_limit(5m)
+  number = each(0..levels.size + sea_count)
+  level = levels.get(number) else uncharted_level(SeaNumber(number - levels.size + 1))
+  for made in 0..=level.par() {
+    at_rest(Voyage.replay(level, level.solution[..made]), true, frame => expect_readable(frame))
+  }
+}
+
+test "every number and anchor can be read, however the land is piled and the boats crowd" (
+  grounds: Grounds?,
+  hauls: List<(Tile, u8)>,
+  crews: [(u8, u8); 4],
+  shows_heights: Bool,
+) {
+  set_time_limit(5m)
+
+  // Bare rock makes the cliffs that hide the most.
+  var seabed = Seabed(grounds else [Ground { material: :rock }; 127])
+  for (tile, times) in hauls {
+    for _ in 0..times % 11 {
+      seabed.haul(tile) catch _ { break }
+    }
+  }
+
+  rim = all_tiles.filter(tile => is_rim(tile))
+  boats = crews.map(((place, wish)) => {
+    need = [Need.harbor, :cliff, :room(1), :room(200)][wish % 4]
+    Boat { crew: "", anchorage: rim[place % rim.size], needs: [need] }
+  })
+
+  at_rest(
+    Voyage(Level { ..levels[0], seabed, boats }),
+    shows_heights,
+    frame => expect_readable(frame),
+  )
 }
