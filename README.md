@@ -50,6 +50,9 @@ The brief left these open, so they're this game's choices:
   page scrolls. It's in the sky of a large window, above the side panel in a smaller one, and below
   the tools on a narrow screen. If that's too short to hold them all, the banner lies along its foot,
   and the page scrolls out from under it.
+- Boats that share a berth lie side by side. No height, crew's number or marker lies over another: a
+  crew's steps aside, with a line back to where it belongs, and shows even when land is in front. With
+  Heights on, a harbor's anchor is beside its height.
 - A saved game is a level's number and its casts, so a level must never change once it's released.
 
 Hint gives the first of these that applies. A win counts only if it fits in the casts that are left,

@@ -8,7 +8,7 @@ import ../rules/voyage { Level, Voyage }
 import ./motion { Motion }
 
 // Looks at the frame in which everything has come to rest.
-fn at_rest<T: Owned>(voyage: Voyage, shows_heights: Bool, look: fn(Frame) -> T) -> T {
+pub fn at_rest<T: Owned>(voyage: Voyage, shows_heights: Bool, look: fn(Frame) -> T) -> T {
   var motion = Motion(voyage.level)
   motion.skip(voyage, none)
   prospects = voyage.prospects()
@@ -31,7 +31,10 @@ fn expect_readable(frame: Frame) {
   labels = Labels(frame)
   all = labels.all()
   expect all.filter(label => all.count(other => other.overlaps(label)) > 1) == []
-  expect labels.anchors.size == frame.voyage.coast.places.count(place => place == :harbor)
+  if frame.shows_heights {
+    expect labels.anchors.size == frame.voyage.coast.places.count(place => place == :harbor)
+  }
+
   for crew, home in frame.voyage.homes {
     kinds = labels.markers.filter(marker => marker.crew == crew).map(marker => marker.kind)
     expect kinds.has(:sail) and kinds.has(:flag) == (home is not none)

@@ -6,7 +6,8 @@ import ../rules/seabed { deepest }
 import ./labels { Label }
 import ./layout { Point, half_depth, half_width }
 import ./motion { Splash, splash_time }
-import ./paint { Pen, fill, ink, rgb, stroke, trace_hexagon, trace_oval, white, write }
+import ./paint { Pen, fill, ink, rgb, stamp, stroke, trace_hexagon, trace_oval, white, write }
+import ./sprites
 
 const gold = rgb(0xffd23f)
 const warning = rgb(0xff6b57)
@@ -55,6 +56,12 @@ pub fn draw_height(pen: Pen, height: Int, label: Label) {
   trace_oval(pen, label.at, label.across, label.down)
   fill(pen, paper.css(0.6))
   write(pen, signed(height), label.at.plus(0.0, 0.5), label.size, figure.css())
+}
+
+pub fn draw_anchor(pen: Pen, label: Label) {
+  trace_oval(pen, label.at, label.across, label.down)
+  fill(pen, ink.css(0.85))
+  stamp(pen, sprites.anchor, label.at, size: label.size / sprites.anchor_size)
 }
 
 pub fn draw_splash(pen: Pen, splash: Splash) {

@@ -44,20 +44,21 @@ pub fn Frame.draw(self, pen: Pen, camera: Camera) {
   @draw_seabed(pen)
   wildlife.draw_fish(pen, @motion.time)
   @draw_surface(pen)
-  for anchor in labels.anchors { stamp(pen, sprites.anchor, anchor.at) }
   standing = max(1.0 - @motion.seated * 2.0, 0.0)
   faded(pen, standing, () => giant.draw_giant(pen, @motion))
   @draw_land(pen)
-  for marker in labels.markers {
-    faded(pen, @motion.vessels[marker.crew].opacity, () => settlers.draw_marker(pen, marker))
-  }
-
+  for marker in labels.markers { settlers.draw_pole(pen, marker) }
+  for anchor in labels.anchors { marks.draw_anchor(pen, anchor) }
   if @shows_heights { @draw_heights(pen, labels.heights) }
   for splash in @motion.splashes { marks.draw_splash(pen, splash) }
   if @forecast is some(forecast) { marks.draw_aim(pen, forecast, @top(forecast.hooked)) }
   if @hinted is some(tile) { marks.draw_hint(pen, @top(tile), @motion.time) }
   faded(pen, standing, () => giant.draw_line(pen, @motion))
   @draw_seated_giant(pen)
+  for marker in labels.markers {
+    faded(pen, @motion.vessels[marker.crew].opacity, () => settlers.draw_marker(pen, marker))
+  }
+
   pen.restore()
 }
 
@@ -76,7 +77,9 @@ fn Frame.draw_seabed(self, pen: Pen) {
 fn Frame.draw_surface(self, pen: Pen) {
   draw_waves(pen, @motion.time)
   for tile in all_tiles {
-    if @voyage.coast.places[tile] == :lagoon {
+    place = @voyage.coast.places[tile]
+    if place == :harbor and not @shows_heights { stamp(pen, sprites.anchor, center(tile)) }
+    if place == :lagoon {
       trace_hexagon(pen, center(tile))
       fill(pen, rgb(0x3df5c4).css(0.6))
     }
@@ -117,12 +120,12 @@ fn Frame.draw_houses(self, pen: Pen, tile: Tile) {
 // Where a crew's boat is drawn.
 pub fn Frame.mooring(self, crew: Int) -> Point {
   position = @motion.vessels[crew].position
-  make_room(position, crew, @motion.vessels.count(other => other.position == position))
+  make_room(position, crew, @motion.vessels.map(other => other.position == position))
 }
 
 // Where on its shore a crew's house or marker stands.
 pub fn Frame.plot(self, crew: Int, shore: Tile) -> Point {
-  make_room(@top(shore).plus(0.0, 4.0), crew, @prospects.count(landing => landing?.shore == shore))
+  make_room(@top(shore).plus(0.0, 4.0), crew, @prospects.map(landing => landing?.shore == shore))
 }
 
 fn Frame.draw_heights(self, pen: Pen, labels: [Label]) {
@@ -142,10 +145,11 @@ fn Frame.draw_seated_giant(self, pen: Pen) {
   faded(pen, @motion.seated * 2.0 - 1.0, () => giant.draw_seated(pen, @top(seat), @motion.time))
 }
 
-// Crews that share a tile each take a corner of it.
-fn make_room(at: Point, crew: Int, crowd: Int) -> Point {
-  (x, y) = [(-11.0, -6.0), (12.0, -2.0), (-9.0, 6.0), (10.0, 9.0)][crew]
-  if crowd > 1 { at.plus(x, y) } else { at }
+// Crews that share a tile stand in a row across it, each a little in front of the last.
+fn make_room(at: Point, crew: Int, is_here: [Bool]) -> Point {
+  crowd = is_here.count(here => here)
+  from_middle = F64(is_here[..crew].count(here => here)) - F64(crowd - 1) / 2.0
+  at.plus(from_middle * if crowd == 2 { 28.0 } else { 17.0 }, from_middle * 3.0)
 }
 
 fn Frame.draw_marks(self, pen: Pen, tile: Tile) {

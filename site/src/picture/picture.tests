@@ -1,9 +1,11 @@
 // These read the canvas back, to check that it shows the game as it stands.
 import test_tabs { BrowserTab, TestColor, wait }
-import ../player { cast_at, choose_level, click, open_game, point_at, sea, spot }
+import ../player { cast_at, choose_level, click, open_game, point_at, resume, sea, spot }
 import ../rules/campaign { levels }
 import ../rules/hex { middle }
+import ../rules/logbook { Logbook }
 import ../rules/samples { at }
+import ./labels { at_rest }
 
 with test_tabs
 
@@ -125,4 +127,24 @@ test "a lagoon turns green as it closes, and a harbor gets an anchor" {
   expect color(tab, lagoon).g > 200
   choose_level(tab, "9. Fire Under Water")
   expect color(tab, center(at(0, -1))).r > 200 and color(tab, center(at(1, -1))).r < 150
+}
+
+// The colors along a line across the middle of a label.
+fn colors_across(tab: BrowserTab, label: Label) -> List<TestColor> {
+  colors(tab, List.filled_by(21, i => label.at.plus(F64(i - 10) * 0.08 * label.across, 0.0)))
+}
+
+test "with Heights on, every boat shows its number, and the harbor its anchor" {
+  tab = sharp_game()
+  resume(tab, Logbook { waters: :charted(10), casts: levels[9].solution })
+  tab.click("Heights")
+  shown = at_rest(Voyage.replay(levels[9], levels[9].solution), true, frame => Labels(frame))
+  sails = shown.markers.filter(marker => marker.kind == :sail)
+  for crew, crew_color in [0xe2492f, 0x8a4fd0, 0xd6338a, 0x1f8a5b] {
+    line = colors_across(tab, sails[crew].label)
+    expect is_near(line[0], crew_color) and is_near(line[20], crew_color)
+    expect line.any(seen => is_near(seen, 0xffffff))
+  }
+
+  expect colors_across(tab, shown.anchors[0]).any(seen => is_near(seen, 0xffffff))
 }

@@ -57,16 +57,18 @@ pub fn draw_house(pen: Pen, crew: Int, at: Point, built: F64, time: F64) {
 }
 
 pub fn draw_marker(pen: Pen, marker: Marker) {
-  Marker { kind, crew, foot, label } = marker
+  Marker { kind, crew, label, .. } = marker
   (at, across, down) = (label.at, label.across, label.down)
   color = rgb(crew_colors[crew]).css()
   match kind {
-    :sail => {}
+    :sail => {
+      trace_oval(pen, at, across, down)
+      fill(pen, color)
+      stroke(pen, white.css(), 0.8)
+    }
     :flag => {
-      hoist = at.plus(-across, -down)
-      draw_pole(pen, foot, hoist)
       trace_polygon(pen, [
-        hoist,
+        at.plus(-across, -down),
         at.plus(across, -down),
         at.plus(across - 1.5, 0.0),
         at.plus(across, down),
@@ -75,7 +77,6 @@ pub fn draw_marker(pen: Pen, marker: Marker) {
       fill(pen, color)
     }
     :prospect => {
-      draw_pole(pen, foot, at)
       trace_oval(pen, at, across, down)
       fill(pen, white.css(0.9))
       stroke(pen, color, 1.3)
@@ -91,7 +92,9 @@ pub fn draw_marker(pen: Pen, marker: Marker) {
   write(pen, text, at.plus(0.0, 0.5), label.size, figure)
 }
 
-fn draw_pole(pen: Pen, foot: Point, tip: Point) {
-  trace_polygon(pen, [foot, tip])
+pub fn draw_pole(pen: Pen, marker: Marker) {
+  label = marker.label
+  tip = if marker.kind == :flag { label.at.plus(-label.across, -label.down) } else { label.at }
+  trace_polygon(pen, [marker.foot, tip])
   stroke(pen, rgb(0x4a2e22).css(), 1.3)
 }

@@ -66,6 +66,8 @@ pub const kelp: List<Shape> = [
   Shape { color: 0x3f8f56, line: 1.8, path: "M0 0q-3 -3 0 -6t0 -6M4 1q3 -3 0 -5t1 -4" },
 ]
 
+pub const anchor_size = 18.0
+
 pub const anchor: List<Shape> = [
   Shape {
     color: 0xffffff,
