@@ -148,3 +148,32 @@ test "with Heights on, every boat shows its number, and the harbor its anchor" {
 
   expect colors_across(tab, shown.anchors[0]).any(seen => is_near(seen, 0xffffff))
 }
+
+// How many CSS pixels lie between the top and the bottom of a label's figure.
+fn figure_height(tab: BrowserTab, label: Label, is_inked: fn(TestColor) -> Bool) -> F64 {
+  step = label.size / 30.0
+  points = List.filled_by(27 * 3, i => {
+    label.at.plus(F64(i % 3 - 1) * 3.0 * step, F64(i / 3 - 13) * step)
+  })
+
+  seen = colors(tab, points)
+  first = seen.find_where(is_inked) else return 0.0
+  last = seen.find_last_where(is_inked) else return 0.0
+  (points[last].y - points[first].y + step) * camera_of(tab).scale()
+}
+
+fn camera_of(tab: BrowserTab) -> Camera {
+  box = tab.bounding_box(sea)
+  Camera { width: box.width, height: box.height }
+}
+
+// In any plain font, a figure in type of 9 pixels is over 6 high.
+test "on a phone, a height is drawn in type of 9 pixels" {
+  tab = still_game()
+  tab.resize(390, 800, pixel_ratio: 2.0)
+  voyage = Voyage.replay(levels[9], levels[9].solution[..6])
+  resume(tab, Logbook { waters: :charted(10), casts: voyage.casts })
+  tab.click("Heights")
+  shown = at_rest(voyage, true, frame => Labels(frame))
+  expect figure_height(tab, shown.heights[at(3, -1)], seen => seen.r < 150) > 6.0
+}
