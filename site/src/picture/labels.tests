@@ -5,7 +5,16 @@ import ../rules/need { Need }
 import ../rules/seabed { Ground, Grounds, Seabed }
 import ../rules/uncharted { SeaNumber, sea_count, uncharted_level }
 import ../rules/voyage { Level, Voyage }
+import ./layout { Camera, half_width, tile_under }
 import ./motion { Motion }
+
+// The canvas in windows of 1280 by 800, 800 by 380, 390 by 800 and 740 by 300.
+const cameras = [
+  Camera { width: 920.0, height: 800.0 },
+  Camera { width: 440.0, height: 380.0 },
+  Camera { width: 390.0, height: 437.0 },
+  Camera { width: 380.0, height: 300.0 },
+]
 
 // Looks at the frame in which everything has come to rest.
 pub fn at_rest<T: Owned>(voyage: Voyage, shows_heights: Bool, look: fn(Frame) -> T) -> T {
@@ -28,7 +37,22 @@ test "after the last level's solution, nothing hides boats 2 and 4 in their bert
 }
 
 fn expect_readable(frame: Frame) {
-  labels = Labels(frame)
+  for camera in cameras {
+    labels = Labels(frame)
+    expect_apart(frame, labels)
+    for label in labels.heights + labels.markers.map(marker => marker.label) {
+      expect label.size * camera.scale() >= 9.0
+    }
+
+    // A click on a height would hook its tile, and the height is no wider than that.
+    for tile, label in labels.heights {
+      expect tile_under(frame.voyage.coast.seabed, label.at) == tile
+      expect (label.at.x - frame.top(tile).x).abs() + label.across <= half_width
+    }
+  }
+}
+
+fn expect_apart(frame: Frame, labels: Labels) {
   all = labels.all()
   expect all.filter(label => all.count(other => other.overlaps(label)) > 1) == []
   if frame.shows_heights {
