@@ -50,6 +50,8 @@ The brief left these open, so they're this game's choices:
   page scrolls. It's in the sky of a large window, above the side panel in a smaller one, and below
   the tools on a narrow screen. If that's too short to hold them all, the banner lies along its foot,
   and the page scrolls out from under it.
+- Heights, markers and the crews' numbers are in type of at least 9 CSS pixels, with each height on
+  its own tile. Only on a canvas under 313 by 288, whose tiles can't hold that, is the type smaller.
 - Boats that share a berth lie side by side. No height, crew's number or marker lies over another: a
   crew's steps aside, with a line back to where it belongs, and shows even when land is in front. With
   Heights on, a harbor's anchor is beside its height.
@@ -128,8 +130,10 @@ Where the proofs stop:
 - Which tile a click or a tap hauls, near an edge and after a key, and that a winning tap presses
   nothing else. That every card can be scrolled into view, on ten shapes of screen.
 - That both banners are in view and clear of the tiles, the giant and the tools, on 14 shapes of screen.
-- The canvas is read back at chosen points. Those include every tile's arrow for one cast, and the
-  shapes of the numbers 0, 1 and 2.
+- The size and place of every number and anchor, in windows of 1280 by 800, 800 by 380, 390 by 800 and
+  740 by 300, after each cast of every level's solution and on random coasts.
+- The canvas is read back at chosen points. Those include every tile's arrow for one cast, the shapes
+  of the numbers 0, 1 and 2, and how tall the figures are in those four windows.
 
 Hauls, islands and lagoons are also tested against slow models, in case a claim is wrong. Nothing
 checks how the sounds sound, that par is the shortest solution, or a stylus.
@@ -137,8 +141,9 @@ checks how the sounds sound, that par is the shortest solution, or a stylus.
 ## The code
 
 - site/src/rules has the game, with no vars or views. Start with seabed.stet and boat.stet. The
-  survey's lemmas are in its folder proofs.
+  lemmas for the survey and the hints are in its folder proofs.
 - site/src/picture paints a frame, and moves things smoothly toward the state of the game.
+  labels.stet finds room for its numbers.
 - site/src/play.stet has that state, and the files beside it have the views, keys and sounds.
 
 It uses Stet's look, icons, dialog, shortcuts, extra/undo and extra/gestures. It leaves out toasts,

@@ -31,14 +31,14 @@ fn Labels.is_clear(self, label: Label) -> Bool { @all().count(other => other.ove
 test "after the last level's solution, nothing hides boats 2 and 4 in their berth, or the anchor" {
   voyage = Voyage.replay(levels[9], levels[9].solution)
   expect (voyage.homes[1]?.berth, voyage.homes[3]?.berth) == (some(88), some(88))
-  labels = at_rest(voyage, true, frame => Labels(frame))
+  labels = at_rest(voyage, true, frame => Labels(frame, cameras[0]))
   sails = labels.markers.filter(marker => marker.kind == :sail)
   expect labels.is_clear(each(sails[1].label, sails[3].label, labels.anchors[0]))
 }
 
 fn expect_readable(frame: Frame) {
   for camera in cameras {
-    labels = Labels(frame)
+    labels = Labels(frame, camera)
     expect_apart(frame, labels)
     for label in labels.heights + labels.markers.map(marker => marker.label) {
       expect label.size * camera.scale() >= 9.0
@@ -56,7 +56,11 @@ fn expect_apart(frame: Frame, labels: Labels) {
   all = labels.all()
   expect all.filter(label => all.count(other => other.overlaps(label)) > 1) == []
   if frame.shows_heights {
-    expect labels.anchors.size == frame.voyage.coast.places.count(place => place == :harbor)
+    harbors = all_tiles.filter(tile => frame.voyage.coast.places[tile] == :harbor)
+    expect labels.anchors.size == harbors.size
+    for i, anchor in labels.anchors {
+      expect anchor.at.distance(labels.heights[harbors[i]].at) < 1.5 * half_width
+    }
   }
 
   for crew, home in frame.voyage.homes {
@@ -108,4 +112,10 @@ test "every number and anchor can be read, however the land is piled and the boa
     shows_heights,
     frame => expect_readable(frame),
   )
+}
+
+test "the height of a tile behind a tall stack stays on what shows of that tile" {
+  var seabed = Seabed([Ground { material: :rock }; 127])
+  for _ in 0..7 { seabed.haul(26) }
+  at_rest(Voyage(Level { ..levels[0], seabed }), true, frame => expect_readable(frame))
 }

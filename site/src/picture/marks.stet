@@ -6,7 +6,9 @@ import ../rules/seabed { deepest }
 import ./labels { Label }
 import ./layout { Point, half_depth, half_width }
 import ./motion { Splash, splash_time }
-import ./paint { Pen, fill, ink, rgb, stamp, stroke, trace_hexagon, trace_oval, white, write }
+import ./paint {
+  Pen, fill, ink, rgb, stamp, stroke, trace_hexagon, trace_oval, trace_pill, white, write,
+}
 import ./sprites
 
 const gold = rgb(0xffd23f)
@@ -49,13 +51,13 @@ pub fn draw_height(pen: Pen, height: Int, label: Label) {
   claim write.calls.size == 1
 
   if height == deepest {
-    return write(pen, signed(height), label.at, label.size, white.css(0.35))
+    return write(pen, signed(height), label.text_at(), label.size, white.css(0.35))
   }
 
   (paper, figure) = if height > 0 { (white, ink) } else { (ink, white) }
-  trace_oval(pen, label.at, label.across, label.down)
-  fill(pen, paper.css(0.6))
-  write(pen, signed(height), label.at.plus(0.0, 0.5), label.size, figure.css())
+  trace_pill(pen, label.at, label.across, label.down)
+  fill(pen, paper.css(0.7))
+  write(pen, signed(height), label.text_at(), label.size, figure.css())
 }
 
 pub fn draw_anchor(pen: Pen, label: Label) {

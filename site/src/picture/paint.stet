@@ -97,8 +97,14 @@ pub fn trace_oval(pen: Pen, at: Point, across: F64, down: F64) {
   pen.ellipse(at.x, at.y, across, down, 0, 0, tau)
 }
 
+pub fn trace_pill(pen: Pen, at: Point, across: F64, down: F64) {
+  pen.begin_path()
+  pen.round_rect(at.x - across, at.y - down, 2.0 * across, 2.0 * down, down)
+}
+
+// A system's own font may have figures that are too wide for their labels.
 pub fn write(pen: Pen, text: Str, at: Point, size: F64, color: Str) {
-  pen.font = "bold {size}px system-ui, sans-serif"
+  pen.font = "bold {size}px Arial, Helvetica, Roboto, sans-serif"
   pen.text_align = :center
   pen.text_baseline = :middle
   pen.fill_style = color

@@ -33,7 +33,7 @@ pub fn Frame.is_dry(self, tile: Tile) -> Bool { @height(tile) > sea_level }
 pub fn Frame.top(self, tile: Tile) -> Point { top(tile, @height(tile)) }
 
 pub fn Frame.draw(self, pen: Pen, camera: Camera) {
-  labels = Labels(self)
+  labels = Labels(self, camera)
   pen.save()
   pen.translate(camera.origin().x, camera.origin().y)
   pen.scale(camera.scale(), camera.scale())

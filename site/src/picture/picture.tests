@@ -20,9 +20,9 @@ fn color(tab: BrowserTab, point: Point) -> TestColor { colors(tab, [point])[0] }
 
 fn colors(tab: BrowserTab, points: [Point]) -> List<TestColor> {
   wait(150ms)
-  box = tab.bounding_box(sea)
+  camera = camera_of(tab)
   points.map(point => {
-    pixel = Camera { width: box.width, height: box.height }.to_canvas(point)
+    pixel = camera.to_canvas(point)
     tab.color_at(sea, pixel.x, pixel.y)
   })
 }
@@ -138,7 +138,11 @@ test "with Heights on, every boat shows its number, and the harbor its anchor" {
   tab = sharp_game()
   resume(tab, Logbook { waters: :charted(10), casts: levels[9].solution })
   tab.click("Heights")
-  shown = at_rest(Voyage.replay(levels[9], levels[9].solution), true, frame => Labels(frame))
+  shown = at_rest(
+    Voyage.replay(levels[9], levels[9].solution),
+    true,
+    frame => Labels(frame, camera_of(tab)),
+  )
   sails = shown.markers.filter(marker => marker.kind == :sail)
   for crew, crew_color in [0xe2492f, 0x8a4fd0, 0xd6338a, 0x1f8a5b] {
     line = colors_across(tab, sails[crew].label)
@@ -168,12 +172,24 @@ fn camera_of(tab: BrowserTab) -> Camera {
 }
 
 // In any plain font, a figure in type of 9 pixels is over 6 high.
-test "on a phone, a height is drawn in type of 9 pixels" {
+test "heights and markers are drawn in type of 9 pixels, on a screen of each size" {
+  set_time_limit(2m)
+  (width, height) = each((390, 800), (740, 300), (800, 380), (1280, 800))
   tab = still_game()
-  tab.resize(390, 800, pixel_ratio: 2.0)
+  tab.resize(width, height, pixel_ratio: 2.0)
   voyage = Voyage.replay(levels[9], levels[9].solution[..6])
   resume(tab, Logbook { waters: :charted(10), casts: voyage.casts })
   tab.click("Heights")
-  shown = at_rest(voyage, true, frame => Labels(frame))
+  shown = at_rest(voyage, true, frame => Labels(frame, camera_of(tab)))
   expect figure_height(tab, shown.heights[at(3, -1)], seen => seen.r < 150) > 6.0
+  for marker in shown.markers {
+    label = marker.label
+    if marker.kind == :prospect {
+      // Its figure is to the left of the question mark.
+      figure = Label { ..label, at: label.at.plus(-0.25 * label.size, 0.0) }
+      expect figure_height(tab, figure, seen => min(seen.r, seen.g) < 160) > 6.0
+    } else {
+      expect figure_height(tab, label, seen => min(seen.r, seen.g) > 160) > 6.0
+    }
+  }
 }

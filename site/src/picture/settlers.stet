@@ -2,7 +2,9 @@
 import browser
 import ./labels { Marker }
 import ./layout { Point }
-import ./paint { Pen, Shape, fill, rgb, stamp, stroke, trace_oval, trace_polygon, white, write }
+import ./paint {
+  Pen, Shape, fill, rgb, stamp, stroke, trace_oval, trace_pill, trace_polygon, white, write,
+}
 import ./vessel { Vessel }
 
 const crew_colors = [0xe2492f, 0x8a4fd0, 0xd6338a, 0x1f8a5b]
@@ -77,7 +79,7 @@ pub fn draw_marker(pen: Pen, marker: Marker) {
       fill(pen, color)
     }
     :prospect => {
-      trace_oval(pen, at, across, down)
+      trace_pill(pen, at, across, down)
       fill(pen, white.css(0.9))
       stroke(pen, color, 1.3)
     }
@@ -89,7 +91,7 @@ pub fn draw_marker(pen: Pen, marker: Marker) {
     ("{crew + 1}", white.css())
   }
 
-  write(pen, text, at.plus(0.0, 0.5), label.size, figure)
+  write(pen, text, label.text_at(), label.size, figure)
 }
 
 pub fn draw_pole(pen: Pen, marker: Marker) {
