@@ -278,3 +278,19 @@ fn is_ringed(tab: BrowserTab, tile: Tile) -> Bool {
   color = tab.color_at(sea, ring.x, ring.y)
   (color.r, color.g, color.b) == (0xff, 0xd2, 0x3f)
 }
+
+test "on a phone that's held sideways, the readout lies over no height" {
+  set_time_limit(2m)
+  (width, height) = each((740, 300), (800, 380), (900, 480))
+  tab = open_on_phone(width, height)
+  resume(tab, Logbook { waters: :charted(10), casts: [69, 69, 69] })
+
+  // A hint and a snag make the longest readout.
+  tab.click("Hint")
+  touch(tab, spot(tab, 6, 0, 0))
+  expect readout(tab).ends_with("where the boats wait.")
+  (north, south) = (spot(tab, 3, -6, 0).y - 6.0, spot(tab, -3, 6, -3).y + 6.0)
+  box = tab.bounding_box(css(".readout"))
+  expect box.y + box.height <= north or box.y >= south
+  expect not box.overlaps(tab.bounding_box(css(".casts")))
+}
