@@ -52,6 +52,7 @@ The brief left these open, so they're this game's choices:
   and the page scrolls out from under it.
 - Heights, markers and the crews' numbers are in type of at least 9 CSS pixels, with each height on
   its own tile. Only on a canvas under 313 by 288, whose tiles can't hold that, is the type smaller.
+- On a short screen, the line that says what a cast would do is in the sky, clear of the heights.
 - Boats that share a berth lie side by side. No height, crew's number or marker lies over another: a
   crew's steps aside, with a line back to where it belongs, and shows even when land is in front. With
   Heights on, a harbor's anchor is beside its height.

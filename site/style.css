@@ -257,6 +257,32 @@
   .heading h2 { font-size: 1.3rem }
   .story { font-size: 0.8rem }
   .tools { position: sticky; bottom: 0; padding-block: 0.4rem; background: var(--paper) }
+
+  /* The tiles reach the foot of the screen, so the readout joins the count of casts in the sky. */
+  .casts {
+    inset: 0.25rem 0.25rem auto auto;
+    display: flex;
+    gap: 0.5rem;
+    align-items: center;
+    max-width: calc(100% - 0.5rem);
+    padding: 0.05rem 0.5rem;
+    font-size: 0.75rem;
+    white-space: nowrap;
+  }
+
+  .casts strong { font-size: 0.85rem }
+  .floats { gap: 1px; min-width: 0 }
+  .floats span { width: 0.45rem; height: 0.45rem }
+
+  .readout {
+    inset: 1.85rem 0.25rem auto auto;
+    max-width: 72%;
+    padding: 0.15rem 0.5rem;
+    border-radius: 0.6rem;
+    background: rgb(11 54 84 / 0.85);
+    font-size: 0.75rem;
+    line-height: 1.2;
+  }
 }
 
 /* On a narrow screen, the log runs on below the sea. */
