@@ -137,7 +137,8 @@ Where the proofs stop:
   of the numbers 0, 1 and 2, and how tall the figures are in those four windows.
 
 Hauls, islands and lagoons are also tested against slow models, in case a claim is wrong. Nothing
-checks how the sounds sound, that par is the shortest solution, or a stylus.
+checks how the sounds sound, or a stylus. Hint's time was measured by hand, with `stet profile`, and
+the slowest that was found took 0.43 seconds in Chromium on a desktop processor.
 
 ## The code
 

@@ -133,7 +133,8 @@ spec fn finishes_solution(voyage: Voyage, tile: Tile) -> Bool {
 
 spec fn leads_to_win(voyage: Voyage, hint: Hint) -> Bool {
   if not 0 <= hint.undos <= voyage.casts.size { return false }
-  kept = taken_back(voyage, hint.undos)
+  casts = voyage.casts[..voyage.casts.size - hint.undos]
+  kept = if hint.undos == 0 { voyage } else { Voyage.replay(voyage.level, casts) }
   wins_in_one(kept, hint.tile) or finishes_solution(kept, hint.tile) or wins_in_two(kept, hint.tile)
 }
 
