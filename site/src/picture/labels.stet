@@ -92,7 +92,11 @@ fn place_anchor(frame: Frame, harbor: Tile, edit taken: List<Label>) -> Label {
   }
 
   at = taken[harbor].at.plus(-taken[harbor].across - radius - 0.5, 0.0)
-  place(Label { at, size: 15.0, across: radius, down: radius }, edit taken)
+  var anchor = Label { at, size: 15.0, across: radius, down: radius }
+
+  // If the west is taken, the nearest other side of the height will do.
+  if taken.any(other => other.overlaps(anchor)) { anchor.at = taken[harbor].at }
+  place(anchor, edit taken)
 }
 
 // A number moves toward its tile's far corner when the ground in front hides the middle.

@@ -114,8 +114,11 @@ test "every number and anchor can be read, however the land is piled and the boa
   )
 }
 
-test "the height of a tile behind a tall stack stays on what shows of that tile" {
+test "behind tall stacks, a height stays on what shows of its tile, and an anchor by its height" {
   var seabed = Seabed([Ground { material: :rock }; 127])
-  for _ in 0..7 { seabed.haul(26) }
+  for tile in each(List.filled(7, Tile(26)), List.filled(7, Tile(64)) + List.filled(7, Tile(78))) {
+    seabed.haul(tile) catch _ { break }
+  }
+
   at_rest(Voyage(Level { ..levels[0], seabed }), true, frame => expect_readable(frame))
 }
