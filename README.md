@@ -38,7 +38,7 @@ The brief left these open, so they're this game's choices:
   if its own is spoiled.
 - Par is the length of a level's own solution, and stays as released on every level. It's a mark that
   can be beaten. Par or fewer earns three stars, up to two casts more earn two, and any other win
-  earns one. Stars are kept for the ten charted levels only.
+  earns one. Stars are kept for the ten charted levels and for own seas.
 - Each level's voyage is kept until it's won, and picks up where it was left. Unfinished uncharted
   seas are listed under Levels. The page opens on the level that was played last, in any tab. Redo,
   and the Undo of a Start over, last only until a reload or a change of level.
@@ -52,7 +52,7 @@ The brief left these open, so they're this game's choices:
   and the page scrolls out from under it.
 - Heights, markers and the crews' numbers are in type of at least 9 CSS pixels, with each height on
   its own tile. Only on a canvas under 313 by 288, whose tiles can't hold that, is the type smaller.
-- On a short screen, the line that says what a cast would do is in the sky, clear of the heights.
+- The readout, which says what a cast or an edit would do, is in the sky, clear of the heights.
 - Boats that share a berth lie side by side. No height, crew's number or marker lies over another: a
   crew's steps aside, with a line back to where it belongs, and shows even when land is in front. With
   Heights on, a harbor's anchor is beside its height.
@@ -71,6 +71,52 @@ are numbered in that order, from 0 to 126. A hint stays up through undos and is 
 each, so it may ring a tile sooner than it said. It has to appear within a second, so **apart from the
 level's own solution, Hint looks only two casts ahead.** It may say to take casts back where three or
 more would win.
+
+## Charting a sea
+
+"Chart a sea", under Levels, begins a draft: blank, or a copy of the current level's starting ground
+and boats. There's one draft, and the page asks before replacing it.
+
+- **Raise** hauls a tile, and is refused, just as a cast is.
+- **Lower** sinks a tile one step, and only those others that would stand too steep. It's refused at −3.
+- **Ground** makes a tile sand, clay, rock, a forest on clay or a wreck on sand. If that can't hold its
+  height, it sinks as little as it must, with only those that have to follow. It's refused on the
+  outer ring.
+- **Boats** puts up to four boats on the outer ring, each on its own tile, and edits or removes them.
+  Each has one to three needs of different kinds. A hill's number is 1 to 6, and the others' 1 to 91.
+- **Try it** plays the draft with 20 casts and no Hint. It's refused if there's no boat, or all are
+  settled already. The shortest win, the earliest if tied, is the solution. Its length is par, and the
+  limit is four more. Any change but to the title or a name drops it, and Undo brings it back.
+- **Finish** needs a solution, and moves the draft to "Own seas", where it never changes. Its link
+  holds the whole sea in at most 2,000 characters. Opening that lists the sea, once, and plays it.
+- A link is refused if it's cut short, if its sea couldn't have been charted, or if its solution
+  doesn't win at exactly its last cast. Nothing that's saved changes.
+- **Remove** asks first, and takes the sea's voyage and stars. If it's being played, the page goes to
+  level 1.
+
+These must always hold:
+
+- No slope in a draft or a shared sea exceeds its material's limit, the outer ring stays under water,
+  and an edit moves only the tiles that it must.
+- Every own sea can be won in par, and its link gives exactly the same sea in any browser. So links
+  that have been sent have to go on opening.
+- Charting, opening links and removing seas never lose another level's voyage or stars.
+
+These were left open, so they're this game's choices:
+
+- A title or a name has 1 to 30 Unicode code points, so a flag or a joined emoji counts as several.
+  Counted as they're seen, 30 characters could be too long for any link. It's one line, and isn't blank.
+- A copy keeps its crews' names, and has the default title. While a draft is open, the "current level"
+  is the one that the tab played last.
+- An edit that changes nothing keeps the solution, and isn't a step to undo. Renaming is a step, and
+  undoing it keeps a solution that was found since. A win isn't a step.
+- A draft is shown as its voyage would begin, so a boat that's settled already is at its home.
+- A tab that's reloaded while charting or trying comes back to the draft, with nothing to undo. A try
+  isn't saved, apart from its win, and earns no stars.
+- Tabs share the draft. A change in one empties the others' Undo, and a win counts only if it wins
+  the draft as it then stands. A tab whose sea is removed in another goes to level 1.
+- Finish opens Levels at the new sea, over the level that was played last.
+- Two seas are alike if their ground, title, boats, names and solution all are, in the same order.
 
 ## What's proved
 
