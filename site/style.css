@@ -47,16 +47,24 @@
 .heading h2 { font-family: var(--font-heading); font-size: 1.7rem; line-height: 1.15 }
 .story { font-size: 0.9rem; color: var(--faded-ink) }
 
-.casts {
+/* The tiles reach the foot of the canvas, so words go above them. */
+.sky {
   position: absolute;
-  inset: 0.9rem 0.9rem auto auto;
+  inset: 0.9rem 0.9rem auto;
+  display: flex;
+  flex-direction: column;
+  gap: 0.3rem;
+  align-items: end;
+  pointer-events: none;
+}
+
+.casts {
   display: grid;
   gap: 0.3rem;
   justify-items: end;
   padding: 0.5rem 0.8rem 0.65rem;
   border-radius: 0.8rem;
   background: rgb(251 243 224 / 0.92);
-  pointer-events: none;
 }
 
 .casts strong { font-size: 1.15rem }
@@ -75,19 +83,20 @@
 
 .floats .spent { opacity: 0.2; scale: 0.6 }
 
+/* Its width leaves the giant's face in view. */
 .readout {
-  position: absolute;
-  inset: auto 0 0;
   display: flex;
   flex-wrap: wrap;
   gap: 0 0.75rem;
   justify-content: center;
-  padding: 1rem 0.6rem 0.6rem;
-  background: linear-gradient(transparent, rgb(11 54 84 / 0.85) 60%);
+  max-width: 72%;
+  padding: 0.25rem 0.6rem;
+  border-radius: 0.6rem;
+  background: rgb(11 54 84 / 0.85);
   color: white;
+  font-size: 0.8rem;
+  line-height: 1.2;
   text-align: center;
-  text-shadow: 0 1px 3px var(--ink);
-  pointer-events: none;
 }
 
 .readout:empty { background: none }
@@ -227,6 +236,8 @@
 /* Only a large window has room for the banner in the sky. */
 @media (min-width: 78rem) and (min-height: 44rem) {
   .outcome { grid-area: stage; place-self: start end; margin: 0.9rem }
+  .readout { padding: 0.4rem 0.8rem; font-size: 1rem }
+  .game:has(.banner) .sky { right: 18.5rem }
 
   .banner {
     display: flex;
@@ -257,32 +268,6 @@
   .heading h2 { font-size: 1.3rem }
   .story { font-size: 0.8rem }
   .tools { position: sticky; bottom: 0; padding-block: 0.4rem; background: var(--paper) }
-
-  /* The tiles reach the foot of the screen, so the readout joins the count of casts in the sky. */
-  .casts {
-    inset: 0.25rem 0.25rem auto auto;
-    display: flex;
-    gap: 0.5rem;
-    align-items: center;
-    max-width: calc(100% - 0.5rem);
-    padding: 0.05rem 0.5rem;
-    font-size: 0.75rem;
-    white-space: nowrap;
-  }
-
-  .casts strong { font-size: 0.85rem }
-  .floats { gap: 1px; min-width: 0 }
-  .floats span { width: 0.45rem; height: 0.45rem }
-
-  .readout {
-    inset: 1.85rem 0.25rem auto auto;
-    max-width: 72%;
-    padding: 0.15rem 0.5rem;
-    border-radius: 0.6rem;
-    background: rgb(11 54 84 / 0.85);
-    font-size: 0.75rem;
-    line-height: 1.2;
-  }
 }
 
 /* On a narrow screen, the log runs on below the sea. */
@@ -300,10 +285,36 @@
 
   .heading { gap: 0.15rem; padding: 0.6rem 0.8rem }
   .heading h2 { font-size: 1.3rem }
-  .story, .readout, .casts { font-size: 0.8rem }
-  .casts { inset: 0.5rem 0.5rem auto auto; padding: 0.3rem 0.55rem 0.45rem }
+  .story, .casts { font-size: 0.8rem }
+  .sky { inset: 0.5rem 0.5rem auto }
+  .casts { padding: 0.3rem 0.55rem 0.45rem }
   .casts strong { font-size: 0.95rem }
   .floats span { width: 0.55rem; height: 0.55rem }
   .banner { padding-inline: 0.8rem }
   .tools, .log { padding: 0.5rem 0.8rem }
+}
+
+/* A low sky has room for only one line of casts above the readout. */
+@media (max-height: 36rem), (max-width: 24rem) {
+  .sky { inset: 0.25rem 0.25rem auto; gap: 0.15rem }
+
+  .casts {
+    display: flex;
+    gap: 0.5rem;
+    align-items: center;
+    max-width: 100%;
+    padding: 0.05rem 0.5rem;
+    font-size: 0.75rem;
+    white-space: nowrap;
+  }
+
+  .casts strong { font-size: 0.85rem }
+  .floats { gap: 1px; min-width: 0 }
+  .floats span { width: 0.45rem; height: 0.45rem }
+  .readout { padding: 0.15rem 0.5rem; font-size: 0.75rem }
+}
+
+/* On the smallest screens, a third line would reach the northern row. */
+@media (max-height: 24rem) and (max-width: 36rem) {
+  .readout { max-width: none }
 }

@@ -18,8 +18,7 @@ view Page() {
     <Heading/>
     <div class="stage">
       <Stage key={play.waters}/>
-      <Casts/>
-      <Readout/>
+      <div class="sky"><Casts/><Readout/></div>
     </div>
     <Outcome/>
     <div class="log"><Boats/><Slopes/></div>

@@ -1,7 +1,7 @@
 import test_tabs { BoundingBox, BrowserTab, css, open_blank_tab, wait }
 import ./player {
   cast_at, casts_left, choose_level, click, open_game, open_on_phone, point_at, readout, resume,
-  saved, sea, spot, touch,
+  is_readout_clear, readout_screens, saved, sea, spot, touch,
 }
 import ./rules/campaign { levels }
 import ./rules/hex { Tile, hex_of, middle, neighbors }
@@ -293,4 +293,25 @@ test "on a phone that's held sideways, the readout lies over no height" {
   box = tab.bounding_box(css(".readout"))
   expect box.y + box.height <= north or box.y >= south
   expect not box.overlaps(tab.bounding_box(css(".casts")))
+}
+
+test "on a screen of any shape, the longest readout lies over no height" {
+  set_time_limit(2m)
+  tab = open_on_phone(390, 800)
+  resume(tab, Logbook { waters: :charted(10), casts: [69, 69, 69] })
+  tab.click("Hint")
+  for (width, height) in readout_screens {
+    tab.resize(width, height)
+    point_at(tab, 6, 0, 0)
+    expect readout(tab).starts_with("Ummock") and readout(tab).ends_with("where the boats wait.")
+    expect (width, height, is_readout_clear(tab)) == (width, height, true)
+  }
+}
+
+test "a hint isn't hidden by the banner in the sky" {
+  tab = open_on_phone(1248, 704)
+  tab.set_reduced_motion(true)
+  resume(tab, Logbook { casts: [0, 1, 2, 3, 4, 5] })
+  tab.click("Hint")
+  expect not tab.bounding_box(css(".hint")).overlaps(tab.bounding_box(css(".banner")))
 }
