@@ -46,6 +46,8 @@ pub fn Forecast.summary(self) -> Text {
 table explain(snag: Snag) -> Str {
   :too_high          => "The rod can't lift it any higher."
   :rim_would_surface => "That would beach the outer ring, where the boats wait."
+  :too_deep          => "It can't go any deeper."
+  :rim_is_fixed      => "The outer ring has to stay bare sand."
 }
 
 // A height as it's shown everywhere, with a real minus sign.

@@ -30,4 +30,6 @@ test signed {
 test explain {
   Snag.too_high          => "The rod can't lift it any higher."
   Snag.rim_would_surface => "That would beach the outer ring, where the boats wait."
+  Snag.too_deep          => "It can't go any deeper."
+  Snag.rim_is_fixed      => "The outer ring has to stay bare sand."
 }

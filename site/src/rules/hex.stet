@@ -45,6 +45,15 @@ pub proof fn neighbors_are_one_step_apart(a: Tile, b: Tile) {
   claim neighbors(a).has(b) == (distance(a, b) == 1)
 }
 
+pub proof fn neighbors_are_mutual() {
+  claim every a: Tile, b: Tile { neighbors(a).has(b) == neighbors(b).has(a) }
+
+  prove every a: Tile, b: Tile { neighbors(a).has(b) == neighbors(b).has(a) } by {
+    neighbors_are_one_step_apart(a, b)
+    neighbors_are_one_step_apart(b, a)
+  }
+}
+
 // Of two tiles, the one with the lower number is further north, or else further west in their row.
 pub proof fn tiles_are_in_reading_order(a: Tile, b: Tile) {
   claim (a < b) == ((hex_of(a).r, hex_of(a).q) < (hex_of(b).r, hex_of(b).q))

@@ -1,6 +1,6 @@
-// The ground, and the one thing that changes it: a haul.
+// The ground, and what changes it. In play that's only a haul, but charting can sink it too.
 import ./flood { Steps, flood }
-import ./hex { Tile, all_tiles, is_rim, neighbors, tile_count }
+import ./hex { Tile, all_tiles, is_rim, neighbors, neighbors_are_mutual, tile_count }
 
 pub const deepest = -3
 pub const highest = 6
@@ -25,11 +25,12 @@ pub proof fn limits_are_as_stated(seabed: Seabed, tile: Tile) {
 
 pub type Feature = bare | forest | wreck
 
-// What a tile is made of and what stands on it, neither of which ever changes.
+// What a tile is made of and what stands on it, neither of which changes in play.
 pub data Ground { material: Material = :sand, feature: Feature = :bare }
 pub type Grounds = [Ground; tile_count]
 
-pub type Snag = too_high | rim_would_surface
+// Why a cast or an edit is refused. A cast can only meet the first two.
+pub type Snag = too_high | rim_would_surface | too_deep | rim_is_fixed
 
 pub type Seabed { pub readonly grounds: Grounds, pub readonly heights: Heights }
   claim slopes_hold(@grounds, @heights)
@@ -66,6 +67,38 @@ pub spec fn is_haul(before: Seabed, hooked: Tile, after: Seabed) -> Bool {
     and every other: Heights {
       if is_outcome(before, hooked, other) {
         every tile: Tile { after.heights[tile] <= other[tile] }
+      }
+    }
+}
+
+// Whether `after` is lawful on these grounds, and has no tile higher than it was.
+spec fn is_sunk(before: Heights, grounds: Grounds, after: Heights) -> Bool {
+  slopes_hold(grounds, after) and every tile: Tile { after[tile] <= before[tile] }
+}
+
+// Lowering sinks a tile by a step, and only the others that would stand too steep: there's no
+// lawful way to sink it that leaves any tile higher.
+pub spec fn is_lowering(before: Seabed, pressed: Tile, after: Seabed) -> Bool {
+  after.grounds == before.grounds
+    and after.heights[pressed] == before.heights[pressed] - 1
+    and is_sunk(before.heights, before.grounds, after.heights)
+    and every other: Heights {
+      if is_sunk(before.heights, before.grounds, other)
+          and other[pressed] < before.heights[pressed] {
+        every tile: Tile { after.heights[tile] >= other[tile] }
+      }
+    }
+}
+
+// New ground changes no other tile's, and each tile stays as high as it lawfully can.
+pub spec fn is_relaying(before: Seabed, laid: Tile, ground: Ground, after: Seabed) -> Bool {
+  (every tile: Tile {
+    after.grounds[tile] == if tile == laid { ground } else { before.grounds[tile] }
+  })
+    and is_sunk(before.heights, after.grounds, after.heights)
+    and every other: Heights {
+      if is_sunk(before.heights, after.grounds, other) {
+        every tile: Tile { after.heights[tile] >= other[tile] }
       }
     }
 }
@@ -146,4 +179,76 @@ proof fn has_to_rise(seabed: Seabed, hooked: Tile, outcome: Heights, tile: Tile)
   } by {
     if far > 0 and pulled[upper] == far - 1 { has_to_rise(seabed, hooked, outcome, upper) }
   }
+}
+
+// The tiles that would sink with `pressed`, since each stands as far above another as it can.
+fn Seabed.slump(self, pressed: Tile) -> Steps {
+  flood(pressed, (lower, upper) => @is_taut(upper, lower))
+}
+
+// Sinks a tile by one step, with whatever it was holding up.
+pub fn Seabed.lower(edit self, pressed: Tile) {
+  claim fails == (old @heights[pressed] == -3)
+  claim if fails { self == old self } else { is_lowering(old self, pressed, self) }
+
+  if @heights[pressed] == deepest { fail Snag.too_deep }
+  slumped = @slump(pressed)
+  proof neighbors_are_mutual()
+  prove every other: Heights {
+    every tile: Tile {
+      if is_sunk(@heights, @grounds, other)
+          and other[pressed] < @heights[pressed]
+          and slumped[tile] is not none {
+        other[tile] < @heights[tile]
+      }
+    }
+  } by {
+    has_to_sink(self, pressed, other, tile)
+  }
+
+  for tile in 0..tile_count {
+    if slumped[tile] is not none { @heights[tile] -= 1 }
+  }
+}
+
+// This is `has_to_rise` upside down.
+proof fn has_to_sink(seabed: Seabed, pressed: Tile, outcome: Heights, tile: Tile) {
+  spec is_lower =
+    is_sunk(seabed.heights, seabed.grounds, outcome) and outcome[pressed] < seabed.heights[pressed]
+  claim if is_lower and seabed.slump(pressed)[tile] is not none {
+    outcome[tile] < seabed.heights[tile]
+  }
+
+  decreases seabed.slump(pressed)[tile] else 0
+
+  neighbors_are_mutual()
+  slumped = seabed.slump(pressed)
+  far = slumped[tile] else return
+  prove every lower: Tile {
+    if is_lower and far > 0 and slumped[lower] == far - 1 { outcome[lower] < seabed.heights[lower] }
+  } by {
+    if far > 0 and slumped[lower] == far - 1 { has_to_sink(seabed, pressed, outcome, lower) }
+  }
+}
+
+// Changes what a tile is made of, after sinking it until the new ground can hold its height.
+pub fn Seabed.lay(edit self, laid: Tile, ground: Ground) {
+  claim fails == is_rim(laid)
+  claim if fails { self == old self } else { is_relaying(old self, laid, ground, self) }
+
+  if is_rim(laid) { fail Snag.rim_is_fixed }
+  var grounds = @grounds
+  grounds[laid] = ground
+  while neighbors(laid).any(side => @heights[laid] - @heights[side] > ground.material.steepest) {
+    invariant @grounds == old @grounds and is_sunk(old @heights, @grounds, @heights)
+    invariant every other: Heights {
+      if is_sunk(old @heights, grounds, other) {
+        every tile: Tile { @heights[tile] >= other[tile] }
+      }
+    }
+
+    @lower(laid)
+  }
+
+  @grounds = grounds
 }

@@ -67,3 +67,50 @@ test "a haul matches a slow model" (grounds: Grounds, hauls: List<(Tile, u8)>) {
     }
   }
 }
+
+// Cuts down any tile that stands too steep, until none does.
+fn slow_slump(grounds: Grounds, take heights: List<Int>) -> List<Int> {
+  loop {
+    before = copy heights
+    for tile in all_tiles {
+      for other in neighbors(tile) {
+        heights[tile] = min(heights[tile], heights[other] + grounds[tile].material.steepest)
+      }
+    }
+
+    if heights == before { return heights }
+  }
+}
+
+fn Seabed.height_list(self) -> List<Int> { all_tiles.map(tile => Int(@heights[tile])) }
+
+test "lowering and laying ground match a slow model" (
+  start: Grounds?,
+  edits: List<(Tile, u8, Tile, Ground?)>,
+) {
+  var seabed = Seabed(start else [Ground { material: :rock }; tile_count])
+  for (hauled, times, pick, new_ground) in edits[..min(edits.size, 8)] {
+    for _ in 0..times % 11 {
+      seabed.haul(hauled) catch _ { break }
+    }
+
+    // Most tiles are too deep to sink, so this is the one that was hauled, or is near it.
+    near = all_tiles.filter(tile => distance(tile, hauled) <= 2)
+    tile = near[pick % near.size]
+    var grounds = copy seabed.grounds, heights = seabed.height_list()
+    match new_ground {
+      some(ground) if is_rim(tile) => expect seabed.lay(tile, ground) fails Snag.rim_is_fixed
+      some(ground) => {
+        grounds[tile] = ground
+        seabed.lay(tile, ground)
+      }
+      none if heights[tile] == -3 => expect seabed.lower(tile) fails Snag.too_deep
+      none => {
+        heights[tile] -= 1
+        seabed.lower(tile)
+      }
+    }
+
+    expect (seabed.grounds, seabed.height_list()) == (grounds, slow_slump(grounds, heights))
+  }
+}
