@@ -9,6 +9,8 @@ pub data Forecast {
   rising: List<Tile> = [],
   // Those of the rising tiles that would come out of the water.
   surfacing: List<Tile> = [],
+  // Only an edit to a draft can sink a tile.
+  sinking: List<Tile> = [],
 }
 
 // Makes the haul on a copy, so that a forecast can't differ from the real thing.
@@ -48,6 +50,8 @@ table explain(snag: Snag) -> Str {
   :rim_would_surface => "That would beach the outer ring, where the boats wait."
   :too_deep          => "It can't go any deeper."
   :rim_is_fixed      => "The outer ring has to stay bare sand."
+  :off_the_rim       => "Boats wait on the outer ring."
+  :fleet_is_full     => "A sea has room for only four boats."
 }
 
 // A height as it's shown everywhere, with a real minus sign.

@@ -32,4 +32,6 @@ test explain {
   Snag.rim_would_surface => "That would beach the outer ring, where the boats wait."
   Snag.too_deep          => "It can't go any deeper."
   Snag.rim_is_fixed      => "The outer ring has to stay bare sand."
+  Snag.off_the_rim       => "Boats wait on the outer ring."
+  Snag.fleet_is_full     => "A sea has room for only four boats."
 }

@@ -30,7 +30,7 @@ pub data Ground { material: Material = :sand, feature: Feature = :bare }
 pub type Grounds = [Ground; tile_count]
 
 // Why a cast or an edit is refused. A cast can only meet the first two.
-pub type Snag = too_high | rim_would_surface | too_deep | rim_is_fixed
+pub type Snag = too_high | rim_would_surface | too_deep | rim_is_fixed | off_the_rim | fleet_is_full
 
 pub type Seabed { pub readonly grounds: Grounds, pub readonly heights: Heights }
   claim slopes_hold(@grounds, @heights)

@@ -1,0 +1,73 @@
+import ./campaign { levels }
+import ./hex { all_tiles, neighbors }
+import ./uncharted { SeaNumber, sea_count, uncharted_level }
+
+pub fn raise(edit draft: Draft, tile: Tile, times: Int) {
+  for _ in 0..times { draft.shape(:raise, tile) }
+}
+
+// The tiles that are higher or lower than they were, with their new heights.
+fn moved(before: Draft, after: Draft) -> List<(Int, Int)> {
+  all_tiles
+    .filter(tile => before.seabed.heights[tile] != after.seabed.heights[tile])
+    .map(tile => (Int(tile), Int(after.seabed.heights[tile])))
+}
+
+fn moved_by(edit draft: Draft, shaping: Shaping, tile: Tile) -> List<(Int, Int)> {
+  before = copy draft
+  draft.shape(shaping, tile)
+  moved(before, draft)
+}
+
+test "Lower sinks a tile and those that it holds up, but not those that hold it" {
+  var draft = Draft.blank()
+  raise(edit draft, 63, 4)
+  expect draft.seabed.heights[60..64] == [-2, -1, 0, 1]
+  var other = copy draft
+  expect moved_by(edit other, :lower, 61) == [(61, -2), (62, -1), (63, 0)]
+  expect moved_by(edit draft, :lower, 63) == [(63, 0)]
+  expect draft.shape(:lower, 0) fails Snag.too_deep
+  expect draft.shape(:ground(:rock), 0) fails Snag.rim_is_fixed
+}
+
+test "softer ground sinks a peak only as far as it must" {
+  var draft = Draft.blank()
+  draft.shape(:ground(:rock), 63)
+  raise(edit draft, 63, 9)
+  expect draft.seabed.heights[63] == 6
+    and neighbors(63).all(tile => draft.seabed.heights[tile] == 3)
+  expect draft.shape(:raise, 63) fails Snag.too_high
+  expect moved_by(edit draft, :ground(:forest), 63) == [(63, 5)]
+  expect draft.seabed.grounds[63] == Ground { material: :clay, feature: :forest }
+  expect moved_by(edit draft, :ground(:sand), 63) == [(63, 4)]
+  expect draft.seabed.grounds[63] == Ground { material: :sand, feature: :bare }
+}
+
+test "softer ground takes down the peak that stood on it" {
+  var draft = Draft.blank()
+  for tile in [63, 50, 51, 62, 64, 75, 76] { draft.shape(:ground(:rock), tile) }
+  raise(edit draft, 63, 6)
+  expect moved(Draft.blank(), draft)
+    == [(50, 0), (51, 0), (62, 0), (63, 3), (64, 0), (75, 0), (76, 0)]
+  expect moved_by(edit draft, :ground(:sand), 62) == [(62, -2), (63, 1)]
+}
+
+test "a boat takes the place of the one at its anchorage, and a fifth is refused" {
+  var draft = Draft.copy_of(levels[9])
+  expect draft.boat_for(0) fails Snag.fleet_is_full
+  expect draft.boat_for(63) fails Snag.off_the_rim
+  expect not draft.put_boat(default_boat(0, []))
+  second = Boat { ..draft.boats[1], needs: [:wreck] }
+  expect draft.put_boat(second) and draft.boats.size == 4 and draft.boats[1] == second
+  draft.remove_boat(draft.boats[0].anchorage)
+  expect draft.put_boat(draft.boat_for(0))
+  expect draft.boats.map(boat => Text(boat.crew))
+    == ["The Bathers", "The Pilots", "The Bell Ringer", "The Netmenders"]
+}
+
+test "every level can be copied" {
+  set_time_limit(5m)
+  for level in levels + List.filled_by(sea_count, i => uncharted_level(SeaNumber(i + 1))) {
+    expect Draft.copy_of(level).boats == level.boats
+  }
+}

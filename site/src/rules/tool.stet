@@ -1,0 +1,40 @@
+// What aiming a tool at a draft shows, so that the player can see an edit before making it.
+import ./draft { Draft, Shaping }
+import ./forecast { Forecast }
+import ./hex { Tile, all_tiles }
+
+pub type Tool = shape(Shaping) | boats
+
+// Makes the edit on a copy, so that a preview can't differ from the real thing.
+pub fn Tool.preview(self, draft: Draft, hooked: Tile) -> Forecast {
+  match self {
+    :boats => {
+      _ = draft.boat_for(hooked) catch snag { return Forecast { hooked, snag } }
+      Forecast { hooked }
+    }
+    :shape(:raise) => Forecast(draft.seabed, hooked)
+    :shape(shaping) => {
+      var after = copy draft
+      after.shape(shaping, hooked) catch snag { return Forecast { hooked, snag } }
+      sinking = all_tiles.filter(tile => after.seabed.heights[tile] < draft.seabed.heights[tile])
+      Forecast { hooked, sinking }
+    }
+  }
+}
+
+pub fn Tool.summary(self, draft: Draft, preview: Forecast) -> Text {
+  if preview.snag is not none { return preview.summary() }
+  sunk = preview.sinking.size.with_noun("tile", "tiles")
+  match self {
+    :shape(:raise) => preview.summary()
+    :shape(:lower) => "Sinks {sunk}."
+    :shape(:ground(terrain)) => {
+      made = "Makes it {terrain.noun}"
+      if preview.sinking.is_empty() { "{made}." } else { "{made}, and sinks {sunk}." }
+    }
+    :boats => match draft.crew_at(preview.hooked) {
+      some(crew) => "Edits or removes boat {crew + 1}."
+      none => "Puts a boat here."
+    }
+  }
+}
