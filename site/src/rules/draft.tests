@@ -71,3 +71,64 @@ test "every level can be copied" {
     expect Draft.copy_of(level).boats == level.boats
   }
 }
+
+// A bank whose top is just under water, and a boat that needs a beach and room for 7.
+pub fn crab_island() -> Draft {
+  var draft = Draft.blank()
+  raise(edit draft, 63, 3)
+  _ = draft.put_boat(Boat { crew: "The Netmenders", anchorage: 123, needs: [:beach, :room(7)] })
+  draft
+}
+
+test "a draft can't be tried without a boat that's waiting" {
+  var draft = crab_island()
+  expect (Draft.blank().obstacle(), draft.obstacle()) == (some(Obstacle.no_boat), none)
+  raise(edit draft, 63, 2)
+  expect draft.obstacle() == :all_settled
+  expect draft.put_boat(Boat { crew: "A", anchorage: 0, needs: [:wreck] })
+  expect draft.obstacle() is none
+}
+
+test "the solution is the shortest win, and the earliest of those" {
+  var draft = crab_island()
+  draft.offer(each(List<Tile>(), [63], [63, 63, 63], [0, 0, 0, 0, 63, 63]))
+  expect draft.solution.is_empty()
+  draft.offer([0, 63, 63])
+  draft.offer([1, 63, 63])
+  expect draft.solution == [0, 63, 63]
+  draft.offer([63, 63])
+  draft.offer([0, 1, 63, 63])
+  expect (draft.solution, draft.level().cast_limit) == ([63, 63], 6)
+}
+
+test "a try has 20 casts" {
+  var draft = crab_island()
+  idle = List.filled_by(19, i => Tile(i % 7))
+  draft.offer(idle + [63, 63])
+  expect draft.solution.is_empty()
+  draft.offer(idle[..18] + [63, 63])
+  expect draft.level().cast_limit == 24
+}
+
+test "names and edits that change nothing keep the solution, and any other edit drops it" {
+  var solved = crab_island()
+  solved.offer([63, 63])
+  var draft = copy solved
+  draft.rename("Île aux Crabes 🦀")
+  expect draft.put_boat(Boat { ..draft.boats[0], crew: "Les Crabiers" })
+  draft.shape(:ground(:sand), 63)
+  draft.remove_boat(0)
+  expect draft.shape(:lower, 0) fails Snag.too_deep
+  expect draft.solution == [63, 63]
+  match each(0..6) {
+    0 => draft.shape(:raise, 0)
+    1 => draft.shape(:lower, 63)
+    2 => draft.shape(:ground(:wreck), 8)
+    3 => expect draft.put_boat(Boat { ..draft.boats[0], needs: [:beach, :room(6)] })
+    4 => expect draft.put_boat(draft.boat_for(0))
+    else => draft.remove_boat(123)
+  }
+
+  draft.carry_solution(solved)
+  expect draft.solution.is_empty()
+}
