@@ -56,23 +56,24 @@ pub fn Draft.blank() -> Draft {
 }
 
 // Returns none if no edits could have made it.
-pub fn Draft.of(title: Name, seabed: Seabed, boats: [Boat]) -> Draft? {
-  claim (result is not none) == (is_lawful_ground(seabed) and is_lawful_fleet(boats))
-  claim if result is some(draft) { draft == Draft { title, seabed, boats, solution: [] } }
+pub fn Draft.of(title: Name, seabed: Seabed, boats: [Boat], solution: [Tile]) -> Draft? {
+  claim (result is not none)
+    == (is_lawful_ground(seabed) and is_lawful_fleet(boats) and solution.size <= 20)
+  claim if result is some(draft) { draft == Draft { title, seabed, boats, solution } }
 
   for tile in 0..tile_count {
     terrain = try terrain_of(seabed.grounds[tile])
     if is_rim(tile) and terrain != :sand { return none }
   }
 
-  if not is_fleet(boats) { return none }
-  Draft { title, seabed, boats }
+  if not is_fleet(boats) or solution.size > trial_casts { return none }
+  Draft { title, seabed, boats, solution }
 }
 
 pub fn Draft.copy_of(level: Level) -> Draft {
   claim result.seabed == level.seabed and result.boats == level.boats and result.solution.is_empty()
 
-  Draft.of(default_title, level.seabed, level.boats) else panic("A level can't be charted.")
+  Draft.of(default_title, level.seabed, level.boats, []) else panic("A level can't be charted.")
 }
 
 pub fn Draft.rename(edit self, title: Name) {
@@ -241,6 +242,9 @@ pub fn Draft.obstacle(self) -> Obstacle? {
 
 // Whether every one of the casts can be made, and only the last of them wins.
 pub fn is_won_by(level: Level, casts: [Tile]) -> Bool {
+  spec played = Voyage.replay(level, casts)
+  claim result == (casts.size > 0 and played.casts == casts and played.stage() == :won)
+
   voyage = Voyage.replay(level, casts)
   not casts.is_empty() and voyage.stage() == :won and voyage.casts.size == casts.size
 }

@@ -106,6 +106,20 @@ pub spec fn is_relaying(before: Seabed, laid: Tile, ground: Ground, after: Seabe
 // A flat seabed, as deep as can be.
 pub fn Seabed.new(grounds: Grounds) -> Seabed { Seabed { grounds, heights: [deepest; tile_count] } }
 
+// Returns none if a slope is too steep, or the rim is dry.
+pub fn Seabed.of(grounds: Grounds, heights: Heights) -> Seabed? {
+  claim (result is not none) == (slopes_hold(grounds, heights) and rim_is_wet(heights))
+  claim if result is some(seabed) { seabed.grounds == grounds and seabed.heights == heights }
+
+  for tile in 0..tile_count {
+    steepest = grounds[tile].material.steepest
+    if neighbors(tile).any(other => heights[tile] - heights[other] > steepest) { return none }
+    if is_rim(tile) and heights[tile] > 0 { return none }
+  }
+
+  Seabed { grounds, heights }
+}
+
 pub fn Seabed.is_land(self, tile: Tile) -> Bool { @heights[tile] > 0 }
 
 // Whether `upper` stands as far above `lower` as it can, and so can't rise without it.
