@@ -118,6 +118,9 @@
 }
 
 .tools button { padding-inline: 0.3rem; white-space: nowrap }
+.tools.charting { grid-template-columns: repeat(4, 1fr); gap: 0.3rem }
+.tools.charting button { gap: 0.2rem; min-width: 0; padding-inline: 0.1rem; font-size: 0.8rem }
+.terrains { grid-column: 1 / -1; display: grid; grid-template-columns: repeat(5, 1fr); gap: inherit }
 
 .log {
   grid-area: log;
@@ -232,6 +235,12 @@
 .levels button:hover, .levels [aria-current="true"] { border-color: var(--primary); background: #e6f2f5 }
 .levels .uncharted { grid-column: 1 / -1; flex-wrap: wrap; border-style: dashed }
 .level-title { font: 700 1.05rem var(--font-heading) }
+.leaflet section { display: grid; gap: 0.5rem; min-width: 0 }
+.leaflet section h3 { font: 700 1.15rem var(--font-heading) }
+
+/* A title or a name may be one long word. */
+.heading h2, .boat h3, .level-title, .chart-a-sea button, dialog.confirm { overflow-wrap: anywhere }
+.chart-a-sea button { max-width: 100%; height: auto; white-space: normal }
 
 /* Only a large window has room for the banner in the sky. */
 @media (min-width: 78rem) and (min-height: 44rem) {

@@ -1,10 +1,13 @@
 import icons { Icon }
+import widgets/dialog { ConfirmDialog }
 import ./boats { Boats }
+import ./chart_table { DraftReadout, Palette }
 import ./help { Help, Slopes }
 import ./keys
 import ./outcome { Outcome }
 import ./play
 import ./rules/forecast { describe_tile }
+import ./scene
 import ./sea_chart { SeaChart }
 import ./settings
 import ./stage { Stage }
@@ -17,14 +20,17 @@ view Page() {
   <main class="game light" on.keydown={keys.press(event)}>
     <Heading/>
     <div class="stage">
-      <Stage key={play.waters}/>
-      <div class="sky"><Casts/><Readout/></div>
+      <Stage key={(play.waters, scene.is_charting)}/>
+      <div class="sky">
+        if scene.draft is some(draft) { <DraftReadout draft={draft}/> } else { <Casts/><Readout/> }
+      </div>
     </div>
-    <Outcome/>
+    if not scene.is_charting { <Outcome/> }
     <div class="log"><Boats/><Slopes/></div>
     <Tools/>
     if @sheet == :levels { <SeaChart on.close={@sheet = none}/> }
     if @sheet == :help { <Help on.close={@sheet = none}/> }
+    <ConfirmDialog/>
   </main>
 }
 
@@ -39,11 +45,15 @@ view Heading() {
         <Icon name={icons.circle_question_mark}/>
       </button>
     </div>
-    <h2>
-      if play.waters is :charted(number) { "{number}. " }
-      {play.voyage.level.title}
-    </h2>
-    <p class="story">{play.voyage.level.story}</p>
+    if scene.draft is some(draft) {
+      <h2>{draft.title}</h2>
+    } else {
+      <h2>
+        if play.waters is :charted(number) { "{number}. " }
+        {play.voyage.level.title}
+      </h2>
+      <p class="story">{play.voyage.level.story}</p>
+    }
   </header>
 }
 
@@ -74,19 +84,22 @@ view Readout() {
 }
 
 view Tools() {
-  <div class="tools">
-    <button disabled={not play.can_undo} on.click={play.undo_cast()}>
+  <div class="tools" class.charting={scene.is_charting}>
+    if scene.is_charting { <Palette/> }
+    <button disabled={not scene.can_undo} on.click={scene.undo()}>
       <Icon name={icons.undo_2}/>"Undo"
     </button>
-    <button disabled={not play.can_redo} on.click={play.redo_cast()}>
+    <button disabled={not scene.can_redo} on.click={scene.redo()}>
       <Icon name={icons.redo_2}/>"Redo"
     </button>
-    <button disabled={play.voyage.casts.is_empty()} on.click={play.start_over()}>
-      <Icon name={icons.rotate_ccw}/>"Start over"
-    </button>
-    <button disabled={play.stage == :won} on.click={play.ask_for_hint()}>
-      <Icon name={icons.lightbulb}/>"Hint"
-    </button>
+    if not scene.is_charting {
+      <button disabled={play.voyage.casts.is_empty()} on.click={play.start_over()}>
+        <Icon name={icons.rotate_ccw}/>"Start over"
+      </button>
+      <button disabled={play.stage == :won} on.click={play.ask_for_hint()}>
+        <Icon name={icons.lightbulb}/>"Hint"
+      </button>
+    }
     <button aria-pressed={settings.shows_heights} on.click={settings.toggle_heights()}>
       <Icon name={icons.ruler}/>"Heights"
     </button>

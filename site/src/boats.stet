@@ -1,18 +1,18 @@
 // The boats' cards, which say what each crew needs and how near it is to having that.
 import icons { Icon }
-import ./play
 import ./rules/boat { Boat }
 import ./rules/need { Landing, Need }
+import ./scene
 
 pub view Boats() {
   <section class="boats" aria-label="Boats">
-    for crew, boat in play.voyage.level.boats key crew { <Card crew={crew} boat={boat}/> }
+    for crew, boat in scene.voyage.level.boats key crew { <Card crew={crew} boat={boat}/> }
   </section>
 }
 
 view Card(crew: Int, boat: Boat) {
-  is_settled = play.voyage.homes.get(crew) is some(some(_))
-  prospect = play.prospects.get(crew) else return
+  is_settled = scene.voyage.homes.get(crew) is some(some(_))
+  prospect = scene.prospects.get(crew) else return
 
   <article class="boat crew-{crew + 1}" class.settled={is_settled}>
     <header>
@@ -29,7 +29,7 @@ view Card(crew: Int, boat: Boat) {
 }
 
 view NeedRow(need: Need, landing: Landing?) {
-  coast = play.voyage.coast
+  coast = scene.voyage.coast
   is_met = landing is some(place) and need.is_met(coast, place)
 
   <li class.met={is_met}>

@@ -1,6 +1,7 @@
 // The game in progress, and all that the player can do to it.
 import storage
 import extra/undo
+import ./charting
 import ./rules/forecast { Forecast }
 import ./rules/hex { Direction, Tile, middle, step }
 import ./rules/hint { hint_for }
@@ -39,9 +40,6 @@ pub live forecast = if @aim is some(tile) and @stage == :fishing {
   none
 }
 
-// For each boat, its home, or else the landing that comes closest to being one.
-pub live prospects = @voyage.prospects()
-
 // The steps that led to a voyage, so that Undo still works after a reload.
 fn history_of(reached: Voyage) -> undo.History<Voyage> {
   var steps = undo.History<Voyage>.new()
@@ -55,10 +53,12 @@ fn history_of(reached: Voyage) -> undo.History<Voyage> {
 // A level picks up where it was left. Choosing the one that's being played leaves it as it is,
 // unless it's over.
 pub fn sail_to(chosen: Waters) {
-  if chosen == @waters {
+  if chosen == @waters and not charting.is_open {
     if @stage != :fishing { start_over() }
     return
   }
+
+  charting.close()
 
   // A tab that has been asleep may not have heard what another has cast there.
   @saved.read_again()

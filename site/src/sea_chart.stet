@@ -1,9 +1,11 @@
 // The dialog in which a level is chosen.
 import icons { Icon }
 import widgets/dialog { Dialog }
+import ./charting
 import ./outcome { Stars }
 import ./play
 import ./rules/campaign { levels }
+import ./rules/draft { Draft }
 import ./rules/logbook { Waters }
 import ./rules/uncharted { sea_count }
 
@@ -46,5 +48,37 @@ pub view SeaChart(on.close) {
         <span>"One of {sea_count} more seas, at random"</span>
       </button>
     </div>
+    <ChartASea on.open={on.close()}/>
   </Dialog>
+}
+
+view ChartASea(on.open) {
+  live current = play.waters.level()
+
+  action begin(fresh: Draft) {
+    skip if running
+
+    if charting.draft is some(draft) {
+      detail = "There's only one draft, so “{draft.title}” would be lost."
+      if not await dialog.confirm("Replace your draft?", detail, accept: "Replace", is_destructive: true) {
+        return
+      }
+    }
+
+    charting.begin(fresh)
+    await on.open()
+  }
+
+  <section class="chart-a-sea">
+    <h3>"Chart a sea"</h3>
+    <div class="row">
+      if charting.draft is some(draft) {
+        <button class="primary" on.click={charting.open(); on.open()}>
+          "Go on with “{draft.title}”"
+        </button>
+      }
+      <button on.click={begin(Draft.blank())}>"Begin blank"</button>
+      <button on.click={begin(Draft.copy_of(@current))}>"Begin from “{@current.title}”"</button>
+    </div>
+  </section>
 }

@@ -6,6 +6,7 @@ import ./picture/motion { Motion }
 import ./picture/picture { Frame }
 import ./play
 import ./rules/seabed { Seabed }
+import ./scene
 import ./settings
 
 // How far a pointer can stray, in pixels, and still mean the same spot.
@@ -25,9 +26,9 @@ pub view Stage() {
     id="sea"
     role="application"
     tabindex="0"
-    aria-label="The sea. The arrow keys move the hook, and Enter hauls."
-    on.keydown.enter={if not event.repeat { play.cast() }}
-    on.keydown.space.prevent={if not event.repeat { play.cast() }}
+    aria-label="The sea. The arrow keys move the hook, and Enter {if scene.is_charting { "edits" } else { "hauls" }}."
+    on.keydown.enter={if not event.repeat { scene.act() }}
+    on.keydown.space.prevent={if not event.repeat { scene.act() }}
     on.mount={await animate(element)}
     on.pointerdown={if event.button == 0 { @pointers.press(event) }}
     on.pointermove={move(event)}
@@ -49,7 +50,7 @@ fn tap(event: PointerEvent) {
   aimed_before = copy play.aim
   follow(event)
   if edit @rest is some(rest) { rest.spot = Point { x: event.x, y: event.y } }
-  if not event.touch or play.aim == aimed_before { play.cast() }
+  if not event.touch or play.aim == aimed_before { scene.act() }
 }
 
 fn follow(event: PointerEvent) {
@@ -66,7 +67,7 @@ fn follow(event: PointerEvent) {
     return
   }
 
-  seabed = play.voyage.coast.seabed
+  seabed = scene.voyage.coast.seabed
   @rest = Rest { spot, seabed }
   play.aim_at(tile_under(seabed, point))
 }
@@ -78,24 +79,24 @@ fn leave() {
 
 fn animate(canvas: HTMLCanvasElement) {
   pen = canvas.get_context("2d") else return
-  var motion = Motion(play.voyage.level)
+  var motion = Motion(scene.voyage.level)
   var last_frame = await Window.next_frame()
   loop {
     now = await Window.next_frame()
-    aim = play.forecast?.hooked
+    aim = scene.forecast?.hooked
     if Window.matches_media("(prefers-reduced-motion: reduce)") {
-      motion.skip(play.voyage, aim)
+      motion.skip(scene.voyage, aim)
     } else {
       // A hidden tab gets no frames, so a long gap counts as a short one.
-      motion.advance(min(now - last_frame, 100.0) / 1000.0, play.voyage, aim)
+      motion.advance(min(now - last_frame, 100.0) / 1000.0, scene.voyage, aim)
     }
 
     last_frame = now
     frame = Frame {
-      voyage: play.voyage,
-      forecast: play.forecast,
-      prospects: play.prospects,
-      hinted: play.hinted_tile,
+      voyage: scene.voyage,
+      forecast: scene.forecast,
+      prospects: scene.prospects,
+      hinted: scene.hinted_tile,
       shows_heights: settings.shows_heights,
       motion,
     }

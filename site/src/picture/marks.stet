@@ -33,6 +33,19 @@ pub fn draw_pull(pen: Pen, forecast: Forecast, tile: Tile, at: Point) {
   stroke(pen, if is_surfacing { gold.css() } else { white.css(0.85) }, 1.7)
 }
 
+// A tile that an edit would sink is shaded, and gets an arrow that points down.
+pub fn draw_slump(pen: Pen, forecast: Forecast, tile: Tile, at: Point) {
+  claim (stroke called) == forecast.sinking.has(tile)
+
+  if not forecast.sinking.has(tile) { return }
+  trace_hexagon(pen, at, size: 0.86)
+  fill(pen, ink.css(0.3))
+  pen.begin_path()
+  for (x, y) in [(-4.0, -14.0), (0.0, -10.5), (4.0, -14.0)] { pen.line_to(at.x + x, at.y + y) }
+  stroke(pen, ink.css(0.6), 3.6)
+  stroke(pen, white.css(), 2.0)
+}
+
 pub fn draw_aim(pen: Pen, forecast: Forecast, at: Point) {
   trace_hexagon(pen, at)
   stroke(pen, ink.css(0.6), 5.0)

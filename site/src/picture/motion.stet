@@ -1,5 +1,6 @@
 // The moving parts of the picture. The game changes at once, and these catch up with it, so the
 // player never has to wait for an animation.
+import ../rules/boat { Boat }
 import ../rules/hex { Tile, all_tiles, distance, tile_count }
 import ../rules/seabed { deepest }
 import ../rules/voyage { Level, Voyage }
@@ -44,6 +45,7 @@ pub fn Motion.advance(edit self, seconds: F64, voyage: Voyage, aim: Tile?) {
     @move_tile(seconds, tile, F64(voyage.coast.seabed.heights[tile]))
   }
 
+  @follow_fleet(voyage.level.boats)
   for crew, home in voyage.homes { @vessels[crew].advance(seconds, voyage.coast, home) }
   @seat = voyage.giants_seat()
   @seated = if @seat is none { 0.0 } else { min(@seated + seconds / 2.5, 1.0) }
@@ -75,6 +77,13 @@ fn Motion.follow_haul(edit self, seconds: F64, casts: [Tile]) {
   @casts_seen = casts.size
   if edit @haul is some(haul) { haul.age += seconds }
   if (@haul?.age else 0.0) > haul_time { @haul = none }
+}
+
+// Boats come and go while a sea is being charted.
+fn Motion.follow_fleet(edit self, boats: [Boat]) {
+  @vessels = boats.map(boat => {
+    @vessels.first_where(vessel => vessel.anchorage == boat.anchorage) else Vessel(boat.anchorage)
+  })
 }
 
 // The pull spreads out from the hook, so far tiles start a little later.

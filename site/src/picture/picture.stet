@@ -154,5 +154,8 @@ fn make_room(at: Point, crew: Int, is_here: [Bool]) -> Point {
 
 fn Frame.draw_marks(self, pen: Pen, tile: Tile) {
   if @motion.is_hauling() { return }
-  if @forecast is some(forecast) { marks.draw_pull(pen, forecast, tile, @top(tile)) }
+  if @forecast is some(forecast) {
+    marks.draw_pull(pen, forecast, tile, @top(tile))
+    marks.draw_slump(pen, forecast, tile, @top(tile))
+  }
 }

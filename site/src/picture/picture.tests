@@ -1,7 +1,9 @@
 // These read the canvas back, to check that it shows the game as it stands.
 import test_tabs { BrowserTab, TestColor, wait }
+import ../author { aim_at, resume_draft }
 import ../player { cast_at, choose_level, click, open_game, point_at, resume, sea, spot }
 import ../rules/campaign { levels }
+import ../rules/draft { Draft, raise }
 import ../rules/hex { middle }
 import ../rules/logbook { Logbook }
 import ../rules/samples { at }
@@ -81,6 +83,22 @@ test "arrows mark just the tiles that then rise, wet or dry, and are gold on tho
   expect arrows == all_tiles.filter(tile => after[tile] > before[tile])
   expect arrows.filter(tile => is_near(marked[tile], 0xffd23f))
     == all_tiles.filter(tile => (before[tile], after[tile]) == (0, 1))
+}
+
+test "aiming Lower marks just the tiles that would sink" {
+  set_time_limit(2m)
+  tab = sharp_game()
+  var draft = Draft.blank()
+  raise(edit draft, middle, 4)
+  resume_draft(tab, draft)
+  tab.click("Lower")
+  tips = all_tiles.map(tile => top(tile, F64(draft.seabed.heights[tile])).plus(0.0, -10.5))
+  unmarked = colors(tab, tips)
+  aim_at(tab, 61)
+  marked = colors(tab, tips)
+  expect all_tiles.filter(
+    tile => marked[tile] != unmarked[tile] and is_near(marked[tile], 0xffffff)
+  ) == [61, 62, 63]
 }
 
 // How many strokes a line down the middle of a tile's number crosses. In any plain font, that's two

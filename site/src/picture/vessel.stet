@@ -7,7 +7,7 @@ import ./layout { Point, center }
 const speed = 135.0
 
 pub type Vessel {
-  anchorage: Tile,
+  pub readonly anchorage: Tile,
   // The tile that it's making for next.
   heading: Tile,
   pub readonly position: Point,

@@ -1,0 +1,34 @@
+// The parts of the page that show only while a sea is being charted.
+import icons { Icon }
+import ./charting
+import ./rules/draft { Draft, Terrain }
+import ./rules/forecast { describe_tile }
+import ./rules/tool { Tool }
+import ./scene
+
+pub view DraftReadout(draft: Draft) {
+  <p class="readout" role="status">
+    if scene.forecast is some(preview) {
+      <strong>{describe_tile(scene.voyage.coast, preview.hooked)}</strong>
+      <span>{charting.tool.summary(draft, preview)}</span>
+    } else {
+      <span class="for-mouse">"Point at a tile to see what the tool would do. Click to do it."</span>
+      <span class="for-touch">"Tap a tile to see what the tool would do. Tap again to do it."</span>
+    }
+  </p>
+}
+
+pub view Palette() {
+  <ToolButton tool={:shape(:raise)}><Icon name={icons.chevrons_up}/>"Raise"</ToolButton>
+  <ToolButton tool={:shape(:lower)}><Icon name={icons.chevrons_down}/>"Lower"</ToolButton>
+  <ToolButton tool={:shape(:ground(charting.terrain))}><Icon name={icons.shovel}/>"Ground"</ToolButton>
+  <div class="terrains" role="group" aria-label="Kind of ground">
+    for terrain in Terrain.all {
+      <ToolButton tool={:shape(:ground(terrain))}>{terrain.label}</ToolButton>
+    }
+  </div>
+}
+
+view ToolButton(tool: Tool, children: view()) {
+  <button aria-pressed={charting.tool == tool} on.click={charting.choose(tool)}>children()</button>
+}
