@@ -45,6 +45,7 @@
 .masthead { display: flex; gap: 0.3rem; align-items: center }
 .heading h1 { flex: 1; font-size: 1rem; font-style: italic; font-weight: 400; color: var(--faded-ink) }
 .heading h2 { font-family: var(--font-heading); font-size: 1.7rem; line-height: 1.15 }
+.draft-title { display: flex; gap: 0.5rem; align-items: center; justify-content: space-between }
 .story { font-size: 0.9rem; color: var(--faded-ink) }
 
 /* The tiles reach the foot of the canvas, so words go above them. */
@@ -212,6 +213,12 @@
 .leaflet { width: 40rem; max-width: calc(100vw - 1.5rem); background: var(--paper); color: var(--ink) }
 .leaflet h2 { font: 700 1.45rem var(--font-heading) }
 .leaflet header { display: flex; align-items: center; justify-content: space-between }
+
+.leaflet.form { width: 26rem }
+.wish { display: flex; flex-wrap: wrap; gap: 0.2rem 0.5rem }
+.wish select { flex: 1; width: auto }
+.wish input { width: 4.5rem }
+.wish small { flex: 100%; color: var(--faded-ink) }
 
 .help { font-size: 0.9rem }
 .help dl { display: block; columns: 14rem; column-gap: 2rem }

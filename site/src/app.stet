@@ -1,7 +1,9 @@
 import icons { Icon }
 import widgets/dialog { ConfirmDialog }
 import ./boats { Boats }
-import ./chart_table { DraftReadout, Palette }
+import ./chart_table { DraftReadout, DraftTitle, Palette }
+import ./charting
+import ./draft_forms { BoatForm }
 import ./help { Help, Slopes }
 import ./keys
 import ./outcome { Outcome }
@@ -30,6 +32,9 @@ view Page() {
     <Tools/>
     if @sheet == :levels { <SeaChart on.close={@sheet = none}/> }
     if @sheet == :help { <Help on.close={@sheet = none}/> }
+    if scene.draft is some(draft) and charting.open_boat is some(boat) {
+      <BoatForm boat={boat} is_new={draft.crew_at(boat.anchorage) is none}/>
+    }
     <ConfirmDialog/>
   </main>
 }
@@ -46,7 +51,7 @@ view Heading() {
       </button>
     </div>
     if scene.draft is some(draft) {
-      <h2>{draft.title}</h2>
+      <DraftTitle draft={draft}/>
     } else {
       <h2>
         if play.waters is :charted(number) { "{number}. " }

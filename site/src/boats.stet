@@ -1,5 +1,6 @@
 // The boats' cards, which say what each crew needs and how near it is to having that.
 import icons { Icon }
+import ./charting
 import ./rules/boat { Boat }
 import ./rules/need { Landing, Need }
 import ./scene
@@ -21,6 +22,15 @@ view Card(crew: Int, boat: Boat) {
       <span class="state">
         if is_settled { "Settled" } else { "Waiting" }
       </span>
+      if scene.is_charting {
+        <button
+          class="small icon"
+          aria-label="Edit boat {crew + 1}"
+          on.click={charting.edit_boat(boat.anchorage)}
+        >
+          <Icon name={icons.pencil}/>
+        </button>
+      }
     </header>
     <ul>
       for i, need in boat.needs key i { <NeedRow need={need} landing={prospect}/> }

@@ -1,10 +1,21 @@
 // The parts of the page that show only while a sea is being charted.
 import icons { Icon }
 import ./charting
+import ./draft_forms { TitleForm }
 import ./rules/draft { Draft, Terrain }
 import ./rules/forecast { describe_tile }
 import ./rules/tool { Tool }
 import ./scene
+
+pub view DraftTitle(draft: Draft) {
+  var is_renaming = false
+
+  <div class="draft-title">
+    <h2>{draft.title}</h2>
+    <button class="small" on.click={@is_renaming = true}><Icon name={icons.pencil}/>"Rename"</button>
+  </div>
+  if @is_renaming { <TitleForm title={draft.title} on.close={@is_renaming = false}/> }
+}
 
 pub view DraftReadout(draft: Draft) {
   <p class="readout" role="status">
@@ -22,6 +33,7 @@ pub view Palette() {
   <ToolButton tool={:shape(:raise)}><Icon name={icons.chevrons_up}/>"Raise"</ToolButton>
   <ToolButton tool={:shape(:lower)}><Icon name={icons.chevrons_down}/>"Lower"</ToolButton>
   <ToolButton tool={:shape(:ground(charting.terrain))}><Icon name={icons.shovel}/>"Ground"</ToolButton>
+  <ToolButton tool={:boats}><Icon name={icons.sailboat}/>"Boats"</ToolButton>
   <div class="terrains" role="group" aria-label="Kind of ground">
     for terrain in Terrain.all {
       <ToolButton tool={:shape(:ground(terrain))}>{terrain.label}</ToolButton>

@@ -1,7 +1,9 @@
 // The draft, and all that the player can do to it.
 import storage
 import extra/undo
+import ./rules/boat { Boat }
 import ./rules/draft { Draft, Terrain }
+import ./rules/fleet { Name }
 import ./rules/hex { Tile }
 import ./rules/packed { Packed }
 import ./rules/tool { Tool }
@@ -23,12 +25,16 @@ pub var tool = Tool.shape(:raise)
 // What the Ground tool laid last.
 pub var terrain = Terrain.rock
 
+// The boat whose form is open, which may not be in the draft yet.
+pub var open_boat: Boat? = none
+
 pub live can_undo = @history.can_undo()
 pub live can_redo = @history.can_redo()
 
 pub fn open() { @was_opened.set(true) }
 
 pub fn close() {
+  close_boat()
   if @was_opened.value { @was_opened.set(false) }
 }
 
@@ -47,12 +53,36 @@ pub fn choose(chosen: Tool) {
 
 // An edit that's refused does nothing. The preview has already said why.
 pub fn use_tool(tile: Tile) {
-  var changed = newest() else return
-  preview = @tool.preview(changed, tile)
-  :shape(shaping) = @tool else return
-  @history.change(edit changed, it => it.shape(shaping, tile)) catch _ { return sound.snag() }
-  @saved.set(Packed(changed))
+  :shape(shaping) = @tool else return edit_boat(tile)
+  preview = @tool.preview(@draft else return, tile)
+  change(it => it.shape(shaping, tile)) catch _ { return sound.snag() }
   sound.haul(preview.rising.size + preview.sinking.size)
+}
+
+pub fn edit_boat(anchorage: Tile) {
+  @open_boat = (@draft else return).boat_for(anchorage) catch _ { return sound.snag() }
+}
+
+pub fn close_boat() { @open_boat = none }
+
+// The form lets only a lawful boat through, but another tab may have filled the fleet meanwhile.
+pub fn put_boat(boat: Boat) {
+  change(it => if not it.put_boat(boat) { sound.snag() })
+  close_boat()
+}
+
+pub fn remove_boat(anchorage: Tile) {
+  change(it => it.remove_boat(anchorage))
+  close_boat()
+}
+
+pub fn rename(title: Name) { change(it => it.rename(title)) }
+
+// Makes one step that can be undone.
+fn change<E>(make_edit: fn(edit Draft) fails E) fails E {
+  var changed = newest() else return
+  @history.change(edit changed, make_edit)
+  @saved.set(Packed(changed))
 }
 
 pub fn undo_edit() {

@@ -33,6 +33,7 @@ const in_charting: List<Command<Action>> = [
   lay(:rock, "r"),
   lay(:forest, "f"),
   lay(:wreck, "w"),
+  Command { id: :choose(:boats), label: "Boats", keys: "b" },
 ]
 
 fn lay(terrain: Terrain, keys: Keys) -> Command<Action> {

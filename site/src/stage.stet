@@ -27,7 +27,7 @@ pub view Stage() {
     role="application"
     tabindex="0"
     aria-label="The sea. The arrow keys move the hook, and Enter {if scene.is_charting { "edits" } else { "hauls" }}."
-    on.keydown.enter={if not event.repeat { scene.act() }}
+    on.keydown.enter.prevent={if not event.repeat { scene.act() }}
     on.keydown.space.prevent={if not event.repeat { scene.act() }}
     on.mount={await animate(element)}
     on.pointerdown={if event.button == 0 { @pointers.press(event) }}
