@@ -132,6 +132,11 @@
   overflow-y: auto;
 }
 
+.log:has(.progress) { grid-template-rows: auto 1fr auto; align-items: start; gap: 0.7rem }
+.progress { display: grid; gap: 0.4rem; font-size: 0.84rem }
+.progress button { flex: 1 }
+.progress p > * { display: block }
+
 .boats { display: grid; gap: 0.5rem }
 
 .slopes { display: grid; grid-template-columns: repeat(3, 1fr); gap: 0.4rem 1rem; margin: 0; font-size: 0.8rem; text-align: center }

@@ -1,7 +1,7 @@
 import icons { Icon }
 import widgets/dialog { ConfirmDialog }
 import ./boats { Boats }
-import ./chart_table { DraftReadout, DraftTitle, Palette }
+import ./chart_table { DraftReadout, DraftTitle, Palette, Progress }
 import ./charting
 import ./draft_forms { BoatForm }
 import ./help { Help, Slopes }
@@ -22,13 +22,17 @@ view Page() {
   <main class="game light" on.keydown={keys.press(event)}>
     <Heading/>
     <div class="stage">
-      <Stage key={(play.waters, scene.is_charting)}/>
+      <Stage key={(scene.waters, scene.is_charting)}/>
       <div class="sky">
         if scene.draft is some(draft) { <DraftReadout draft={draft}/> } else { <Casts/><Readout/> }
       </div>
     </div>
     if not scene.is_charting { <Outcome/> }
-    <div class="log"><Boats/><Slopes/></div>
+    <div class="log">
+      if scene.draft is some(draft) { <Progress draft={draft}/> }
+      <Boats/>
+      <Slopes/>
+    </div>
     <Tools/>
     if @sheet == :levels { <SeaChart on.close={@sheet = none}/> }
     if @sheet == :help { <Help on.close={@sheet = none}/> }
@@ -54,7 +58,7 @@ view Heading() {
       <DraftTitle draft={draft}/>
     } else {
       <h2>
-        if play.waters is :charted(number) { "{number}. " }
+        if scene.waters is some(:charted(number)) { "{number}. " }
         {play.voyage.level.title}
       </h2>
       <p class="story">{play.voyage.level.story}</p>
@@ -65,9 +69,13 @@ view Heading() {
 view Casts() {
   live left = play.voyage.casts_left()
 
+  // A draft's par is set by the wins that are made while trying it.
+  live par = if play.is_trial { charting.draft?.solution.size else 0 } else { play.voyage.level.par() }
+
   <div class="casts">
     <p>
-      <strong>{@left.with_noun("cast", "casts")}" left"</strong>" · par {play.voyage.level.par()}"
+      <strong>{@left.with_noun("cast", "casts")}" left"</strong>
+      if @par == 0 { " · no par yet" } else { " · par {@par}" }
     </p>
     <div class="floats" aria-hidden="true">
       for i in 0..play.voyage.level.cast_limit { <span class.spent={i >= @left}></span> }
@@ -101,9 +109,13 @@ view Tools() {
       <button disabled={play.voyage.casts.is_empty()} on.click={play.start_over()}>
         <Icon name={icons.rotate_ccw}/>"Start over"
       </button>
-      <button disabled={play.stage == :won} on.click={play.ask_for_hint()}>
-        <Icon name={icons.lightbulb}/>"Hint"
-      </button>
+      if play.is_trial {
+        <button on.click={play.end_trial()}><Icon name={icons.pencil}/>"Edit draft"</button>
+      } else {
+        <button disabled={play.stage == :won} on.click={play.ask_for_hint()}>
+          <Icon name={icons.lightbulb}/>"Hint"
+        </button>
+      }
     }
     <button aria-pressed={settings.shows_heights} on.click={settings.toggle_heights()}>
       <Icon name={icons.ruler}/>"Heights"

@@ -33,3 +33,5 @@ pub fn use(tab: BrowserTab, tool: Str, tile: Tile, times: Int = 1) {
   aim_at(tab, tile)
   click(tab, times: times)
 }
+
+pub fn progress(tab: BrowserTab) -> Text { tab.texts(css(".progress p > *")).join(" ") }

@@ -2,7 +2,8 @@
 import icons { Icon }
 import ./charting
 import ./draft_forms { TitleForm }
-import ./rules/draft { Draft, Terrain }
+import ./play
+import ./rules/draft { Draft, Terrain, explain_obstacle }
 import ./rules/forecast { describe_tile }
 import ./rules/tool { Tool }
 import ./scene
@@ -12,9 +13,13 @@ pub view DraftTitle(draft: Draft) {
 
   <div class="draft-title">
     <h2>{draft.title}</h2>
-    <button class="small" on.click={@is_renaming = true}><Icon name={icons.pencil}/>"Rename"</button>
+    <button class="small" on.click={@is_renaming = true}>
+      <Icon name={icons.pencil}/>"Rename"
+    </button>
   </div>
-  if @is_renaming { <TitleForm title={draft.title} on.close={@is_renaming = false}/> }
+  if @is_renaming {
+    <TitleForm title={draft.title} on.close={@is_renaming = false}/>
+  }
 }
 
 pub view DraftReadout(draft: Draft) {
@@ -23,16 +28,47 @@ pub view DraftReadout(draft: Draft) {
       <strong>{describe_tile(scene.voyage.coast, preview.hooked)}</strong>
       <span>{charting.tool.summary(draft, preview)}</span>
     } else {
-      <span class="for-mouse">"Point at a tile to see what the tool would do. Click to do it."</span>
+      <span class="for-mouse">
+        "Point at a tile to see what the tool would do. Click to do it."
+      </span>
       <span class="for-touch">"Tap a tile to see what the tool would do. Tap again to do it."</span>
     }
   </p>
 }
 
+// How near the draft is to being finished.
+pub view Progress(draft: Draft) {
+  live obstacle = draft.obstacle()
+
+  <section class="progress" aria-label="Draft">
+    <div class="row">
+      <button
+        disabled={@obstacle is not none}
+        on.click={
+          play.try_draft()
+          Window.focus("sea")
+        }
+      >
+        <Icon name={icons.play}/>"Try it"
+      </button>
+    </div>
+    <p role="status">
+      <strong>{draft.standing()}</strong>
+      if @obstacle is some(obstacle) {
+        <span>{explain_obstacle(obstacle)}</span>
+      } else if draft.solution.is_empty() {
+        <span>"Try it, and win, before you finish it."</span>
+      }
+    </p>
+  </section>
+}
+
 pub view Palette() {
   <ToolButton tool={:shape(:raise)}><Icon name={icons.chevrons_up}/>"Raise"</ToolButton>
   <ToolButton tool={:shape(:lower)}><Icon name={icons.chevrons_down}/>"Lower"</ToolButton>
-  <ToolButton tool={:shape(:ground(charting.terrain))}><Icon name={icons.shovel}/>"Ground"</ToolButton>
+  <ToolButton tool={:shape(:ground(charting.terrain))}>
+    <Icon name={icons.shovel}/>"Ground"
+  </ToolButton>
   <ToolButton tool={:boats}><Icon name={icons.sailboat}/>"Boats"</ToolButton>
   <div class="terrains" role="group" aria-label="Kind of ground">
     for terrain in Terrain.all {

@@ -78,6 +78,13 @@ pub fn remove_boat(anchorage: Tile) {
 
 pub fn rename(title: Name) { change(it => it.rename(title)) }
 
+// A win isn't a step to undo.
+pub fn offer(casts: [Tile]) {
+  var changed = newest() else return
+  changed.offer(casts)
+  @saved.set(Packed(changed))
+}
+
 // Makes one step that can be undone.
 fn change<E>(make_edit: fn(edit Draft) fails E) fails E {
   var changed = newest() else return

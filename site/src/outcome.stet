@@ -1,11 +1,13 @@
 // The banner at the end of a voyage. style.css keeps it clear of the islands.
 import icons { Icon }
+import ./charting
 import ./play
 
 pub view Outcome() {
   <div class="outcome" role="status">
     match play.stage {
       :fishing => {}
+      :won if play.is_trial => <TrialWon/>
       :won => <Won/>
       :out_of_casts => <OutOfCasts/>
     }
@@ -27,6 +29,20 @@ view Won() {
       <button class="primary" on.click={play.sail_to(play.waters.next())}>
         "Sail on"<Icon name={icons.arrow_right}/>
       </button>
+    </div>
+  </div>
+}
+
+view TrialWon() {
+  <div class="banner">
+    <h2>"Everyone is ashore"</h2>
+    <p>
+      "You took {play.voyage.casts.size.with_noun("cast", "casts")}. "
+      if charting.draft is some(draft) { {draft.standing()} }
+    </p>
+    <div class="row">
+      <button on.click={play.start_over()}>"Play again"</button>
+      <button class="primary" on.click={play.end_trial()}>"To the draft"</button>
     </div>
   </div>
 }

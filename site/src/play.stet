@@ -17,6 +17,9 @@ pub var waters = @logbook.waters
 pub var voyage = Voyage.replay(@waters.level(), @logbook.casts)
 var history = history_of(@voyage)
 
+// While the draft is being tried, the voyage is on that, and isn't saved.
+pub var is_trial = false
+
 // The tile that the hook hangs over.
 pub var aim: Tile? = none
 
@@ -59,15 +62,34 @@ pub fn sail_to(chosen: Waters) {
   }
 
   charting.close()
+  pick_up(chosen)
+  save()
+}
 
+fn pick_up(chosen: Waters) {
   // A tab that has been asleep may not have heard what another has cast there.
   @saved.read_again()
   @waters = chosen
-  @voyage = Voyage.replay(chosen.level(), @logbook.casts_to_resume(chosen))
+  @is_trial = false
+  set_out(Voyage.replay(chosen.level(), @logbook.casts_to_resume(chosen)))
+}
+
+fn set_out(take start: Voyage) {
+  @voyage = start
   @history = history_of(@voyage)
   @aim = none
   @wants_hint = false
-  save()
+}
+
+pub fn try_draft() {
+  if charting.draft is some(draft) and draft.obstacle() is none {
+    @is_trial = true
+    set_out(Voyage(draft.trial()))
+  }
+}
+
+pub fn end_trial() {
+  if @is_trial { pick_up(@waters) }
 }
 
 pub fn aim_at(tile: Tile?) { @aim = tile }
@@ -85,7 +107,7 @@ pub fn cast() {
   if @voyage.waiting() < waiting_before { sound.chime(@stage == :won) }
 }
 
-pub fn ask_for_hint() { @wants_hint = @stage != :won }
+pub fn ask_for_hint() { @wants_hint = @stage != :won and not @is_trial }
 
 pub fn undo_cast() {
   if @history.undo(edit @voyage) { save() }
@@ -103,6 +125,11 @@ pub fn start_over() {
 }
 
 fn save() {
+  if @is_trial {
+    if @stage == :won { charting.offer(@voyage.casts) }
+    return
+  }
+
   (current, casts, is_won) = (@waters, @voyage.casts, @voyage.stage() == :won)
   @saved.change(it => it.record(current, casts, is_won))
 }

@@ -4,8 +4,11 @@ import ./play
 import ./rules/voyage { Voyage }
 
 // The draft, if that's what is on the sea.
-pub live draft = if charting.is_open { charting.draft } else { none }
+pub live draft = if charting.is_open and not play.is_trial { charting.draft } else { none }
 pub live is_charting = @draft is not none
+
+// The level that's being played, unless it's the draft that is on the sea or being tried.
+pub live waters = if charting.is_open { none } else { some(play.waters) }
 
 // A draft is shown as its voyage would begin.
 pub live voyage = if @draft is some(draft) { Voyage(draft.trial()) } else { play.voyage }

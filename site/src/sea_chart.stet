@@ -8,6 +8,7 @@ import ./rules/campaign { levels }
 import ./rules/draft { Draft }
 import ./rules/logbook { Waters }
 import ./rules/uncharted { sea_count }
+import ./scene
 
 pub view SeaChart(on.close) {
   fn choose(waters: Waters) {
@@ -26,7 +27,7 @@ pub view SeaChart(on.close) {
       for i, level in levels key i {
         <button
           class="plain"
-          aria-current={play.waters == :charted(i + 1)}
+          aria-current={scene.waters == :charted(i + 1)}
           on.click={choose(:charted(i + 1))}
         >
           <span class="level-title">"{i + 1}. {level.title}"</span>
@@ -36,7 +37,7 @@ pub view SeaChart(on.close) {
       for sea in play.logbook.unfinished_seas() {
         <button
           class="plain"
-          aria-current={play.waters == :uncharted(sea)}
+          aria-current={scene.waters == :uncharted(sea)}
           on.click={choose(:uncharted(sea))}
         >
           <span class="level-title">"Uncharted Sea {sea}"</span>
@@ -48,7 +49,7 @@ pub view SeaChart(on.close) {
         <span>"One of {sea_count} more seas, at random"</span>
       </button>
     </div>
-    <ChartASea on.open={on.close()}/>
+    <ChartASea on.open={play.end_trial(); on.close()}/>
   </Dialog>
 }
 

@@ -224,6 +224,11 @@ pub fn Draft.trial(self) -> Level {
   Level { ..@level(), story, cast_limit: trial_casts }
 }
 
+pub fn Draft.standing(self) -> Text {
+  if @solution.is_empty() { return "It has no solution yet." }
+  "Par is {@level().par()}, and the limit is {@level().cast_limit}."
+}
+
 pub type Obstacle = no_boat | all_settled
 
 pub table explain_obstacle(obstacle: Obstacle) -> Str {

@@ -1,0 +1,112 @@
+// Trying a draft, and what becomes of its solution.
+import json
+import test_tabs { BrowserTab, css }
+import ./author { chart_blank, progress, resume_draft, saved_draft, use }
+import ./player { cast_at, casts_left, choose_level, open_game, resume, saved }
+import ./rules/campaign { levels }
+import ./rules/draft { crab_island }
+import ./rules/hex { Tile }
+import ./rules/logbook { Logbook }
+import ./rules/packed { Packed }
+import ./rules/voyage { Voyage }
+
+with test_tabs
+
+// Tries the draft from its start, and returns what the banner says.
+fn win_by(tab: BrowserTab, casts: [Tile]) -> Text {
+  tab.click(if tab.is_visible("Play again") { "Play again" } else { "Try it" })
+  expect casts_left(tab) == "20 casts left"
+  cast_at(tab, saved_draft(tab).trial(), casts)
+  tab.texts(css(".banner p")).join("")
+}
+
+fn rename(tab: BrowserTab, title: Str) {
+  tab.click("Rename")
+  tab.type("Title", title)
+  tab.click("Save")
+}
+
+test "a draft's par is its shortest win, and is kept through a reload and a new title" {
+  set_time_limit(3m)
+  tab = open_game()
+  chart_blank(tab)
+  use(tab, "Raise", 63, times: 3)
+  expect tab.is_disabled("Try it")
+  expect progress(tab) == "It has no solution yet. It can't be tried until it has a boat."
+  use(tab, "Boats", 123)
+  tab.type("Need 2", "Room")
+  tab.type("Number for need 2", "7")
+  tab.click("Save")
+  expect saved_draft(tab) == crab_island()
+  expect win_by(tab, [0, 63, 63]) == "You took 3 casts. Par is 3, and the limit is 7."
+  expect win_by(tab, [63, 63]) == "You took 2 casts. Par is 2, and the limit is 6."
+  expect win_by(tab, [0, 1, 63, 63]) == "You took 4 casts. Par is 2, and the limit is 6."
+  tab.reload()
+  expect progress(tab) == "Par is 2, and the limit is 6."
+  expect saved_draft(tab).seabed == crab_island().seabed and crab_island().seabed.heights[63] == 0
+  rename(tab, "Île aux Crabes 🦀")
+  expect progress(tab) == "Par is 2, and the limit is 6."
+  use(tab, "Raise", 63, times: 2)
+  expect tab.is_disabled("Try it")
+  expect progress(tab)
+    == "It has no solution yet. It can't be tried, since every boat is already settled before any cast."
+  tab.click("Undo")
+  tab.click("Undo")
+  expect progress(tab) == "Par is 2, and the limit is 6."
+  expect tab.stored(:local, "logbook") is none
+}
+
+test "a win outlasts the Undo of a title, and comes back with the Redo of an edit" {
+  set_time_limit(2m)
+  tab = open_game()
+  resume_draft(tab, crab_island())
+  use(tab, "Raise", 0)
+  rename(tab, "Crabs")
+  _ = win_by(tab, [63, 63])
+  tab.click("To the draft")
+  for (button, par) in [("Undo", 2), ("Undo", 0), ("Redo", 2), ("Redo", 2)] {
+    tab.click(button)
+    expect saved_draft(tab).solution.size == par
+  }
+}
+
+test "a try has no Hint" {
+  tab = open_game()
+  tab.click("Hint")
+  expect tab.count(css(".hint")) == 1
+  resume_draft(tab, crab_island())
+  tab.click("Try it")
+  tab.press("h")
+  expect not tab.is_visible("Hint") and tab.count(css(".hint")) == 0
+  expect tab.texts(css(".casts p")) == ["20 casts left · no par yet"]
+  tab.click("Edit draft")
+  expect tab.is_visible("Raise")
+}
+
+test "a win on a draft that another tab has since changed isn't its solution" {
+  tab = open_game()
+  resume_draft(tab, crab_island())
+  tab.click("Try it")
+  var deeper = crab_island()
+  deeper.shape(:lower, 63)
+  tab.store(:local, "draft", json.encode(Packed(deeper)), is_heard: each(true, false))
+  cast_at(tab, crab_island().trial(), [63, 63])
+  expect tab.is_visible("You took 2 casts. It has no solution yet.") and saved_draft(tab) == deeper
+}
+
+test "a copy of the last level starts afresh, isn't a finale, and leaves the level's voyage alone" {
+  set_time_limit(3m)
+  tab = open_game()
+  resume(tab, Logbook { waters: :charted(10), casts: [37, 51, 51] })
+  tab.click("Levels")
+  tab.click("Begin from “Somewhere to Sit”")
+  copied = saved_draft(tab)
+  expect (copied.seabed, copied.boats) == (levels[9].seabed, levels[9].boats)
+  expect progress(tab).starts_with("It has no solution yet.")
+  casts: List<Tile> = [37, 51, 51, 51, 51, 98, 98, 98, 61, 98]
+  expect win_by(tab, casts) == "You took 10 casts. Par is 10, and the limit is 14."
+  expect tab.texts(css("h2")) == ["A New Sea", "Everyone is ashore"]
+  expect Voyage.replay(copied.trial(), casts).giants_seat() is none
+  choose_level(tab, "10. Somewhere to Sit")
+  expect casts_left(tab) == "13 casts left" and saved(tab).best.is_empty()
+}
