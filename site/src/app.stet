@@ -27,7 +27,7 @@ view Page() {
         if scene.draft is some(draft) { <DraftReadout draft={draft}/> } else { <Casts/><Readout/> }
       </div>
     </div>
-    if not scene.is_charting { <Outcome/> }
+    if not scene.is_charting { <Outcome on.levels={@sheet = :levels}/> }
     <div class="log">
       if scene.draft is some(draft) { <Progress draft={draft}/> }
       <Boats/>

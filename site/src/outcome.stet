@@ -3,18 +3,18 @@ import icons { Icon }
 import ./charting
 import ./play
 
-pub view Outcome() {
+pub view Outcome(on.levels) {
   <div class="outcome" role="status">
     match play.stage {
       :fishing => {}
       :won if play.is_trial => <TrialWon/>
-      :won => <Won/>
+      :won => <Won on.levels={on.levels()}/>
       :out_of_casts => <OutOfCasts/>
     }
   </div>
 }
 
-view Won() {
+view Won(on.levels) {
   level = play.voyage.level
   used = play.voyage.casts.size
 
@@ -26,7 +26,7 @@ view Won() {
     <p>"You took {used.with_noun("cast", "casts")}, and par is {level.par()}."</p>
     <div class="row">
       <button on.click={play.start_over()}>"Play again"</button>
-      <button class="primary" on.click={play.sail_to(play.waters.next())}>
+      <button class="primary" on.click={if play.waters.next() is some(next) { play.sail_to(next) } else { on.levels() }}>
         "Sail on"<Icon name={icons.arrow_right}/>
       </button>
     </div>

@@ -2,30 +2,37 @@
 import json { Json }
 import ./campaign { levels }
 import ./hex { Tile }
+import ./own_sea { OwnSea }
 import ./uncharted { SeaNumber, sea_count, uncharted_level }
 import ./voyage { Level, Voyage }
 
 pub type LevelNumber = Int where 1 <= it <= 10
 
-// Names a level.
-pub type Waters = charted(number: LevelNumber) | uncharted(sea: SeaNumber)
+// Names a level. An own sea has no name but all that it holds, so two that are alike are one.
+pub type Waters = charted(number: LevelNumber) | uncharted(sea: SeaNumber) | own(sea: OwnSea)
 Waters is Json
 
 pub fn Waters.level(self) -> Level {
   match self {
     :charted(number) => levels[number - 1]
     :uncharted(sea) => uncharted_level(sea)
+    :own(sea) => sea.level()
   }
 }
 
-pub fn Waters.next(self) -> Waters {
+pub fn Waters.next(self) -> Waters? {
   match self {
     :charted(number) => if number < levels.size { :charted(number + 1) } else { :uncharted(1) }
     :uncharted(sea) => :uncharted(SeaNumber.of(sea + 1) else 1)
+    :own(_) => none
   }
 }
 
-// Only casts are saved, and not heights, so a saved game can't hold a seabed that breaks the rules.
+// `best` is the fewest casts that an own sea has been won in.
+pub data Listing { best: Int? = none }
+
+// A voyage is saved as its casts, and not its heights, so it can't hold a seabed that breaks the
+// rules.
 pub data Logbook {
   // The voyage that was played last, which is where the page opens.
   waters: Waters = :charted(1),
@@ -35,6 +42,8 @@ pub data Logbook {
   set_aside: Map<Waters, List<Tile>> = Map(),
   // The fewest casts that each level has been won in, by its number.
   best: Map<Int, Int> = Map(),
+  // The seas that were finished here or opened from a link, with the oldest first.
+  own_seas: Map<OwnSea, Listing> = Map(),
 }
 
 Logbook is Json
@@ -65,6 +74,16 @@ pub fn Logbook.record(edit self, waters: Waters, casts: [Tile], is_won: Bool) {
     }
   }
 
+  // The same goes for an own sea, and none is listed or dropped.
+  claim every sea: OwnSea {
+    if is_won and waters == :own(sea) and (old @own_seas).get(sea) is some(before) {
+      @own_seas.get(sea) is some(after)
+        and after.best == min(casts.size, before.best else casts.size)
+    } else {
+      @own_seas.get(sea) == (old @own_seas).get(sea)
+    }
+  }
+
   claim @waters == waters and @casts == casts
 
   // A voyage is kept until it's won, whatever is played on other levels.
@@ -87,6 +106,57 @@ pub fn Logbook.record(edit self, waters: Waters, casts: [Tile], is_won: Bool) {
   if is_won and waters is :charted(number) {
     @best[number] = min(casts.size, @best.get(number) else casts.size)
   }
+
+  if is_won and waters is :own(sea) and edit @own_seas.get(sea) is some(listing) {
+    listing.best = min(casts.size, listing.best else casts.size)
+  }
+}
+
+// An own sea can be played only while it's listed.
+pub fn Logbook.has(self, waters: Waters) -> Bool {
+  :own(sea) = waters else return true
+  @own_seas.has(sea)
+}
+
+pub fn Logbook.add(edit self, sea: OwnSea) {
+  claim self == Logbook { ..old self, own_seas: @own_seas }
+  claim if (old @own_seas).has(sea) { identical(self, old self) }
+  claim @own_seas.get(sea) == ((old @own_seas).get(sea) else Listing { best: none })
+  claim every other: OwnSea {
+    other == sea or @own_seas.get(other) == (old @own_seas).get(other)
+  }
+
+  if not @own_seas.has(sea) { @own_seas[sea] = Listing {} }
+}
+
+pub fn Logbook.remove(edit self, sea: OwnSea) {
+  claim not @own_seas.has(sea) and @casts_to_resume(:own(sea)).is_empty()
+  claim @waters == if old @waters == :own(sea) { Waters.charted(1) } else { old @waters }
+
+  // No other level loses its voyage or its stars.
+  claim every other: Waters {
+    other == :own(sea) or @casts_to_resume(other) == (old self).casts_to_resume(other)
+  }
+
+  claim @best == old @best
+  claim every other: OwnSea {
+    other == sea or @own_seas.get(other) == (old @own_seas).get(other)
+  }
+
+  if @waters == :own(sea) { @record(:charted(1), @casts_to_resume(:charted(1)), false) }
+  _ = @set_aside.swap_remove(:own(sea))
+  @own_seas.retain((listed, _) => listed != sea)
+}
+
+pub fn Logbook.own_stars(self, sea: OwnSea) -> Int {
+  claim if @own_seas.get(sea) is some(listing) and listing.best is some(best) {
+    result == sea.level().stars_for(best)
+  } else {
+    result == 0
+  }
+
+  listing = @own_seas.get(sea) else return 0
+  sea.level().stars_for(listing.best else return 0)
 }
 
 pub fn Logbook.stars(self, number: LevelNumber) -> Int {

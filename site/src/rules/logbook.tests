@@ -2,6 +2,7 @@ import codec
 import sha256 { sha256 }
 import ./hex { all_tiles }
 import ./need { Need }
+import ./own_sea { crab_sea }
 import ./uncharted { sea_count }
 
 test "every level has a number" {
@@ -18,6 +19,38 @@ test "only a win earns stars, and a worse one takes none away" {
   expect (logbook.stars(1), logbook.stars(2)) == (2, 0)
   logbook.record(:charted(1), [63, 63, 63], true)
   expect logbook.stars(1) == 3
+}
+
+fn renamed(sea: OwnSea, title: Str) -> OwnSea {
+  var draft = copy sea.draft
+  draft.rename(title)
+  OwnSea.of(draft) else panic("It has no solution.")
+}
+
+test "an own sea is listed once, and keeps its voyage and stars through a save" {
+  (crabs, twin) = (crab_sea(), renamed(crab_sea(), "Twin"))
+  var logbook = Logbook {}
+  logbook.add(crabs)
+  logbook.add(twin)
+  logbook.record(:own(crabs), [0, 63, 63], true)
+  logbook.record(:own(crabs), [0, 1, 2, 63, 63], true)
+  logbook.record(:own(crabs), [63], false)
+  logbook.record(:own(twin), [5], false)
+  logbook.add(crab_sea())
+  reread = json.decode<Logbook>(json.encode(logbook))
+  expect reread == logbook and reread.own_seas.keys() == [crabs, twin]
+  expect (reread.own_stars(crabs), reread.own_stars(twin)) == (2, 0)
+  expect reread.casts_to_resume(:own(crabs)) == [63]
+}
+
+test "removing the sea that was played last takes its voyage and stars, and resumes level 1" {
+  crabs = crab_sea()
+  var logbook = Logbook { casts: [63] }
+  logbook.add(crabs)
+  logbook.record(:own(crabs), [63, 63], true)
+  logbook.record(:own(crabs), [63], false)
+  logbook.remove(crabs)
+  expect logbook == Logbook { casts: [63] }
 }
 
 // A saved game is only a level's number and some casts, and a best result is only a count. So to
@@ -63,10 +96,11 @@ test "every level is the one that was released" {
     name = match waters {
       :charted(number) => "level {number}"
       :uncharted(sea) => "sea {sea}"
+      :own(_) => panic("No level leads to an own sea.")
     }
 
     expect "{name} {fingerprint(waters.level())}" == line
-    waters = waters.next()
+    waters = waters.next() else panic("The levels end.")
   }
 
   expect waters == :uncharted(1)

@@ -10,6 +10,13 @@ pub type OwnSea { pub readonly draft: Draft }
   claim is_won_by(@draft.level(), @draft.solution) returns _
   claim is_won_by(@draft.level(), @draft.solution)
 
+// A sea that's saved is checked again as it's read.
+pub OwnSea is StandIn {
+  fn stand_in(self) -> Packed { Packed(@draft) }
+
+  fn from_stand_in(take packed: Packed) -> OwnSea? { OwnSea.of(try packed.unpack()) }
+}
+
 // Returns none unless the draft's solution wins at exactly its last cast.
 pub fn OwnSea.of(draft: Draft) -> OwnSea? {
   claim (result is not none) == is_won_by(draft.level(), draft.solution)
