@@ -250,6 +250,11 @@
 .leaflet section { display: grid; gap: 0.5rem; min-width: 0 }
 .leaflet section h3 { font: 700 1.15rem var(--font-heading) }
 
+.own-seas { outline: none }
+.own-seas p { font-size: 0.9rem; color: var(--faded-ink) }
+.own-sea { display: grid; grid-template-columns: minmax(0, 1fr) auto; gap: 0.3rem 0.5rem; align-items: center }
+.own-sea .levels { display: contents }
+
 /* A title or a name may be one long word. */
 .heading h2, .boat h3, .level-title, .chart-a-sea button, dialog.confirm { overflow-wrap: anywhere }
 .chart-a-sea button { max-width: 100%; height: auto; white-space: normal }

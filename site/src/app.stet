@@ -9,14 +9,22 @@ import ./keys
 import ./outcome { Outcome }
 import ./play
 import ./rules/forecast { describe_tile }
+import ./rules/own_sea { OwnSea }
 import ./scene
 import ./sea_chart { SeaChart }
 import ./settings
 import ./stage { Stage }
 
-type Sheet = levels | help
+// Every handler, now and later, has to ask first.
+claim before play.remove_sea(_) { dialog.confirm returned true }
+
+type Sheet = levels(just_finished: OwnSea?) | help
 
 var sheet: Sheet? = none
+
+fn finish() {
+  if play.finish_draft() is some(sea) { @sheet = :levels(sea) }
+}
 
 view Page() {
   <main class="game light" on.keydown={keys.press(event)}>
@@ -27,14 +35,14 @@ view Page() {
         if scene.draft is some(draft) { <DraftReadout draft={draft}/> } else { <Casts/><Readout/> }
       </div>
     </div>
-    if not scene.is_charting { <Outcome on.levels={@sheet = :levels}/> }
+    if not scene.is_charting { <Outcome on.levels={@sheet = :levels(none)}/> }
     <div class="log">
-      if scene.draft is some(draft) { <Progress draft={draft}/> }
+      if scene.draft is some(draft) { <Progress draft={draft} on.finish={finish()}/> }
       <Boats/>
       <Slopes/>
     </div>
     <Tools/>
-    if @sheet == :levels { <SeaChart on.close={@sheet = none}/> }
+    if @sheet is some(:levels(sea)) { <SeaChart just_finished={sea} on.close={@sheet = none}/> }
     if @sheet == :help { <Help on.close={@sheet = none}/> }
     if scene.draft is some(draft) and charting.open_boat is some(boat) {
       <BoatForm boat={boat} is_new={draft.crew_at(boat.anchorage) is none}/>
@@ -47,7 +55,7 @@ view Heading() {
   <header class="heading">
     <div class="masthead">
       <h1>"Islands on a Fishing Line"</h1>
-      <button class="small" on.click={@sheet = :levels}>
+      <button class="small" on.click={@sheet = :levels(none)}>
         <Icon name={icons.map}/>"Levels"
       </button>
       <button class="small icon" aria-label="How to play" on.click={@sheet = :help}>

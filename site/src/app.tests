@@ -1,11 +1,9 @@
 import test_tabs { BrowserTab, css, open_tab, role }
-import ./player { cast_at, casts_left, choose_level, click, open_game, point_at }
+import ./player { cast_at, casts_left, choose_level, click, open_game, point_at, title }
 import ./rules/campaign { levels }
 import ./rules/uncharted { SeaNumber, uncharted_level }
 
 with test_tabs
-
-fn title(tab: BrowserTab) -> Text { tab.texts(css(".heading h2")).join("") }
 
 fn banner(tab: BrowserTab) -> List<Text> { tab.texts(css(".banner :is(h2, p)")) }
 

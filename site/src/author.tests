@@ -35,3 +35,6 @@ pub fn use(tab: BrowserTab, tool: Str, tile: Tile, times: Int = 1) {
 }
 
 pub fn progress(tab: BrowserTab) -> Text { tab.texts(css(".progress p > *")).join(" ") }
+
+// The titles under "Own seas", while Levels is open.
+pub fn listed(tab: BrowserTab) -> List<Text> { tab.texts(css(".own-sea .level-title")) }

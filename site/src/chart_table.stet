@@ -37,7 +37,7 @@ pub view DraftReadout(draft: Draft) {
 }
 
 // How near the draft is to being finished.
-pub view Progress(draft: Draft) {
+pub view Progress(draft: Draft, on.finish) {
   live obstacle = draft.obstacle()
 
   <section class="progress" aria-label="Draft">
@@ -50,6 +50,9 @@ pub view Progress(draft: Draft) {
         }
       >
         <Icon name={icons.play}/>"Try it"
+      </button>
+      <button class="primary" disabled={draft.solution.is_empty()} on.click={on.finish()}>
+        <Icon name={icons.flag}/>"Finish"
       </button>
     </div>
     <p role="status">

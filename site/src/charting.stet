@@ -46,6 +46,18 @@ pub fn begin(fresh: Draft) {
   open()
 }
 
+pub fn discard() {
+  @saved.set(none)
+  @history.clear()
+}
+
+// Otherwise a draft that another tab began later would take over this one.
+task close_without_draft {
+  run while @was_opened.value and @draft is none
+
+  close()
+}
+
 pub fn choose(chosen: Tool) {
   @tool = chosen
   if chosen is :shape(:ground(laid)) { @terrain = laid }
@@ -108,7 +120,7 @@ fn restore(take step: Draft) {
 }
 
 // A tab that has been asleep may not have heard what another has charted.
-fn newest() -> Draft? {
+pub fn newest() -> Draft? {
   @saved.read_again()
   @draft
 }

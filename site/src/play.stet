@@ -6,6 +6,7 @@ import ./rules/forecast { Forecast }
 import ./rules/hex { Direction, Tile, middle, step }
 import ./rules/hint { hint_for }
 import ./rules/logbook { Logbook, Waters }
+import ./rules/own_sea { OwnSea }
 import ./rules/voyage { Voyage }
 import ./sound
 
@@ -92,6 +93,30 @@ pub fn end_trial() {
   if @is_trial { pick_up(@waters) }
 }
 
+// The draft may have been finished in another tab.
+task leave_lost_draft {
+  run while @is_trial and not charting.is_open
+
+  end_trial()
+}
+
+// Moves the draft to the own seas. If they can't be saved, the draft is kept too.
+pub fn finish_draft() -> OwnSea? {
+  sea = try OwnSea.of(try charting.newest())
+  @saved.change(it => it.add(sea))
+  if not @saved.has_failed { charting.discard() }
+  sea
+}
+
+pub fn remove_sea(sea: OwnSea) { @saved.change(it => it.remove(sea)) }
+
+// This covers a sea that's removed in another tab too.
+task leave_removed_sea {
+  run while not @logbook.has(@waters) and not @is_trial
+
+  pick_up(:charted(1))
+}
+
 pub fn aim_at(tile: Tile?) { @aim = tile }
 
 pub fn move_aim(direction: Direction) { @aim = @aim.map(tile => step(tile, direction)) else middle }
@@ -131,5 +156,5 @@ fn save() {
   }
 
   (current, casts, is_won) = (@waters, @voyage.casts, @voyage.stage() == :won)
-  @saved.change(it => it.record(current, casts, is_won))
+  @saved.change(it => if it.has(current) { it.record(current, casts, is_won) })
 }

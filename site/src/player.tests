@@ -60,6 +60,8 @@ pub fn resume(tab: BrowserTab, logbook: Logbook) {
 
 pub fn casts_left(tab: BrowserTab) -> Text { tab.texts(css(".casts strong")).join("") }
 
+pub fn title(tab: BrowserTab) -> Text { tab.texts(css(".heading h2")).join("") }
+
 pub fn readout(tab: BrowserTab) -> Text { tab.texts(css(".readout > *")).join(" | ") }
 
 pub fn choose_level(tab: BrowserTab, title: Str) {

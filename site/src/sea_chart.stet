@@ -3,14 +3,16 @@ import icons { Icon }
 import widgets/dialog { Dialog }
 import ./charting
 import ./outcome { Stars }
+import ./own_seas { OwnSeas }
 import ./play
 import ./rules/campaign { levels }
 import ./rules/draft { Draft }
 import ./rules/logbook { Waters }
+import ./rules/own_sea { OwnSea }
 import ./rules/uncharted { sea_count }
 import ./scene
 
-pub view SeaChart(on.close) {
+pub view SeaChart(just_finished: OwnSea?, on.close) {
   fn choose(waters: Waters) {
     play.sail_to(waters)
     on.close()
@@ -50,6 +52,7 @@ pub view SeaChart(on.close) {
       </button>
     </div>
     <ChartASea on.open={play.end_trial(); on.close()}/>
+    <OwnSeas just_finished={just_finished} on.choose={choose(:own(value))}/>
   </Dialog>
 }
 

@@ -2,7 +2,7 @@ import codec
 import sha256 { sha256 }
 import ./hex { all_tiles }
 import ./need { Need }
-import ./own_sea { crab_sea }
+import ./own_sea { crab_sea, renamed }
 import ./uncharted { sea_count }
 
 test "every level has a number" {
@@ -19,12 +19,6 @@ test "only a win earns stars, and a worse one takes none away" {
   expect (logbook.stars(1), logbook.stars(2)) == (2, 0)
   logbook.record(:charted(1), [63, 63, 63], true)
   expect logbook.stars(1) == 3
-}
-
-fn renamed(sea: OwnSea, title: Str) -> OwnSea {
-  var draft = copy sea.draft
-  draft.rename(title)
-  OwnSea.of(draft) else panic("It has no solution.")
 }
 
 test "an own sea is listed once, and keeps its voyage and stars through a save" {

@@ -10,7 +10,13 @@ pub fn crab_sea() -> OwnSea {
   OwnSea.of(draft) else panic("It has no solution.")
 }
 
-// The code of a link to that sea that someone has tampered with.
+pub fn renamed(sea: OwnSea, title: Str) -> OwnSea {
+  var draft = copy sea.draft
+  draft.rename(title)
+  OwnSea.of(draft) else panic("It has no solution.")
+}
+
+// The code of a link to the crabs' sea that someone has tampered with.
 pub fn forged(tamper: fn(edit Packed)) -> Text {
   var packed = Packed(crab_sea().draft)
   tamper(edit packed)

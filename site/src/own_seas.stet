@@ -1,0 +1,44 @@
+// The list of the seas that were finished here, or opened from a link.
+import icons { Icon }
+import widgets/dialog
+import ./outcome { Stars }
+import ./play
+import ./rules/own_sea { OwnSea }
+import ./scene
+
+pub view OwnSeas(just_finished: OwnSea?, on.choose: OwnSea) {
+  <section class="own-seas" tabindex="-1">
+    <h3>"Own seas"</h3>
+    if play.logbook.own_seas.is_empty() {
+      <p>"A sea is listed here once you finish it, or open its link."</p>
+    }
+    for sea in play.logbook.own_seas.keys().reversed() key sea {
+      <div class="own-sea">
+        <div class="levels">
+          <button
+            class="plain"
+            aria-current={scene.waters == :own(sea)}
+            autofocus={just_finished == sea}
+            on.click={on.choose(sea)}
+          >
+            <span class="level-title">{sea.draft.title}</span>
+            <Stars count={play.logbook.own_stars(sea)}/>
+          </button>
+        </div>
+        <button class="small" aria-label="Remove {sea.draft.title}" on.click={ask_to_remove(sea)}>
+          <Icon name={icons.trash}/>"Remove"
+        </button>
+      </div>
+    }
+  </section>
+}
+
+action ask_to_remove(sea: OwnSea) {
+  skip if running
+
+  question = "Remove “{sea.draft.title}”?"
+  detail = "Its voyage and its stars go with it."
+  if await dialog.confirm(question, detail, accept: "Remove", is_destructive: true) {
+    play.remove_sea(sea)
+  }
+}

@@ -1,0 +1,119 @@
+import json
+import test_tabs { BrowserTab, css }
+import ./author { chart_blank, listed, resume_draft, saved_draft }
+import ./player { cast_at, casts_left, choose_level, open_game, resume, saved, title }
+import ./rules/draft { crab_island }
+import ./rules/logbook { Logbook }
+import ./rules/own_sea { crab_sea, renamed }
+
+with test_tabs
+
+const crabs = "Île aux Crabes 🦀"
+
+// Level 1 has a cast and two stars, and the crabs' sea, which is being played, has a cast too.
+fn playing_crabs() -> Logbook {
+  var logbook = Logbook { casts: [63], best: Map.of([1], number => (number, 4)) }
+  logbook.add(crab_sea())
+  logbook.record(:own(crab_sea()), [0], false)
+  logbook
+}
+
+fn remove(tab: BrowserTab, sea_title: Str) {
+  tab.click("Remove {sea_title}")
+  tab.click(css("dialog.confirm button", text: "Remove"))
+}
+
+test "Finish needs a solution, and moves the draft to the own seas" {
+  set_time_limit(2m)
+  tab = open_game()
+  resume_draft(tab, crab_island())
+  expect tab.is_disabled("Finish")
+  resume_draft(tab, crab_sea().draft)
+  tab.click("Finish")
+  expect listed(tab) == [crabs] and tab.is_focused(css(".own-sea .plain"))
+  expect title(tab) == "1. First Bite"
+  tab.reload()
+  tab.click("Levels")
+  expect listed(tab) == [crabs] and not tab.is_visible("Go on with “{crabs}”")
+  tab.click(css(".level-title", text: crabs))
+  expect tab.texts(css(".casts p")) == ["6 casts left · par 2"]
+  cast_at(tab, crab_sea().level(), [0, 63, 63])
+  tab.click("Sail on")
+  expect tab.count(css(".own-sea .earned")) == 2
+}
+
+test "a draft is kept if its finished sea can't be saved" {
+  tab = open_game()
+  resume_draft(tab, crab_sea().draft)
+  tab.set_storage_full(true)
+  tab.click("Finish")
+  tab.set_storage_full(false)
+  tab.reload()
+  expect saved_draft(tab) == crab_sea().draft and tab.is_enabled("Finish")
+}
+
+test "charting from a copy of an own sea makes another" {
+  set_time_limit(2m)
+  tab = open_game()
+  resume(tab, playing_crabs())
+  tab.click("Levels")
+  tab.click("Begin from “{crabs}”")
+  expect saved_draft(tab) == crab_island()
+  tab.click("Try it")
+  cast_at(tab, crab_island().trial(), [63, 63])
+  tab.click("To the draft")
+  tab.click("Finish")
+  expect listed(tab) == ["A New Sea", crabs]
+  expect (title(tab), casts_left(tab)) == (crabs, "5 casts left")
+}
+
+test "Remove asks first, and the page goes from the removed sea to level 1's voyage" {
+  tab = open_game()
+  resume(tab, playing_crabs())
+  tab.click("Levels")
+  tab.click("Remove {crabs}")
+  tab.click("Cancel")
+  expect saved(tab) == playing_crabs()
+  remove(tab, crabs)
+  expect listed(tab).is_empty()
+    and (title(tab), casts_left(tab)) == ("1. First Bite", "5 casts left")
+  expect saved(tab) == Logbook { casts: [63], best: playing_crabs().best }
+}
+
+test "removing a sea leaves the others in order, and the page where it was" {
+  tab = open_game()
+  var logbook = playing_crabs()
+  for name in ["B", "C", "D"] { logbook.add(renamed(crab_sea(), name)) }
+  resume(tab, logbook)
+  tab.click("Levels")
+  remove(tab, "B")
+  expect listed(tab) == ["D", "C", crabs]
+    and (title(tab), casts_left(tab)) == (crabs, "5 casts left")
+}
+
+test "a tab can't bring back a sea that another has removed, or spoil level 1 for it" {
+  set_time_limit(2m)
+  tab = open_game()
+  resume(tab, playing_crabs())
+  var removed = playing_crabs()
+  removed.remove(crab_sea())
+  is_heard = each(true, false)
+  tab.store(:local, "logbook", json.encode(removed), is_heard: is_heard)
+  if not is_heard { tab.press("z") }
+  expect (title(tab), casts_left(tab)) == ("1. First Bite", "5 casts left")
+  expect saved(tab) == removed
+}
+
+test "a tab that's trying a draft goes back to its level when another finishes the draft" {
+  set_time_limit(2m)
+  first = open_game()
+  resume(first, Logbook { casts: [63] })
+  resume_draft(first, crab_sea().draft)
+  first.click("Try it")
+  second = open_game()
+  second.click("Levels")
+  second.click("Go on with “{crabs}”")
+  second.click("Finish")
+  second.click("Begin blank")
+  expect (title(first), casts_left(first)) == ("1. First Bite", "5 casts left")
+}
