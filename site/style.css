@@ -254,6 +254,7 @@
 .own-seas p { font-size: 0.9rem; color: var(--faded-ink) }
 .own-sea { display: grid; grid-template-columns: minmax(0, 1fr) auto; gap: 0.3rem 0.5rem; align-items: center }
 .own-sea .levels { display: contents }
+.sea-link { padding: 0.3rem 0.5rem; overflow-x: auto; scrollbar-width: none; font-size: 0.75rem; white-space: nowrap; user-select: all }
 
 /* A title or a name may be one long word. */
 .heading h2, .boat h3, .level-title, .chart-a-sea button, dialog.confirm { overflow-wrap: anywhere }

@@ -1,11 +1,14 @@
 import icons { Icon }
+import router
 import widgets/dialog { ConfirmDialog }
+import widgets/toasts { ToastList }
 import ./boats { Boats }
 import ./chart_table { DraftReadout, DraftTitle, Palette, Progress }
 import ./charting
 import ./draft_forms { BoatForm }
 import ./help { Help, Slopes }
 import ./keys
+import ./links
 import ./outcome { Outcome }
 import ./play
 import ./rules/forecast { describe_tile }
@@ -21,6 +24,12 @@ claim before play.remove_sea(_) { dialog.confirm returned true }
 type Sheet = levels(just_finished: OwnSea?) | help
 
 var sheet: Sheet? = none
+
+task follow_links {
+  restart on router.fragment()
+
+  if links.follow() { @sheet = none }
+}
 
 fn finish() {
   if play.finish_draft() is some(sea) { @sheet = :levels(sea) }
@@ -48,6 +57,7 @@ view Page() {
       <BoatForm boat={boat} is_new={draft.crew_at(boat.anchorage) is none}/>
     }
     <ConfirmDialog/>
+    <ToastList/>
   </main>
 }
 

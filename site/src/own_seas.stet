@@ -1,6 +1,7 @@
 // The list of the seas that were finished here, or opened from a link.
 import icons { Icon }
 import widgets/dialog
+import ./links
 import ./outcome { Stars }
 import ./play
 import ./rules/own_sea { OwnSea }
@@ -27,6 +28,14 @@ pub view OwnSeas(just_finished: OwnSea?, on.choose: OwnSea) {
         </div>
         <button class="small" aria-label="Remove {sea.draft.title}" on.click={ask_to_remove(sea)}>
           <Icon name={icons.trash}/>"Remove"
+        </button>
+        <code class="sea-link" tabindex="0">{links.link_to(sea)}</code>
+        <button
+          class="small"
+          aria-label="Copy the link to {sea.draft.title}"
+          on.click={links.copy_link(sea)}
+        >
+          <Icon name={icons.clipboard_copy}/>"Copy"
         </button>
       </div>
     }

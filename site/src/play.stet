@@ -62,6 +62,16 @@ pub fn sail_to(chosen: Waters) {
     return
   }
 
+  go_to(chosen)
+}
+
+// A sea that's listed already keeps its voyage, even one that's out of casts.
+pub fn open_sea(sea: OwnSea) {
+  @saved.change(it => it.add(sea))
+  go_to(:own(sea))
+}
+
+fn go_to(chosen: Waters) {
   charting.close()
   pick_up(chosen)
   save()

@@ -9,10 +9,10 @@ import ./rules/voyage { Level, Voyage }
 
 pub const sea = css("canvas")
 
-pub fn open_game() -> BrowserTab {
-  tab = open_blank_tab()
+pub fn open_game(address: Str = "/", browser: Str = "tab") -> BrowserTab {
+  tab = open_blank_tab(browser: browser)
   tab.set_frame_rate(10)
-  tab.visit("/")
+  tab.visit(address)
   tab
 }
 
@@ -83,7 +83,7 @@ pub fn cast_at(tab: BrowserTab, level: Level, casts: [Tile]) {
   }
 }
 
-// The ticket's two windows, phones either way up, and both sides of where the layout changes.
+// A laptop, phones either way up, and both sides of where the layout changes.
 pub const readout_screens = [
   (1280, 800), (390, 800), (740, 300), (800, 380), (900, 480), (900, 481), (320, 568), (568, 320),
   (360, 640), (801, 577), (1248, 704), (1920, 1080),

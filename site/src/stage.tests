@@ -270,7 +270,7 @@ fn height_of(tab: BrowserTab, tile: Tile) -> Int {
   Voyage.replay(logbook.waters.level(), logbook.casts).coast.seabed.heights[tile]
 }
 
-fn is_ringed(tab: BrowserTab, tile: Tile) -> Bool {
+pub fn is_ringed(tab: BrowserTab, tile: Tile) -> Bool {
   wait(200ms)
   tile_width = spot(tab, 1, 0, 0).distance(spot(tab, 0, 0, 0))
   ring =

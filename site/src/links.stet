@@ -1,0 +1,42 @@
+// A sea travels in a link's fragment, which no server sees.
+import browser
+import router
+import widgets/toasts
+import ./play
+import ./rules/own_sea { OwnSea, explain_bad_link }
+
+const marker = "sea="
+
+var origin = window.origin
+
+pub fn link_to(sea: OwnSea) -> Text { "{@origin}/#{marker}{sea.code()}" }
+
+pub action copy_link(sea: OwnSea) {
+  skip if running
+
+  if await Clipboard.write(link_to(sea)) {
+    toasts.show("The link is copied.", kind: :success)
+  } else {
+    toasts.show(
+      "This browser wouldn't copy it. Select the link, and copy it yourself.",
+      kind: :error,
+    )
+  }
+}
+
+// Opens the sea that's in the page's address, and returns whether there was one to open.
+pub fn follow() -> Bool {
+  fragment = router.fragment()
+  is_cut_in_marker = not fragment.is_empty() and marker.starts_with(fragment)
+  code = if is_cut_in_marker { "" } else { fragment.strip_prefix(marker) else return false }
+
+  // Otherwise a reload would come back to this sea, whatever had been played since.
+  router.replace("/")
+  sea = OwnSea.from_code(code) catch fault {
+    toasts.show(explain_bad_link(fault), kind: :error, duration: 0s)
+    return false
+  }
+
+  play.open_sea(sea)
+  true
+}

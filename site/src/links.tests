@@ -1,0 +1,111 @@
+import test_tabs { BrowserTab, css }
+import ./author { listed, resume_draft, saved_draft }
+import ./player { casts_left, choose_level, click, open_game, point_at, resume, saved, title }
+import ./rules/draft { crab_island }
+import ./rules/logbook { Logbook }
+import ./rules/need { Landing }
+import ./rules/own_sea { crab_sea, forged }
+import ./rules/voyage { Voyage }
+import ./stage { is_ringed }
+
+with test_tabs
+
+const crabs = "Île aux Crabes 🦀"
+
+fn crab_link() -> Text { "/#sea={crab_sea().code()}" }
+
+fn notice(tab: BrowserTab) -> Text { tab.texts(css(".toast")).join("") }
+
+test "a sea that's finished in one browser is played in another, from the link that's copied" {
+  set_time_limit(3m)
+  author = open_game(browser: "author")
+  resume_draft(author, crab_sea().draft)
+  author.click("Finish")
+  author.click("Copy the link to {crabs}")
+  copied = author.copied() else panic("Nothing was copied.")
+  expect author.texts(css(".sea-link")) == [copied] and copied.starts_with("http")
+
+  // A test can visit only the part after the host.
+  link = "/{copied.split('/').list()[3..].join("/")}"
+
+  earlier = open_game()
+  resume(earlier, Logbook { waters: :charted(2), casts: [73] })
+  earlier.close()
+  tab = open_game(link)
+  tab.set_reduced_motion(true)
+  expect title(tab) == crabs and tab.texts(css(".casts p")) == ["6 casts left · par 2"]
+  tab.click("Hint")
+  expect is_ringed(tab, 63)
+  point_at(tab, 0, 0, 0)
+  click(tab)
+  tab.visit(link)
+  expect casts_left(tab) == "5 casts left"
+  point_at(tab, 0, 0, 1)
+  click(tab)
+  expect Voyage.replay(saved(tab).waters.level(), saved(tab).casts).homes
+    == [some(Landing { shore: 75, berth: 86 })]
+  tab.click("Sail on")
+  expect listed(tab) == [crabs] and tab.count(css(".own-sea .earned")) == 3
+  tab.click(css(".level-title", text: "2. The Needle"))
+  tab.reload()
+  expect (title(tab), casts_left(tab)) == ("2. The Needle", "7 casts left")
+  tab.click("Levels")
+  tab.click("Remove {crabs}")
+  tab.click(css("dialog.confirm button", text: "Remove"))
+  expect saved(tab) == Logbook { waters: :charted(2), casts: [73] }
+}
+
+test "a bad link is refused in a sentence, and the page opens where it was with nothing changed" {
+  set_time_limit(3m)
+  first = open_game()
+  resume(first, Logbook { waters: :charted(2), casts: [73] })
+  before = first.stored(:local, "logbook")
+  first.close()
+  link = crab_link()
+  (cut, uncharted, unsolved) = (
+    "it's cut short or damaged.",
+    "its sea couldn't have been charted.",
+    "its solution doesn't win at its last cast.",
+  )
+  for (address, reason) in [
+    (Text(link.first_bytes(link.size - 5)), cut),
+    ("/#se", cut),
+    ("/#sea=%F0%9F", cut),
+    ("/#sea={forged(it => it.tiles[63] = 4)}", uncharted),
+    ("/#sea={forged(it => it.boats[0].anchorage = 63)}", uncharted),
+    ("/#sea={forged(it => it.solution = [63])}", unsolved),
+    ("/#sea={forged(it => it.solution = [63, 63, 63])}", unsolved),
+  ] {
+    tab = open_game(address)
+    expect notice(tab).starts_with("That link can't be opened, since {reason}")
+    expect (title(tab), casts_left(tab), tab.address()) == ("2. The Needle", "7 casts left", "/")
+    expect tab.stored_keys(:local) == ["logbook"] and tab.stored(:local, "logbook") == before
+    tab.close()
+  }
+}
+
+test "a link that's pasted over the draft plays its sea, and a bad one leaves the draft open" {
+  tab = open_game()
+  resume_draft(tab, crab_island())
+  tab.visit("/#sea=oops")
+  expect tab.is_visible("Raise") and not notice(tab).is_empty()
+  tab.click("Levels")
+  tab.visit(crab_link())
+  expect title(tab) == crabs and not tab.is_visible("Own seas")
+  tab.reload()
+  expect title(tab) == crabs and saved_draft(tab) == crab_island()
+}
+
+test "opening a link again keeps a voyage that's out of casts" {
+  tab = open_game(crab_link())
+  var logbook = saved(tab)
+  logbook.record(:own(crab_sea()), [0, 1, 2, 3, 4, 5], false)
+  resume(tab, logbook)
+  tab.visit(crab_link())
+  expect tab.is_visible("Out of casts") and saved(tab) == logbook
+}
+
+test "a fragment that isn't a sea's is left alone" {
+  tab = open_game("/#top")
+  expect notice(tab).is_empty() and tab.address() == "/#top"
+}
