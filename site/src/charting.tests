@@ -71,6 +71,9 @@ test "the keys alone can shape a draft, and don't reach the voyage that was left
   tab.press("f")
   tab.press("enter")
   expect readout(tab).starts_with("Clay with a forest at −1")
+  tab.click("How to play")
+  expect tab.has_text(css(".shortcuts"), "Ground: a forest on clay")
+  tab.press("escape")
   choose_level(tab, "1. First Bite")
   expect casts_left(tab) == "5 casts left"
 }
@@ -149,4 +152,12 @@ test "on a screen of any shape, an edit's readout lies over no height, and its t
     expect (width, height, is_readout_clear(tab)) == (width, height, true)
     expect not tab.overflows_horizontally(css("html"))
   }
+}
+
+test "charting outlasts random use, and leaves a draft that can be read" {
+  set_time_limit(3m)
+  tab = open_game()
+  resume_draft(tab, Draft.copy_of(levels[1]))
+  tab.run_random_steps(80)
+  expect saved_draft(tab) succeeds
 }

@@ -5,6 +5,7 @@ import widgets/shortcuts
 import ./keys
 import ./rules/seabed { Material, deepest, highest }
 import ./rules/forecast { signed }
+import ./scene
 
 pub view Help(on.close) {
   <Dialog class="leaflet help light" aria-label="How to play" on.close={on.close()}>
@@ -32,8 +33,15 @@ pub view Help(on.close) {
     <p>
       "An anchor marks a harbor, a lagoon is bright green, and clay grows grass once it's dry. Win within par for three stars."
     </p>
+    <p>
+      "To make a level, open Levels and chart a sea. Shape its ground, put boats on the outer ring, and "
+      "try it: your shortest win is its par. Once it's finished, it has a link to send to a friend."
+    </p>
     <h3>"Keys"</h3>
-    <p>"Move the hook, and then press Enter or Space to haul."</p>
+    <p>
+      "Move the hook, and then press Enter or Space to "
+      if scene.is_charting { "use the tool." } else { "haul." }
+    </p>
     <shortcuts.Sheet commands={keys.commands}/>
   </Dialog>
 }

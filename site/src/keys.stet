@@ -40,11 +40,12 @@ fn lay(terrain: Terrain, keys: Keys) -> Command<Action> {
   Command { id: :choose(:shape(:ground(terrain))), label: "Ground: {terrain.noun}", keys }
 }
 
-pub live commands = always + if scene.is_charting {
-  in_charting
-} else {
-  in_play.filter(command => command.id != :hint or not play.is_trial)
-}
+pub live commands = always
+  + if scene.is_charting {
+    in_charting
+  } else {
+    in_play.filter(command => command.id != :hint or not play.is_trial)
+  }
 
 var listener = shortcuts.Listener()
 

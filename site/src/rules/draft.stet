@@ -209,7 +209,7 @@ pub fn Draft.level(self) -> Level {
 
   Level {
     title: @title,
-    story: "A fellow fisher charted this sea, and found a home for every boat.",
+    story: "This sea was charted by hand, and its maker found a home for every boat.",
     seabed: @seabed,
     boats: @boats,
     cast_limit: @solution.size + spare_casts,
