@@ -57,7 +57,8 @@ pub view SeaChart(just_finished: OwnSea?, on.close) {
 }
 
 view ChartASea(on.open) {
-  live current = play.waters.level()
+  // An uncharted level is slow to make, so this takes the voyage's if it can.
+  live current = if play.is_trial { play.waters.level() } else { play.voyage.level }
 
   action begin(fresh: Draft) {
     skip if running
