@@ -76,6 +76,7 @@ test "a try has no Hint" {
   expect tab.count(css(".hint")) == 1
   resume_draft(tab, crab_island())
   tab.click("Try it")
+  expect tab.is_focused(css("canvas"))
   tab.press("h")
   expect not tab.is_visible("Hint") and tab.count(css(".hint")) == 0
   expect tab.texts(css(".casts p")) == ["20 casts left · no par yet"]

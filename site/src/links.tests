@@ -1,10 +1,15 @@
 import test_tabs { BrowserTab, css }
-import ./author { listed, resume_draft, saved_draft }
-import ./player { casts_left, choose_level, click, open_game, point_at, resume, saved, title }
+import ./author { listed, resume_draft, saved_draft, use }
+import ./player {
+  casts_left, is_readout_clear, readout_screens, choose_level, click, open_game, point_at, resume,
+  saved, title,
+}
+import ./rules/boat { Boat }
 import ./rules/draft { crab_island }
+import ./rules/hex { Tile }
 import ./rules/logbook { Logbook }
 import ./rules/need { Landing }
-import ./rules/own_sea { crab_sea, forged }
+import ./rules/own_sea { OwnSea, crab_sea, forged, renamed }
 import ./rules/voyage { Voyage }
 import ./stage { is_ringed }
 
@@ -87,11 +92,17 @@ test "a bad link is refused in a sentence, and the page opens where it was with 
 test "a link that's pasted over the draft plays its sea, and a bad one leaves the draft open" {
   tab = open_game()
   resume_draft(tab, crab_island())
+  use(tab, "Raise", 0)
   tab.visit("/#sea=oops")
-  expect tab.is_visible("Raise") and not notice(tab).is_empty()
+  expect not notice(tab).is_empty()
+
+  // The page wasn't loaded again, or there'd be nothing to undo.
+  tab.press("z")
   tab.click("Levels")
   tab.visit(crab_link())
   expect title(tab) == crabs and not tab.is_visible("Own seas")
+  choose_level(tab, "2. The Needle")
+  tab.visit(crab_link())
   tab.reload()
   expect title(tab) == crabs and saved_draft(tab) == crab_island()
 }
@@ -105,7 +116,55 @@ test "opening a link again keeps a voyage that's out of casts" {
   expect tab.is_visible("Out of casts") and saved(tab) == logbook
 }
 
+test "no title in a link can spoil the save, or be taken for markup" {
+  set_time_limit(2m)
+  tab = open_game()
+  resume(tab, Logbook { casts: [63] })
+  titles = ["a", "\u{feff}a", "a\u{0}", "\"\\\u{2028}\u{ffff}", "<b>a</b>", "\u{202e}a"]
+  seas = titles.map(name => renamed(crab_sea(), name))
+  for sea in seas { tab.visit("/#sea={sea.code()}") }
+  tab.reload()
+  choose_level(tab, "1. First Bite")
+  expect saved(tab).own_seas.keys() == seas and casts_left(tab) == "5 casts left"
+  tab.click("Levels")
+  expect listed(tab)[1] == "<b>a</b>"
+  codes = tab.texts(css(".sea-link")).map(link => Text(link.cut('=').1 else ""))
+  expect codes == seas.reversed().map(sea => sea.code())
+}
+
 test "a fragment that isn't a sea's is left alone" {
   tab = open_game("/#top")
   expect notice(tab).is_empty() and tab.address() == "/#top"
+}
+
+// It has the longest names, the most boats and needs, and the longest solution.
+fn largest_sea(letter: Str) -> OwnSea {
+  name = letter.repeat(30)
+  var draft = crab_island()
+  draft.rename(name)
+  for anchorage in [123, 124, 125, 126] {
+    expect draft.put_boat(Boat { crew: name, anchorage, needs: [:hill(2), :room(7), :islet(91)] })
+  }
+
+  draft.offer(List.filled_by(18, i => Tile(120 + i % 7)) + [63, 63])
+  OwnSea.of(draft) else panic("It has no solution.")
+}
+
+test "the largest sea has a link of under 2,000 characters, and fits every screen" {
+  set_time_limit(3m)
+  sea = largest_sea(each("🦀", "W"))
+  tab = open_game("/#sea={sea.code()}")
+  expect saved(tab).waters == :own(sea) and casts_left(tab) == "24 casts left"
+  tab.click("Hint")
+  for (width, height) in readout_screens {
+    tab.resize(width, height)
+    point_at(tab, 0, 0, 0)
+    expect (width, height, is_readout_clear(tab)) == (width, height, true)
+    expect tab.bounding_box(css(".casts")).x >= 0.0 and not tab.overflows_horizontally(css("html"))
+  }
+
+  tab.resize(320, 568)
+  tab.click("Levels")
+  expect tab.texts(css(".sea-link"))[0].size <= 2000
+    and not tab.overflows_horizontally(css("dialog"))
 }

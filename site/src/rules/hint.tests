@@ -1,5 +1,7 @@
 import ./campaign { levels }
+import ./draft { Draft, Shaping }
 import ./hex { all_tiles, middle }
+import ./own_sea { OwnSea }
 import ./uncharted { SeaNumber, sea_count, uncharted_level }
 
 test "a hint keeps casts that do no harm, and says how many others to take back" {
@@ -67,6 +69,28 @@ test "following the hints wins an uncharted sea, whatever was cast before" (
   var voyage = Voyage.replay(uncharted_level(sea), casts)
   _ = follow_hints(edit voyage)
   expect voyage.stage() == :won
+}
+
+test "following the hints wins an own sea, however wasteful its solution" (
+  number: u8,
+  edits: List<(Shaping, Tile)>,
+  idle: List<Tile>,
+  casts: List<Tile>,
+) {
+  set_time_limit(5m)
+  level = levels[number % 10]
+  var draft = Draft.copy_of(level)
+  for (shaping, tile) in edits[..min(edits.size, 4)] {
+    draft.shape(shaping, tile) catch _ { continue }
+  }
+
+  // Some edits spoil the level's way to win, and then there's no sea to finish.
+  draft.offer(Voyage.replay(draft.trial(), idle[..min(idle.size, 10)] + level.solution).casts)
+  sea = OwnSea.of(draft) else return
+  var fresh = Voyage(sea.level()), strayed = Voyage.replay(sea.level(), casts)
+  expect follow_hints(edit fresh) <= sea.level().par()
+  _ = follow_hints(edit strayed)
+  expect (fresh.stage(), strayed.stage()) == (:won, :won)
 }
 
 // The four rules as README.md gives them, with every cast tried for real.
