@@ -88,7 +88,11 @@ view Casts() {
   live left = play.voyage.casts_left()
 
   // A draft's par is set by the wins that are made while trying it.
-  live par = if play.is_trial { charting.draft?.solution.size else 0 } else { play.voyage.level.par() }
+  live par = if play.is_trial {
+    charting.draft?.solution.size else 0
+  } else {
+    play.voyage.level.par()
+  }
 
   <div class="casts">
     <p>

@@ -26,7 +26,10 @@ view Won(on.levels) {
     <p>"You took {used.with_noun("cast", "casts")}, and par is {level.par()}."</p>
     <div class="row">
       <button on.click={play.start_over()}>"Play again"</button>
-      <button class="primary" on.click={if play.waters.next() is some(next) { play.sail_to(next) } else { on.levels() }}>
+      <button
+        class="primary"
+        on.click={if play.waters.next() is some(next) { play.sail_to(next) } else { on.levels() }}
+      >
         "Sail on"<Icon name={icons.arrow_right}/>
       </button>
     </div>

@@ -51,7 +51,12 @@ pub view SeaChart(just_finished: OwnSea?, on.close) {
         <span>"One of {sea_count} more seas, at random"</span>
       </button>
     </div>
-    <ChartASea on.open={play.end_trial(); on.close()}/>
+    <ChartASea
+      on.open={
+        play.end_trial()
+        on.close()
+      }
+    />
     <OwnSeas just_finished={just_finished} on.choose={choose(:own(value))}/>
   </Dialog>
 }
@@ -65,7 +70,12 @@ view ChartASea(on.open) {
 
     if charting.draft is some(draft) {
       detail = "There's only one draft, so “{draft.title}” would be lost."
-      if not await dialog.confirm("Replace your draft?", detail, accept: "Replace", is_destructive: true) {
+      if not await dialog.confirm(
+        "Replace your draft?",
+        detail,
+        accept: "Replace",
+        is_destructive: true,
+      ) {
         return
       }
     }
@@ -78,7 +88,13 @@ view ChartASea(on.open) {
     <h3>"Chart a sea"</h3>
     <div class="row">
       if charting.draft is some(draft) {
-        <button class="primary" on.click={charting.open(); on.open()}>
+        <button
+          class="primary"
+          on.click={
+            charting.open()
+            on.open()
+          }
+        >
           "Go on with “{draft.title}”"
         </button>
       }
