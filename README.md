@@ -2,7 +2,7 @@
 
 Ummock the giant is fishing for somewhere to live. Hook the seabed and haul it up a step at a time,
 with whatever ground, forests and wrecks come with it, until every waiting boat has a home. There
-are ten charted levels and 500 generated ones.
+are ten charted levels and 500 generated ones, and you can chart your own and send them to a friend.
 
 Point at a tile to see what would rise, and click to haul. On a touch screen, tap once to aim and
 again to haul. On a keyboard, use the arrows and Enter. Undo is free, Hint points the way, and your
@@ -115,7 +115,9 @@ These were left open, so they're this game's choices:
   isn't saved, apart from its win, and earns no stars.
 - Tabs share the draft. A change in one empties the others' Undo, and a win counts only if it wins
   the draft as it then stands. A tab whose sea is removed in another goes to level 1.
-- Finish opens Levels at the new sea, over the level that was played last.
+- Finish opens Levels at the new sea, over the level that was played last. The sea has no stars until
+  it's played. If the browser can't save it, the draft is kept.
+- Hint, stars and voyages work on an own sea as on a charted level, and "Sail on" opens Levels.
 - Two seas are alike if their ground, title, boats, names and solution all are, in the same order.
 
 ## What's proved
@@ -151,6 +153,19 @@ These hold for every seabed and every cast, in any call that returns.
 - The code that marks a tile draws a line on it exactly if the forecast has it rising, and fills it
   exactly if it's surfacing too. The code that shows heights writes one number for each tile, and
   that's its true height.
+- Raise is a haul. Lower sinks its tile by exactly one step, and Ground changes no other tile's ground.
+  After either, nothing has risen, and there's no lawful outcome that leaves any tile higher. Each is
+  refused exactly when the rules say, and then nothing changes.
+- Every draft and own sea has lawful slopes, only the five kinds of ground, a wet outer ring of bare
+  sand, and boats and needs within the limits above. A boat is refused exactly when it would break those.
+- An edit drops the solution exactly when it changes more than the title or a name. Casts become the
+  solution exactly when they win at their last, within 20, and in fewer than any that it has.
+- Every own sea is won by the last cast of its solution, and its limit is par plus four. That's checked
+  whenever one is finished, opened or loaded, and nothing else can make one.
+- The code in a sea's link reads back as exactly that sea.
+- Listing a sea changes nothing else in the logbook, and nothing at all if it's listed already. Removing
+  one takes its voyage and stars, and no other level's, and is done only after the player has said yes.
+  An own sea's best and stars are kept as a charted level's are.
 
 Where the proofs stop:
 
@@ -158,6 +173,8 @@ Where the proofs stop:
   ring. Those are tested for all 127 tiles.
 - They don't cover the page's handlers, so that it makes, shows and saves the right voyage is only
   tested. So are where a mark lands on the canvas, how it looks, and how a height is spelled.
+- They take as given which texts can be a title or a name. That's tested, and so are which tiles an edit's
+  preview marks, Undo and Redo in a draft, and getting a code into an address and out again.
 - A hint from the level's solution is checked on every call: it's given only if the solution,
   finished from there, is seen to win. If there were no hint to give, the code would panic, and that
   it never does is only tested.
@@ -177,23 +194,32 @@ Where the proofs stop:
 - Which tile a click or a tap hauls, near an edge and after a key, and that a winning tap presses
   nothing else. That every card can be scrolled into view, on ten shapes of screen.
 - That both banners are in view and clear of the tiles, the giant and the tools, on 14 shapes of screen.
+- Charting, trying, finishing, opening links and removing seas on the page, in two tabs and two browsers,
+  and each way in which a link is refused. That every level can be copied, and that hints win own seas.
+- That a link from the first release with charting still gives its sea, and that the longest code has
+  at most 1,400 characters, which leaves 600 for the site's address.
+- That the readout is clear of the heights on 12 shapes of screen, in play and in charting.
 - The size and place of every number and anchor, in windows of 1280 by 800, 800 by 380, 390 by 800 and
   740 by 300, after each cast of every level's solution and on random coasts.
 - The canvas is read back at chosen points. Those include every tile's arrow for one cast, the shapes
   of the numbers 0, 1 and 2, and how tall the figures are in those four windows.
 
-Hauls, islands and lagoons are also tested against slow models, in case a claim is wrong. Nothing
+Hauls, Lower, Ground, islands and lagoons are also tested against slow models, in case a claim is wrong. Nothing
 checks how the sounds sound, or a stylus. Hint's time was measured by hand, with `stet profile`, and
-the slowest that was found took 0.43 seconds in Chromium on a desktop processor.
+the slowest that was found took 0.6 seconds in Chromium on a desktop processor, on an own sea that was
+built to be slow. There, 100 own seas of par 20 added 0.16 seconds to loading the page.
 
 ## The code
 
 - site/src/rules has the game, with no vars or views. Start with seabed.stet and boat.stet. The
-  lemmas for the survey and the hints are in its folder proofs.
+  lemmas for the survey and the hints are in its folder proofs. Charting starts at draft.stet, and
+  packed.stet is the format of a link.
 - site/src/picture paints a frame, and moves things smoothly toward the state of the game.
   labels.stet finds room for its numbers.
-- site/src/play.stet has that state, and the files beside it have the views, keys and sounds.
+- site/src/play.stet has that state, charting.stet has the draft's, and scene.stet says which of them
+  is on the sea. The files beside them have the views, keys, links and sounds.
 
-It uses Stet's look, icons, dialog, shortcuts, extra/undo and extra/gestures. It leaves out toasts,
-since a refusal is explained before the cast and an ending has to stay up, and tooltips, since needs
-are spelled out on their cards, where a finger doesn't have to hover.
+It uses Stet's look, icons, dialog, toasts, shortcuts, extra/undo and extra/gestures. Toasts are only
+for links, since a cast's refusal is explained before it's made and an ending has to stay up. It leaves
+out tooltips, since needs are spelled out on their cards, where a finger doesn't have to hover, and
+tabs, since charting's tools have no panels to show.
