@@ -173,8 +173,9 @@ Where the proofs stop:
   ring. Those are tested for all 127 tiles.
 - They don't cover the page's handlers, so that it makes, shows and saves the right voyage is only
   tested. So are where a mark lands on the canvas, how it looks, and how a height is spelled.
-- They take as given which texts can be a title or a name. That's tested, and so are which tiles an edit's
-  preview marks, Undo and Redo in a draft, and getting a code into an address and out again.
+- They take as given which texts can be a title or a name, and what the five kinds of ground are made
+  of. Those are tested, and so are which tiles an edit's preview names, Undo and Redo in a draft, and
+  getting a code into an address and out again.
 - A hint from the level's solution is checked on every call: it's given only if the solution,
   finished from there, is seen to win. If there were no hint to give, the code would panic, and that
   it never does is only tested.
