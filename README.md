@@ -82,6 +82,10 @@ and boats. There's one draft, and the page asks before replacing it.
 - **Ground** makes a tile sand, clay, rock, a forest on clay or a wreck on sand. If that can't hold its
   height, it sinks as little as it must, with only those that have to follow. It's refused on the
   outer ring.
+- **Wide** (G) is a switch. While it's on, Ground lays the aimed tile and its six neighbors at once,
+  as one edit, leaving out any on the outer ring. Aiming outlines that brush, and the readout counts
+  all of it. Wide is off when the page loads or a new draft begins, and switching it isn't an edit.
+  The other tools and casts ignore it.
 - **Boats** puts up to four boats on the outer ring, each on its own tile, and edits or removes them.
   Each has one to three needs of different kinds. A hill's number is 1 to 6, and the others' 1 to 91.
 - **Try it** plays the draft with 20 casts and no Hint. It's refused if there's no boat, or all are
@@ -98,6 +102,8 @@ These must always hold:
 
 - No slope in a draft or a shared sea exceeds its material's limit, the outer ring stays under water,
   and an edit moves only the tiles that it must.
+- A stroke of Ground changes the ground of no tile outside its brush. What aiming shows is what it
+  does, and one Undo takes all of it back.
 - Every own sea can be won in par, and its link gives exactly the same sea in any browser. So links
   that have been sent have to go on opening.
 - Charting, opening links and removing seas never lose another level's voyage or stars.
@@ -110,6 +116,9 @@ These were left open, so they're this game's choices:
   is the one that the tab played last.
 - An edit that changes nothing keeps the solution, and isn't a step to undo. Renaming is a step, and
   undoing it keeps a solution that was found since. A win isn't a step.
+- A wide stroke sinks only what must sink once the whole brush has its new ground. The readout adds
+  that as it does for one tile: "Makes each of 7 tiles clay, and sinks 1 tile."
+- Each tab has its own Wide, as it has its own tool. Switching it doesn't choose Ground.
 - A draft is shown as its voyage would begin, so a boat that's settled already is at its home.
 - A tab that's reloaded while charting or trying comes back to the draft, with nothing to undo. A try
   isn't saved, apart from its win, and earns no stars.
