@@ -1,5 +1,6 @@
 // A sea that a player is charting, and the edits that can be made to it.
 import ./boat { Boat }
+import ./brush { Brush }
 import ./fleet {
   Name, default_boat, flaw_in, is_fleet, is_lawful_boat, is_lawful_fleet, most_boats,
 }
@@ -82,7 +83,8 @@ pub fn Draft.rename(edit self, title: Name) {
   @title = title
 }
 
-pub fn Draft.shape(edit self, shaping: Shaping, tile: Tile) {
+// Only Ground uses the brush.
+pub fn Draft.shape(edit self, shaping: Shaping, tile: Tile, brush: Brush = :narrow) {
   spec before = old @seabed
   claim fails == match shaping {
     :raise => before.snag(tile) is not none
@@ -96,7 +98,7 @@ pub fn Draft.shape(edit self, shaping: Shaping, tile: Tile) {
     match shaping {
       :raise => is_haul(before, tile, @seabed)
       :lower => is_lowering(before, tile, @seabed)
-      :ground(terrain) => is_relaying(before, tile, terrain.ground, @seabed)
+      :ground(terrain) => is_relaying(before, tile, terrain.ground, brush, @seabed)
     }
   }
 
@@ -107,7 +109,7 @@ pub fn Draft.shape(edit self, shaping: Shaping, tile: Tile) {
   match shaping {
     :raise => @seabed.haul(tile)
     :lower => @seabed.lower(tile)
-    :ground(terrain) => @seabed.lay(tile, terrain.ground)
+    :ground(terrain) => @seabed.lay(tile, terrain.ground, brush: brush)
   }
 
   if not @is_same_puzzle(earlier) { @solution = [] }

@@ -13,9 +13,14 @@ fn moved(before: Draft, after: Draft) -> List<(Int, Int)> {
     .map(tile => (Int(tile), Int(after.seabed.heights[tile])))
 }
 
-fn moved_by(edit draft: Draft, shaping: Shaping, tile: Tile) -> List<(Int, Int)> {
+fn moved_by(
+  edit draft: Draft,
+  shaping: Shaping,
+  tile: Tile,
+  brush: Brush = :narrow,
+) -> List<(Int, Int)> {
   before = copy draft
-  draft.shape(shaping, tile)
+  draft.shape(shaping, tile, brush: brush)
   moved(before, draft)
 }
 
@@ -50,6 +55,48 @@ test "softer ground takes down the peak that stood on it" {
   expect moved(Draft.blank(), draft)
     == [(50, 0), (51, 0), (62, 0), (63, 3), (64, 0), (75, 0), (76, 0)]
   expect moved_by(edit draft, :ground(:sand), 62) == [(62, -2), (63, 1)]
+}
+
+pub fn tiles_of(draft: Draft, terrain: Terrain) -> List<Tile> {
+  all_tiles.filter(tile => draft.seabed.grounds[tile] == terrain.ground)
+}
+
+test "a wide stroke lays any kind of ground up to the outer ring, and is refused on it" {
+  terrain = each(Terrain.clay, Terrain.rock, Terrain.forest, Terrain.wreck)
+  var draft = Draft.blank()
+  expect draft.shape(:ground(terrain), 0, brush: :wide) fails Snag.rim_is_fixed
+  expect draft == Draft.blank()
+  draft.shape(:ground(terrain), 8, brush: :wide)
+  expect tiles_of(draft, terrain) == [8, 9, 16, 17]
+  draft.shape(:ground(:sand), 10, brush: :wide)
+  expect tiles_of(draft, terrain) == [8, 16, 17] and tiles_of(draft, :sand).size == 124
+}
+
+// Laid one at a time, the first tile of clay would drag the peak down while that was still sand.
+test "a wide stroke doesn't sink a tile that its new ground can hold" {
+  var draft = Draft.blank()
+  draft.shape(:ground(:rock), 63, brush: :wide)
+  draft.shape(:ground(:sand), 63)
+  raise(edit draft, 63, 4)
+  expect draft.seabed.heights[61..64] == [-3, 0, 1]
+  expect moved_by(edit draft, :ground(:clay), 63, brush: :wide)
+    == [(50, -1), (51, -1), (62, -1), (64, -1), (75, -1), (76, -1)]
+}
+
+test "a wide stroke sinks a peak that stood on its brush, and leaves the peak's ground alone" {
+  var draft = Draft.blank()
+  draft.shape(:ground(:rock), 63, brush: :wide)
+  raise(edit draft, 63, 6)
+  expect moved_by(edit draft, :ground(:sand), 61, brush: :wide) == [(62, -2), (63, 1)]
+  expect tiles_of(draft, :rock) == [50, 51, 63, 64, 75, 76]
+}
+
+test "Raise and Lower ignore the brush" {
+  shaping = each(Shaping.raise, Shaping.lower)
+  var narrow = crab_island(), wide = crab_island()
+  narrow.shape(shaping, 63)
+  wide.shape(shaping, 63, brush: :wide)
+  expect wide == narrow
 }
 
 test "a boat takes the place of the one at its anchorage, and a fifth is refused" {

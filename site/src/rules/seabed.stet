@@ -1,4 +1,5 @@
 // The ground, and what changes it. In play that's only a haul, but charting can sink it too.
+import ./brush { Brush, is_in_brush }
 import ./flood { Steps, flood }
 import ./hex { Tile, all_tiles, is_rim, neighbors, neighbors_are_mutual, tile_count }
 
@@ -90,10 +91,17 @@ pub spec fn is_lowering(before: Seabed, pressed: Tile, after: Seabed) -> Bool {
     }
 }
 
-// New ground changes no other tile's, and each tile stays as high as it lawfully can.
-pub spec fn is_relaying(before: Seabed, laid: Tile, ground: Ground, after: Seabed) -> Bool {
+// New ground goes on just the tiles in the brush, and each tile stays as high as it lawfully can.
+pub spec fn is_relaying(
+  before: Seabed,
+  aimed: Tile,
+  ground: Ground,
+  brush: Brush,
+  after: Seabed,
+) -> Bool {
   (every tile: Tile {
-    after.grounds[tile] == if tile == laid { ground } else { before.grounds[tile] }
+    after.grounds[tile]
+      == if is_in_brush(brush, aimed, tile) { ground } else { before.grounds[tile] }
   })
     and is_sunk(before.heights, after.grounds, after.heights)
     and every other: Heights {
@@ -245,24 +253,30 @@ proof fn has_to_sink(seabed: Seabed, pressed: Tile, outcome: Heights, tile: Tile
   }
 }
 
-// Changes what a tile is made of, after sinking it until the new ground can hold its height.
-pub fn Seabed.lay(edit self, laid: Tile, ground: Ground) {
-  claim fails == is_rim(laid)
-  claim if fails { self == old self } else { is_relaying(old self, laid, ground, self) }
+// Changes what the tiles in a brush are made of, after sinking them until the new ground can hold
+// their heights.
+pub fn Seabed.lay(edit self, aimed: Tile, ground: Ground, brush: Brush = :narrow) {
+  claim fails == is_rim(aimed)
+  claim if fails { self == old self } else { is_relaying(old self, aimed, ground, brush, self) }
 
-  if is_rim(laid) { fail Snag.rim_is_fixed }
+  if is_rim(aimed) { fail Snag.rim_is_fixed }
+  laid = brush.tiles(aimed)
+  steepest = ground.material.steepest
   var grounds = @grounds
-  grounds[laid] = ground
-  while neighbors(laid).any(side => @heights[laid] - @heights[side] > ground.material.steepest) {
-    invariant @grounds == old @grounds and is_sunk(old @heights, @grounds, @heights)
-    invariant every other: Heights {
-      if is_sunk(old @heights, grounds, other) {
-        every tile: Tile { @heights[tile] >= other[tile] }
-      }
-    }
+  for tile in laid {
+    grounds[tile] = ground
 
-    @lower(laid)
+    // Ground that gets firmer does so first, or it could be dragged down from a height that it's
+    // about to be able to hold.
+    if steepest > @grounds[tile].material.steepest { @grounds[tile] = ground }
   }
 
+  while laid.first_where(tile => @is_steeper(tile, steepest)) is some(steep) { @lower(steep) }
+
   @grounds = grounds
+}
+
+// Whether a tile stands more than so many steps above any of its neighbors.
+fn Seabed.is_steeper(self, tile: Tile, steps: Int) -> Bool {
+  neighbors(tile).any(side => @heights[tile] - @heights[side] > steps)
 }

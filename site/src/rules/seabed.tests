@@ -86,10 +86,10 @@ fn Seabed.height_list(self) -> List<Int> { all_tiles.map(tile => Int(@heights[ti
 
 test "lowering and laying ground match a slow model" (
   start: Grounds?,
-  edits: List<(Tile, u8, Tile, Ground?)>,
+  edits: List<(Tile, u8, Tile, Ground?, Brush)>,
 ) {
   var seabed = Seabed(start else [Ground { material: :rock }; tile_count])
-  for (hauled, times, pick, new_ground) in edits[..min(edits.size, 8)] {
+  for (hauled, times, pick, new_ground, brush) in edits[..min(edits.size, 8)] {
     for _ in 0..times % 11 {
       seabed.haul(hauled) catch _ { break }
     }
@@ -99,10 +99,16 @@ test "lowering and laying ground match a slow model" (
     tile = near[pick % near.size]
     var grounds = copy seabed.grounds, heights = seabed.height_list()
     match new_ground {
-      some(ground) if is_rim(tile) => expect seabed.lay(tile, ground) fails Snag.rim_is_fixed
+      some(ground) if is_rim(tile) => {
+        expect seabed.lay(tile, ground, brush: brush) fails Snag.rim_is_fixed
+      }
       some(ground) => {
-        grounds[tile] = ground
-        seabed.lay(tile, ground)
+        reach = if brush == :wide { 1 } else { 0 }
+        for at in all_tiles {
+          if distance(at, tile) <= reach and not is_rim(at) { grounds[at] = ground }
+        }
+
+        seabed.lay(tile, ground, brush: brush)
       }
       none if heights[tile] == -3 => expect seabed.lower(tile) fails Snag.too_deep
       none => {

@@ -1,0 +1,6 @@
+test "a wide brush covers a tile and its neighbors, but none on the outer ring" {
+  expect Brush.wide.tiles(63).sorted() == [50, 51, 62, 63, 64, 75, 76]
+  expect Brush.wide.tiles(8).sorted() == [8, 9, 16, 17]
+  expect Brush.wide.tiles(10).sorted() == [9, 10, 11, 18, 19]
+  expect Brush.narrow.tiles(63) == [63]
+}
