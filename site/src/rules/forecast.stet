@@ -11,6 +11,8 @@ pub data Forecast {
   surfacing: List<Tile> = [],
   // Only an edit to a draft can sink a tile.
   sinking: List<Tile> = [],
+  // The tiles that Ground would lay, including any that have that ground already.
+  laid: List<Tile> = [],
 }
 
 // Makes the haul on a copy, so that a forecast can't differ from the real thing.

@@ -1,4 +1,5 @@
 // What aiming a tool at a draft shows, so that the player can see an edit before making it.
+import ./brush { Brush }
 import ./draft { Draft, Shaping }
 import ./forecast { Forecast }
 import ./hex { Tile, all_tiles }
@@ -6,7 +7,7 @@ import ./hex { Tile, all_tiles }
 pub type Tool = shape(Shaping) | boats
 
 // Makes the edit on a copy, so that a preview can't differ from the real thing.
-pub fn Tool.preview(self, draft: Draft, hooked: Tile) -> Forecast {
+pub fn Tool.preview(self, draft: Draft, hooked: Tile, brush: Brush = :narrow) -> Forecast {
   match self {
     :boats => {
       _ = draft.boat_for(hooked) catch snag { return Forecast { hooked, snag } }
@@ -15,9 +16,13 @@ pub fn Tool.preview(self, draft: Draft, hooked: Tile) -> Forecast {
     :shape(:raise) => Forecast(draft.seabed, hooked)
     :shape(shaping) => {
       var after = copy draft
-      after.shape(shaping, hooked) catch snag { return Forecast { hooked, snag } }
+      after.shape(shaping, hooked, brush: brush) catch snag { return Forecast { hooked, snag } }
       sinking = all_tiles.filter(tile => after.seabed.heights[tile] < draft.seabed.heights[tile])
-      Forecast { hooked, sinking }
+      Forecast {
+        hooked,
+        sinking,
+        laid: if shaping is :ground(_) { brush.tiles(hooked) } else { [] },
+      }
     }
   }
 }
@@ -29,7 +34,8 @@ pub fn Tool.summary(self, draft: Draft, preview: Forecast) -> Text {
     :shape(:raise) => preview.summary()
     :shape(:lower) => "Sinks {sunk}."
     :shape(:ground(terrain)) => {
-      made = "Makes it {terrain.noun}"
+      target = if preview.laid.size == 1 { "it" } else { "each of {preview.laid.size} tiles" }
+      made = "Makes {target} {terrain.noun}"
       if preview.sinking.is_empty() { "{made}." } else { "{made}, and sinks {sunk}." }
     }
     :boats => match draft.crew_at(preview.hooked) {

@@ -1,9 +1,9 @@
 import ./campaign { levels }
-import ./draft { raise }
+import ./draft { Terrain, raise }
 import ./seabed { Snag }
 
-fn said(tool: Tool, draft: Draft, tile: Tile) -> Text {
-  tool.summary(draft, tool.preview(draft, tile))
+fn said(tool: Tool, draft: Draft, tile: Tile, brush: Brush = :narrow) -> Text {
+  tool.summary(draft, tool.preview(draft, tile, brush: brush))
 }
 
 test "aiming says what each tool would do, or why it can't" {
@@ -23,18 +23,50 @@ test "aiming says what each tool would do, or why it can't" {
   expect said(:boats, full, 0) == "A sea has room for only four boats."
 }
 
-test "a preview marks just the tiles that the edit then moves" (
+test "aiming a wide brush counts all its tiles, even those that have that ground already" {
+  var draft = Draft.blank()
+  draft.shape(:ground(:rock), 63)
+  raise(edit draft, 63, 4)
+  for (terrain, tile, words) in [
+    (Terrain.rock, 63, "Makes each of 7 tiles rock."),
+    (Terrain.clay, 8, "Makes each of 4 tiles clay."),
+    (Terrain.sand, 10, "Makes each of 5 tiles sand."),
+    (Terrain.forest, 62, "Makes each of 7 tiles a forest on clay, and sinks 1 tile."),
+    (Terrain.wreck, 0, "The outer ring has to stay bare sand."),
+  ] {
+    expect said(:shape(:ground(terrain)), draft, tile, brush: :wide) == words
+  }
+}
+
+test "no other tool's preview depends on the brush" {
+  (tool, draft) =
+    (each(Tool.shape(:raise), Tool.shape(:lower), Tool.boats), Draft.copy_of(levels[8]))
+  for tile in all_tiles {
+    expect tool.preview(draft, tile, brush: :wide) == tool.preview(draft, tile)
+  }
+}
+
+test "a preview marks just the tiles that the edit then moves or lays" (
   number: u8,
-  edits: List<(Shaping, Tile)>,
+  edits: List<(Shaping, Tile, Brush)>,
 ) {
   var draft = Draft.copy_of(levels[number % 10])
-  for (shaping, tile) in edits {
-    (before, preview) = (copy draft.seabed.heights, Tool.shape(shaping).preview(draft, tile))
+  for (shaping, tile, brush) in edits {
+    preview = Tool.shape(shaping).preview(draft, tile, brush: brush)
+    before = copy draft.seabed.heights
+    var grounds = copy draft.seabed.grounds
     var refusal: Snag? = none
-    draft.shape(shaping, tile) catch snag { refusal = snag }
+    draft.shape(shaping, tile, brush: brush) catch snag { refusal = snag }
     after = draft.seabed.heights
     expect preview.snag == refusal
     expect preview.rising == all_tiles.filter(at => after[at] > before[at])
     expect preview.sinking == all_tiles.filter(at => after[at] < before[at])
+    if shaping is :ground(terrain) {
+      for at in preview.laid { grounds[at] = terrain.ground }
+    } else {
+      expect preview.laid.is_empty()
+    }
+
+    expect draft.seabed.grounds == grounds
   }
 }
