@@ -121,7 +121,8 @@
 .tools button { padding-inline: 0.3rem; white-space: nowrap }
 .tools.charting { grid-template-columns: repeat(4, 1fr); gap: 0.3rem }
 .tools.charting button { gap: 0.2rem; min-width: 0; padding-inline: 0.1rem; font-size: 0.8rem }
-.terrains { grid-column: 1 / -1; display: grid; grid-template-columns: repeat(5, 1fr); gap: inherit }
+.ground-options { grid-column: 1 / -1; display: grid; grid-template-columns: 4fr 1fr; gap: inherit }
+.terrains { display: grid; grid-template-columns: repeat(5, auto); gap: inherit }
 
 .log {
   grid-area: log;

@@ -67,16 +67,23 @@ pub view Progress(draft: Draft, on.finish) {
 }
 
 pub view Palette() {
+  live is_wide = charting.brush == :wide
+
   <ToolButton tool={:shape(:raise)}><Icon name={icons.chevrons_up}/>"Raise"</ToolButton>
   <ToolButton tool={:shape(:lower)}><Icon name={icons.chevrons_down}/>"Lower"</ToolButton>
   <ToolButton tool={:shape(:ground(charting.terrain))}>
     <Icon name={icons.shovel}/>"Ground"
   </ToolButton>
   <ToolButton tool={:boats}><Icon name={icons.sailboat}/>"Boats"</ToolButton>
-  <div class="terrains" role="group" aria-label="Kind of ground">
-    for terrain in Terrain.all {
-      <ToolButton tool={:shape(:ground(terrain))}>{terrain.label}</ToolButton>
-    }
+  <div class="ground-options">
+    <div class="terrains" role="group" aria-label="Kind of ground">
+      for terrain in Terrain.all {
+        <ToolButton tool={:shape(:ground(terrain))}>{terrain.label}</ToolButton>
+      }
+    </div>
+    <button aria-pressed={@is_wide} on.click={charting.toggle_wide()}>
+      <Icon name={if @is_wide { icons.square_check } else { icons.square }}/>"Wide"
+    </button>
   </div>
 }
 

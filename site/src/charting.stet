@@ -2,6 +2,7 @@
 import storage
 import extra/undo
 import ./rules/boat { Boat }
+import ./rules/brush { Brush }
 import ./rules/draft { Draft, Terrain }
 import ./rules/fleet { Name }
 import ./rules/hex { Tile }
@@ -25,6 +26,8 @@ pub var tool = Tool.shape(:raise)
 // What the Ground tool laid last.
 pub var terrain = Terrain.rock
 
+pub var brush = Brush.narrow
+
 // The boat whose form is open, which may not be in the draft yet.
 pub var open_boat: Boat? = none
 
@@ -43,6 +46,7 @@ pub fn begin(fresh: Draft) {
   @saved.set(Packed(fresh))
   @history.clear()
   @tool = :shape(:raise)
+  @brush = :narrow
   open()
 }
 
@@ -63,11 +67,15 @@ pub fn choose(chosen: Tool) {
   if chosen is :shape(:ground(laid)) { @terrain = laid }
 }
 
+pub fn toggle_wide() {
+  @brush = if @brush == :wide { :narrow } else { :wide }
+}
+
 // An edit that's refused does nothing. The preview has already said why.
 pub fn use_tool(tile: Tile) {
   :shape(shaping) = @tool else return edit_boat(tile)
-  preview = @tool.preview(@draft else return, tile)
-  change(it => it.shape(shaping, tile)) catch _ { return sound.snag() }
+  preview = @tool.preview(@draft else return, tile, brush: @brush)
+  change(it => it.shape(shaping, tile, brush: @brush)) catch _ { return sound.snag() }
   sound.haul(preview.rising.size + preview.sinking.size)
 }
 

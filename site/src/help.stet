@@ -35,7 +35,8 @@ pub view Help(on.close) {
     </p>
     <p>
       "To make a level, open Levels and chart a sea. Shape its ground, put boats on the outer ring, and "
-      "try it: your shortest win is its par. Once it's finished, it has a link to send to a friend."
+      "try it: your shortest win is its par. Once it's finished, it has a link to send to a friend. "
+      "While Wide is on, Ground covers a tile and its neighbors at once."
     </p>
     <h3>"Keys"</h3>
     <p>

@@ -8,7 +8,15 @@ import ./rules/tool { Tool }
 import ./scene
 import ./settings
 
-pub type Action = move(Direction) | undo | redo | start_over | hint | toggle_heights | choose(Tool)
+pub type Action =
+  | move(Direction)
+  | undo
+  | redo
+  | start_over
+  | hint
+  | toggle_heights
+  | choose(Tool)
+  | toggle_wide
 
 const always: List<Command<Action>> = [
   Command { id: :move(:north), label: "Move the hook north", keys: "up" },
@@ -33,6 +41,7 @@ const in_charting: List<Command<Action>> = [
   lay(:rock, "r"),
   lay(:forest, "f"),
   lay(:wreck, "w"),
+  Command { id: :toggle_wide, label: "Switch Wide on or off", keys: "g" },
   Command { id: :choose(:boats), label: "Boats", keys: "b" },
 ]
 
@@ -63,5 +72,6 @@ pub fn press(event: KeyEvent) {
     :hint => play.ask_for_hint()
     :toggle_heights => settings.toggle_heights()
     :choose(tool) => charting.choose(tool)
+    :toggle_wide => if not event.repeat { charting.toggle_wide() }
   }
 }

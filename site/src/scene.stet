@@ -17,7 +17,7 @@ pub live voyage = if @draft is some(draft) { Voyage(draft.trial()) } else { play
 pub live prospects = @voyage.prospects()
 
 pub live forecast = if @draft is some(draft) {
-  play.aim.map(tile => charting.tool.preview(draft, tile))
+  play.aim.map(tile => charting.tool.preview(draft, tile, brush: charting.brush))
 } else {
   play.forecast
 }
