@@ -46,6 +46,16 @@ pub fn draw_slump(pen: Pen, forecast: Forecast, tile: Tile, at: Point) {
   stroke(pen, white.css(), 2.0)
 }
 
+// The rest of a wide brush is outlined more thinly than the tile that's aimed at.
+pub fn draw_brush(pen: Pen, forecast: Forecast, tile: Tile, at: Point) {
+  claim (stroke called) == (forecast.laid.has(tile) and tile != forecast.hooked)
+
+  if not forecast.laid.has(tile) or tile == forecast.hooked { return }
+  trace_hexagon(pen, at)
+  stroke(pen, ink.css(0.6), 3.6)
+  stroke(pen, white.css(), 2.0)
+}
+
 pub fn draw_aim(pen: Pen, forecast: Forecast, at: Point) {
   trace_hexagon(pen, at)
   stroke(pen, ink.css(0.6), 5.0)

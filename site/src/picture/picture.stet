@@ -47,6 +47,7 @@ pub fn Frame.draw(self, pen: Pen, camera: Camera) {
   standing = max(1.0 - @motion.seated * 2.0, 0.0)
   faded(pen, standing, () => giant.draw_giant(pen, @motion))
   @draw_land(pen)
+  @draw_brush(pen)
   for marker in labels.markers { settlers.draw_pole(pen, marker) }
   for anchor in labels.anchors { marks.draw_anchor(pen, anchor) }
   if @shows_heights { @draw_heights(pen, labels.heights) }
@@ -108,6 +109,12 @@ fn Frame.draw_land(self, pen: Pen) {
       settlers.draw_boat(pen, crew, vessel, @mooring(crew), @motion.time)
     }
   }
+}
+
+// It goes over any land in front, so that all of it shows, but under the numbers.
+fn Frame.draw_brush(self, pen: Pen) {
+  forecast = @forecast else return
+  for tile in forecast.laid { marks.draw_brush(pen, forecast, tile, @top(tile)) }
 }
 
 fn Frame.draw_houses(self, pen: Pen, tile: Tile) {

@@ -8,6 +8,7 @@ import ../rules/hex { middle }
 import ../rules/logbook { Logbook }
 import ../rules/samples { at }
 import ./labels { at_rest }
+import ./layout { half_width }
 
 with test_tabs
 
@@ -99,6 +100,32 @@ test "aiming Lower marks just the tiles that would sink" {
   expect all_tiles.filter(
     tile => marked[tile] != unmarked[tile] and is_near(marked[tile], 0xffffff)
   ) == [61, 62, 63]
+}
+
+// The tiles of a blank draft that have a white line along both their west and east sides.
+fn outlined(tab: BrowserTab) -> List<Tile> {
+  west = colors(tab, all_tiles.map(tile => top(tile, -3.0).plus(-half_width, 0.0)))
+  east = colors(tab, all_tiles.map(tile => top(tile, -3.0).plus(half_width, 0.0)))
+  all_tiles.filter(tile => is_near(west[tile], 0xffffff) and is_near(east[tile], 0xffffff))
+}
+
+test "aiming Ground outlines just the tiles in its brush" {
+  set_time_limit(2m)
+  tab = sharp_game()
+  resume_draft(tab, Draft.blank())
+  aims: List<(Str, Tile, List<Tile>)> = [
+    ("Rock", 63, [63]),
+    ("Wide", 63, [50, 51, 62, 63, 64, 75, 76]),
+    ("Sand", 8, [8, 9, 16, 17]),
+    ("Clay", 10, [9, 10, 11, 18, 19]),
+    ("Clay", 0, []),
+    ("Raise", 63, [63]),
+  ]
+  for (button, tile, brush) in aims {
+    tab.click(button)
+    aim_at(tab, tile)
+    expect outlined(tab) == brush
+  }
 }
 
 // How many strokes a line down the middle of a tile's number crosses. In any plain font, that's two
