@@ -1,5 +1,5 @@
 // Which tiles a stroke of Ground covers.
-import ./hex { Tile, distance, is_rim, neighbors }
+import ./hex { Tile, distance, is_rim, neighbors, neighbors_are_one_step_apart }
 
 pub type Brush = narrow | wide
 
@@ -10,6 +10,10 @@ pub spec fn is_in_brush(brush: Brush, aimed: Tile, tile: Tile) -> Bool {
 
 pub fn Brush.tiles(self, aimed: Tile) -> List<Tile> {
   claim every tile: Tile { result.has(tile) == is_in_brush(self, aimed, tile) }
+
+  prove every tile: Tile { neighbors(aimed).has(tile) == (distance(aimed, tile) == 1) } by {
+    neighbors_are_one_step_apart(aimed, tile)
+  }
 
   match self {
     :narrow => [aimed]

@@ -1,7 +1,7 @@
 // The ground, and what changes it. In play that's only a haul, but charting can sink it too.
 import ./brush { Brush, is_in_brush }
 import ./flood { Steps, flood }
-import ./hex { Tile, all_tiles, is_rim, neighbors, neighbors_are_mutual, tile_count }
+import ./hex { Tile, all_tiles, distance, is_rim, neighbors, neighbors_are_mutual, tile_count }
 
 pub const deepest = -3
 pub const highest = 6
@@ -259,11 +259,25 @@ pub fn Seabed.lay(edit self, aimed: Tile, ground: Ground, brush: Brush = :narrow
   claim fails == is_rim(aimed)
   claim if fails { self == old self } else { is_relaying(old self, aimed, ground, brush, self) }
 
+  // However wide the brush, a stroke never spoils the ground of the rim, or of a tile that's far
+  // off.
+  claim every tile: Tile {
+    if is_rim(tile) or distance(aimed, tile) > 1 { @grounds[tile] == old @grounds[tile] }
+  }
+
   if is_rim(aimed) { fail Snag.rim_is_fixed }
   laid = brush.tiles(aimed)
   steepest = ground.material.steepest
   var grounds = @grounds
-  for tile in laid {
+  for at, tile in laid {
+    invariant @heights == old @heights
+    invariant every any_tile: Tile {
+      spec was = old @grounds[any_tile]
+      grounds[any_tile] == (if laid[..at].has(any_tile) { ground } else { was })
+        and @grounds[any_tile].material.steepest
+          == max(was.material.steepest, grounds[any_tile].material.steepest)
+    }
+
     grounds[tile] = ground
 
     // Ground that gets firmer does so first, or it could be dragged down from a height that it's
@@ -271,7 +285,17 @@ pub fn Seabed.lay(edit self, aimed: Tile, ground: Ground, brush: Brush = :narrow
     if steepest > @grounds[tile].material.steepest { @grounds[tile] = ground }
   }
 
-  while laid.first_where(tile => @is_steeper(tile, steepest)) is some(steep) { @lower(steep) }
+  spec firmest = @grounds
+  while laid.first_where(tile => @is_steeper(tile, steepest)) is some(steep) {
+    invariant @grounds == firmest and is_sunk(old @heights, @grounds, @heights)
+    invariant every other: Heights {
+      if is_sunk(old @heights, grounds, other) {
+        every tile: Tile { @heights[tile] >= other[tile] }
+      }
+    }
+
+    @lower(steep)
+  }
 
   @grounds = grounds
 }
