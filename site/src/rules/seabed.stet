@@ -259,8 +259,7 @@ pub fn Seabed.lay(edit self, aimed: Tile, ground: Ground, brush: Brush = :narrow
   claim fails == is_rim(aimed)
   claim if fails { self == old self } else { is_relaying(old self, aimed, ground, brush, self) }
 
-  // However wide the brush, a stroke never spoils the ground of the rim, or of a tile that's far
-  // off.
+  // A stroke never spoils the ground of the rim, or of a tile that's more than a step away.
   claim every tile: Tile {
     if is_rim(tile) or distance(aimed, tile) > 1 { @grounds[tile] == old @grounds[tile] }
   }
@@ -270,7 +269,6 @@ pub fn Seabed.lay(edit self, aimed: Tile, ground: Ground, brush: Brush = :narrow
   steepest = ground.material.steepest
   var grounds = @grounds
   for at, tile in laid {
-    invariant @heights == old @heights
     invariant every any_tile: Tile {
       spec was = old @grounds[any_tile]
       grounds[any_tile] == (if laid[..at].has(any_tile) { ground } else { was })
