@@ -118,7 +118,8 @@ These were left open, so they're this game's choices:
   undoing it keeps a solution that was found since. A win isn't a step.
 - A wide stroke sinks only what must sink once the whole brush has its new ground. The readout adds
   that as it does for one tile: "Makes each of 7 tiles clay, and sinks 1 tile."
-- Each tab has its own Wide, as it has its own tool. Switching it doesn't choose Ground.
+- Each tab has its own Wide, as it has its own tool. Switching it doesn't choose Ground, and
+  holding G switches it once.
 - A draft is shown as its voyage would begin, so a boat that's settled already is at its home.
 - A tab that's reloaded while charting or trying comes back to the draft, with nothing to undo. A try
   isn't saved, apart from its win, and earns no stars.
@@ -162,9 +163,12 @@ These hold for every seabed and every cast, in any call that returns.
 - The code that marks a tile draws a line on it exactly if the forecast has it rising, and fills it
   exactly if it's surfacing too. The code that shows heights writes one number for each tile, and
   that's its true height.
-- Raise is a haul. Lower sinks its tile by exactly one step, and Ground changes no other tile's ground.
-  After either, nothing has risen, and there's no lawful outcome that leaves any tile higher. Each is
-  refused exactly when the rules say, and then nothing changes.
+- Raise is a haul, and Lower sinks its tile by exactly one step, whatever the brush. Ground lays every
+  tile in its brush, narrow or wide, and changes no other tile's ground. After Lower or Ground, nothing
+  has risen, and there's no lawful outcome that leaves any tile higher. Each is refused exactly when
+  the rules say, and then nothing changes.
+- Ground's preview is refused exactly when the stroke is. Otherwise it names just the tiles that the
+  stroke lays, and just those that it sinks.
 - Every draft and own sea has lawful slopes, only the five kinds of ground, a wet outer ring of bare
   sand, and boats and needs within the limits above. A boat is refused exactly when it would break those.
 - An edit drops the solution exactly when it changes more than the title or a name. Casts become the
@@ -183,8 +187,8 @@ Where the proofs stop:
 - They don't cover the page's handlers, so that it makes, shows and saves the right voyage is only
   tested. So are where a mark lands on the canvas, how it looks, and how a height is spelled.
 - They take as given which texts can be a title or a name, and what the five kinds of ground are made
-  of. Those are tested, and so are which tiles an edit's preview names, Undo and Redo in a draft, and
-  getting a code into an address and out again.
+  of. Those are tested, and so are which tiles Lower's preview names, a brush's outlines and count,
+  Undo and Redo in a draft, and getting a code into an address and out again.
 - A hint from the level's solution is checked on every call: it's given only if the solution,
   finished from there, is seen to win. If there were no hint to give, the code would panic, and that
   it never does is only tested.
@@ -206,6 +210,8 @@ Where the proofs stop:
 - That both banners are in view and clear of the tiles, the giant and the tools, on 14 shapes of screen.
 - Charting, trying, finishing, opening links and removing seas on the page, in two tabs and two browsers,
   and each way in which a link is refused. That every level can be copied, and that hints win own seas.
+- Wide, by mouse, touch and keys: when it's on, and that a stroke is one step to undo, or none if it
+  changes nothing. That the charting tools fit in three rows, in the four windows below.
 - That a link from the first release with charting still gives its sea, and that the longest code has
   at most 1,400 characters, which leaves 600 for the site's address.
 - That the readout is clear of the heights on 12 shapes of screen, in play and in charting.
