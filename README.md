@@ -132,21 +132,23 @@ These were left open, so they're this game's choices:
 
 ## What's proved
 
-These hold for every seabed and every cast, in any call that returns.
+These hold for every seabed, cast and edit. They're about the game's rules, and the list after them
+says what they leave out.
+
+In play:
 
 - No slope ever exceeds one step for sand, two for clay or three for rock. The outer ring is always
   under water, and is all one open sea.
-- A haul raises the hooked tile by exactly one step. Nothing sinks or rises by more than a step, and
-  there's no lawful outcome that leaves any tile lower.
-- A haul is refused only when it can't be made within those rules, and then nothing changes. It's
-  put down to height exactly when the hooked tile is at 6.
-- A forecast names just the tiles that the haul would raise, and just those that would surface.
-- The survey finds every harbor and lagoon, and takes nothing else for one. Each island's size, peak,
-  forests, wrecks and lagoon are its own, from whichever of its tiles it's measured.
+- A haul raises the hooked tile by exactly one step, and only those others that the slopes need.
+  Nothing sinks, or rises by more than a step.
+- A haul is refused only when it can't be made within those rules, and then nothing changes. The
+  reason is "too high" exactly when the hooked tile is at 6.
+- A cast's forecast names just the tiles that would rise, and just those that would surface.
+- Every harbor and lagoon is found, and nothing else is taken for one. Each island's size, peak,
+  forests and wrecks are counted rightly, and so is whether it has a lagoon.
 - Each of the nine kinds of need is met exactly when the ground has what it asks for.
-- After every cast, each boat's home is a shore that it can reach and that meets all its needs. No
-  such shore is nearer, and ties are broken as above. A boat waits only if there's none. The search
-  that counts the tiles to sail always ends, keeps to the water, and finds the shortest ways.
+- After every cast, each boat's home is the nearest shore that it can reach and that meets all its
+  needs, by the shortest way over water. Ties are broken as above. A boat waits only if there's none.
 - A waiting boat's card is measured against a shore that it can reach, if there is one, and no other
   would tick more of its needs. A settled boat's is measured against its home.
 - A level is won exactly when every boat is settled, and is out of casts exactly when one is still
@@ -157,41 +159,50 @@ These hold for every seabed and every cast, in any call that returns.
 - A hint is the first of the four above that applies, with ties broken as stated. So it never says to
   take back a cast when one or two more would win within the limit. Working out which of the
   solution's casts are still to be made is only tested.
-- Recording a result keeps the level and its casts, and changes no other level's unfinished voyage. A
-  win on a charted level becomes that level's best unless there's a better one, and no other best
-  changes. A level's stars are those of its best.
-- The code that marks a tile draws a line on it exactly if the forecast has it rising, and fills it
-  exactly if it's surfacing too. The code that shows heights writes one number for each tile, and
-  that's its true height.
-- Raise is a haul, and Lower sinks its tile by exactly one step, whatever the brush. Ground lays every
-  tile in its brush, narrow or wide, and changes no other tile's ground. After Lower or Ground, nothing
-  has risen, and there's no lawful outcome that leaves any tile higher. Each is refused exactly when
-  the rules say, and then nothing changes.
+- When a tile's forecast is drawn, it gets a mark exactly if it would rise, and is filled in exactly if
+  it would surface too. When heights are drawn, there's one number for each tile, and it's the true one.
+
+In charting:
+
+- Raise is a haul, and Lower sinks its tile by exactly one step, with Wide on or off. Ground lays every
+  tile in its brush, and changes no other tile's ground. Lower and Ground raise nothing, and sink only
+  what must sink. Each is refused exactly when the rules say, and then nothing changes.
 - Ground's preview is refused exactly when the stroke is. Otherwise it names just the tiles that the
-  stroke lays, and just those that it sinks.
-- Every draft and own sea has lawful slopes, only the five kinds of ground, a wet outer ring of bare
-  sand, and boats and needs within the limits above. A boat is refused exactly when it would break those.
-- An edit drops the solution exactly when it changes more than the title or a name. Casts become the
-  solution exactly when they win at their last, within 20, and in fewer than any that it has.
-- Every own sea is won by the last cast of its solution, and its limit is par plus four. That's checked
-  whenever one is finished, opened or loaded, and nothing else can make one.
-- The code in a sea's link reads back as exactly that sea.
-- Listing a sea changes nothing else in the logbook, and nothing at all if it's listed already. Removing
-  one takes its voyage and stars, and no other level's, and is done only after the player has said yes.
-  An own sea's best and stars are kept as a charted level's are.
+  stroke lays, and just those that it sinks. The other tools' previews are only tested.
+- Every draft and own sea keeps to the slopes, and has only the five kinds of ground, a wet outer ring
+  of bare sand, and boats and needs within the limits above. Saving a boat is refused exactly when it
+  would break those. Which tiles the Boats tool lets you put one on is only tested.
+- An edit drops the solution exactly when it changes more than the title or a name. A try becomes the
+  solution exactly when it wins at its last cast, within 20, and is shorter than any solution so far.
+- Every own sea is won by the last cast of its solution, within a limit of par plus four. That's
+  checked whenever one is finished, opened or loaded, and nothing else can make one.
+- The code in a sea's link reads back as exactly that sea, in the release that wrote it. That older
+  links still open is only tested.
+
+In the logbook, which holds the voyages, stars and own seas:
+
+- Recording a voyage keeps its level and casts, and changes no other level's unfinished voyage. A win
+  on a charted level or an own sea becomes its best unless there's a better one, and no other best
+  changes. A level's stars are those of its best.
+- Listing a sea changes nothing else, and nothing at all if it's listed already. Removing one takes its
+  voyage and stars, and no other level's. Remove goes ahead only after the player has said yes to a
+  question. That it's the sea they were asked about is only tested.
 
 Where the proofs stop:
 
-- They take as given where each tile lies, how distance is counted, and which tiles are the outer
-  ring. Those are tested for all 127 tiles.
-- They don't cover the page's handlers, so that it makes, shows and saves the right voyage is only
-  tested. So are where a mark lands on the canvas, how it looks, and how a height is spelled.
-- They take as given which texts can be a title or a name, and what the five kinds of ground are made
-  of. Those are tested, and so are which tiles Lower's preview names, a brush's outlines and count,
-  Undo and Redo in a draft, and getting a code into an address and out again.
+- **Saving in the browser is only tested.** The logbook's rules are about one change at a time, and
+  **two tabs that save at the same moment can lose a change.** REVIEWS.md has a case with two links.
+- The rest of the page is only tested too: which tile, tool and brush a click uses, which level and
+  limit are played, Undo and Redo, and getting a code into an address and out again.
+- So is what the page shows: the words, counts and ticks, a brush's outlines, and when, where and how
+  a mark or a height is drawn.
+- The proofs take as given where each tile lies, how distance is counted, and which tiles are the outer
+  ring. Those are tested for all 127 tiles. They also take as given which texts can be a title or a
+  name, and what the five kinds of ground are made of, which are tested by examples.
+- They say that an answer is right, and mostly not that there will be one. That the game never hangs or
+  stops with an error, as Hint would if it found nothing to say, is only tested.
 - A hint from the level's solution is checked on every call: it's given only if the solution,
-  finished from there, is seen to win. If there were no hint to give, the code would panic, and that
-  it never does is only tested.
+  finished from there, is seen to win.
 
 ## What's only tested
 
