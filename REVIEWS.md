@@ -73,3 +73,47 @@ Three bugs, all seen in the built page in Chromium. Tiles are numbered as in REA
   boat's form, and odd numbers and titles.
 
 No other browser was tried, nor a real phone, and nobody listened to the sounds.
+
+## 2027-01-09, a second review, of 7fd9447
+
+No new bug was found. This one looked where the review above didn't, in the built page in Chromium. The
+code hasn't changed since then, so that review's three bugs and five questions are still open.
+
+### For the owner to decide
+
+- **Should choosing a level in an old tab erase the voyage that another tab has saved?** Win level 1 by
+  63, 63, 63, and leave that tab open. In a second tab, choose Play again, cast at 63 twice, and close it.
+  In the first tab, choose level 1 under Levels. It shows "6 casts left", and the two casts are erased
+  from the save. Undo brings back the old win, and not them. README.md says that "the last to move wins",
+  but the first tab made no cast, and a level "picks up where it was left".
+- **Should Hint's ring lie over another tile?** On level 9, follow the hints: 74, 74, 48, 73, 60. The next
+  ring is for 62, but its western half is drawn on the top of the rock at 74, and a click there hauls 74.
+  At 390 by 800, two taps on the ring's very middle did too, and Hint then said to take that cast back.
+  Aiming does outline 74 first. Of the 2,651 hints that win the 510 levels, only this one had its middle
+  on another tile.
+- **Should the Boats tool pick a boat by its sail?** On a blank draft, put a boat at 123 and point at its
+  number. The readout says "Boats wait on the outer ring." With the boat at 57, it offers to put a second
+  one on the tile behind. The number picked the boat at none of the 36 anchorages, and the hull did at all.
+
+### What was tried, and held
+
+- All 510 levels, won by Hint and the mouse. Each had the par and limit that the native code gives. After
+  every cast, the ring, the houses and the boats were drawn where a model, written apart from the code,
+  put them.
+- 321 random casts, with undos, on 22 drafts while the boats were still sailing. Once they came to rest,
+  each boat and house was at that model's nearest shore.
+- 1,500 random clicks and reloads, taking turns in two tabs. No star, own sea or other level's voyage was
+  lost, except by Remove, and the page raised no error.
+- A draft, a save and a link from before Wide. A tab from before charting, left open beside today's page,
+  said that it couldn't save, and erased nothing.
+- A tab that was frozen, or came back by Back, after another had edited the draft. Links that arrive over
+  an open dialog, or with a query before them.
+- Titles and names with a byte order mark, a NUL, half a surrogate pair or right-to-left text, through
+  Finish, a reload and a link.
+- Double-clicks on the banners' buttons, Try it, Edit draft and Finish, in three windows. A shaky tap, a
+  pinch, a long press, an emulated stylus, and trying, finishing and removing a sea by keys alone.
+- Dark mode, large type and reduced motion. Memory stayed under 6 MB through 100 changes of level and
+  three idle minutes. Hint took 0.4 seconds on a new sea that was built to slow it.
+
+Again no other browser or real phone was tried. The winning sound was rendered and doesn't clip, but
+nobody listened to it.
