@@ -1,8 +1,12 @@
 // Tabs that save at the same moment. A tab hears of another's save a little late, so two browsers
 // stand in for two tabs, until each is told what the other has saved.
-import test_tabs { BrowserTab, css }
-import ./author { listed }
-import ./player { casts_left, choose_level, open_game, resume, saved, title }
+import test_tabs { BrowserTab, css, open_blank_tab }
+import ./author { listed, resume_draft }
+import ./player {
+  cast_at, casts_left, choose_level, click, open_game, point_at, resume, saved, title,
+}
+import ./rules/campaign { levels }
+import ./rules/hex { Tile }
 import ./rules/logbook { Logbook }
 import ./rules/own_sea { OwnSea, crab_sea, renamed }
 
@@ -16,19 +20,24 @@ fn storage_of(tab: BrowserTab) -> Map<Text, Text?> {
   Map.of(tab.stored_keys(:local), key => (key, tab.stored(:local, key)))
 }
 
-// Runs steps in tabs that start from one logbook, and hear nothing of each other until the end.
+// Runs steps in tabs that start from what's `before`, and hear nothing of each other until the end.
 // Each then has its own saves first and the others' on top, so they don't all have the same order.
-fn at_once(logbook: Logbook, count: Int, steps: fn([BrowserTab])) -> List<BrowserTab> {
-  tabs = List.filled_by(count, i => open_game(browser: "tab {i}"))
-  for tab in tabs { resume(tab, logbook) }
-  before = storage_of(tabs[0])
+fn at_once(before: Map<Text, Text?>, count: Int, steps: fn([BrowserTab])) -> List<BrowserTab> {
+  tabs = List.filled_by(count, i => open_blank_tab(browser: "tab {i}"))
+  for tab in tabs {
+    for key, text in before { tab.store(:local, key, text) }
+    tab.set_frame_rate(10)
+    tab.visit("/")
+  }
+
   steps(tabs)
   afters = tabs.map(tab => storage_of(tab))
   for i, tab in tabs {
     for j, after in afters {
       if i == j { continue }
-      for key, text in after {
-        if before.get(key) != some(text) { tab.store(:local, key, text) }
+      for key in after.keys() + before.keys() {
+        text = after.get(key) else none
+        if text != (before.get(key) else none) { tab.store(:local, key, text) }
       }
     }
   }
@@ -43,13 +52,20 @@ fn own_seas(tab: BrowserTab) -> List<Text> {
   titles.sorted()
 }
 
+fn remove(tab: BrowserTab, name: Str) {
+  tab.click("Levels")
+  tab.click("Remove {name}")
+  tab.click(css("dialog.confirm button", text: "Remove"))
+}
+
 test "five links that load together each play their sea, and all are listed once" {
   set_time_limit(3m)
-  var logbook = Logbook {}
-  logbook.record(:charted(1), [63, 63, 63], true)
-  logbook.record(:charted(2), [73], false)
+  earlier = open_game()
+  cast_at(earlier, levels[0], [63, 63, 63])
+  choose_level(earlier, "2. The Needle")
+  cast_at(earlier, levels[1], [73])
   names: List<Text> = ["Sea A", "Sea B", "Sea C", "Sea D", "Sea E"]
-  tabs = at_once(logbook, 5, all => for i, tab in all { tab.visit(link_to(names[i])) })
+  tabs = at_once(storage_of(earlier), 5, all => for i, tab in all { tab.visit(link_to(names[i])) })
   for i, tab in tabs {
     expect (title(tab), casts_left(tab)) == (names[i], "6 casts left")
     expect own_seas(tab) == names
@@ -64,19 +80,90 @@ test "five links that load together each play their sea, and all are listed once
 
 test "a sea whose link loaded together with another's stays removed" {
   set_time_limit(2m)
-  second = at_once(Logbook {}, 2, tabs => {
+  second = at_once(Map(), 2, tabs => {
     tabs[0].visit(link_to("Sea A"))
     tabs[1].visit(link_to("Sea B"))
   })[1]
 
   expect own_seas(second) == ["Sea A", "Sea B"]
   first = open_game(link_to("Sea A"), browser: "tab 1")
-  second.click("Levels")
-  second.click("Remove Sea A")
-  second.click(css("dialog.confirm button", text: "Remove"))
+  remove(second, "Sea A")
   expect (title(first), title(second)) == ("1. First Bite", "Sea B")
   for tab in [first, second] {
     tab.reload()
     expect own_seas(tab) == ["Sea B"]
   }
+}
+
+// The ways to go somewhere without making a move, and what another tab may be doing meanwhile.
+type Going = new_link | listed_link | charted_level | own_sea | same_level
+type Doing = link | win | undo | remove | finish
+
+// All that the player would miss: each level's voyage and best result, and whether it's listed.
+fn belongings(logbook: Logbook) -> List<(Text, List<Tile>, Int?)> {
+  charted = List.filled_by(levels.size, i => {
+    (levels[i].title, logbook.casts_to_resume(:charted(i + 1)), logbook.best.get(i + 1))
+  })
+
+  own = logbook.own_seas.map((sea, listing) => {
+    (Text(sea.draft.title), logbook.casts_to_resume(:own(sea)), listing.best)
+  })
+
+  charted + own.sorted_by(row => row.0)
+}
+
+test "opening a link or choosing a level loses nothing that another tab saves at that moment" {
+  set_time_limit(2m)
+  going = each(Going.new_link, :listed_link, :charted_level, :own_sea, :same_level)
+  doing = each(Doing.link, :win, :undo, :remove, :finish)
+
+  // Both tabs start on level 2, which is out of casts. Sea B's link has only just been opened.
+  spent: List<Tile> = [0, 1, 2, 3, 4, 5, 6, 7]
+  var expected = Logbook { casts: [63, 63] }
+  expected.add(sea_called("Sea A"))
+  expected.record(:own(sea_called("Sea A")), [63, 63], true)
+  expected.record(:own(sea_called("Sea A")), [0], false)
+  expected.record(:charted(2), spent, false)
+  earlier = open_game()
+  resume(earlier, expected)
+  earlier.visit(link_to("Sea B"))
+  choose_level(earlier, "2. The Needle")
+  expected.add(sea_called("Sea B"))
+
+  tabs = at_once(storage_of(earlier), 2, both => {
+    match going {
+      :new_link => both[0].visit(link_to("Sea C"))
+      :listed_link => both[0].visit(link_to("Sea B"))
+      :charted_level => choose_level(both[0], "1. First Bite")
+      :own_sea => choose_level(both[0], "Sea A")
+      :same_level => choose_level(both[0], "2. The Needle")
+    }
+
+    match doing {
+      :link => both[1].visit(link_to("Sea D"))
+      :win => {
+        choose_level(both[1], "1. First Bite")
+        point_at(both[1], 0, 0, 2)
+        click(both[1])
+      }
+      :undo => both[1].click("Undo")
+      :remove => remove(both[1], "Sea A")
+      :finish => {
+        resume_draft(both[1], sea_called("Sea E").draft)
+        both[1].click("Finish")
+      }
+    }
+  })
+
+  if going == :new_link { expected.add(sea_called("Sea C")) }
+  if going == :same_level { expected.record(:charted(2), [], false) }
+  match doing {
+    :link => expected.add(sea_called("Sea D"))
+    :win => expected.record(:charted(1), [63, 63, 63], true)
+    :undo => expected.record(:charted(2), spent[..7], false)
+    :remove => expected.remove(sea_called("Sea A"))
+    :finish => expected.add(sea_called("Sea E"))
+  }
+
+  for tab in tabs { expect belongings(saved(tab)) == belongings(expected) }
 }
