@@ -107,6 +107,8 @@ These must always hold:
 - Every own sea can be won in par, and its link gives exactly the same sea in any browser. So links
   that have been sent have to go on opening.
 - Charting, opening links and removing seas never lose another level's voyage or stars.
+- Opening links or choosing a level never loses a sea, a star or another tab's voyage, however the
+  tabs are timed. Each tab plays its own link's sea, and a sea that's removed stays removed.
 
 These were left open, so they're this game's choices:
 
@@ -184,14 +186,19 @@ In the logbook, which holds the voyages, stars and own seas:
 - Recording a voyage keeps its level and casts, and changes no other level's unfinished voyage. A win
   on a charted level or an own sea becomes its best unless there's a better one, and no other best
   changes. A level's stars are those of its best.
+- Opening a link or choosing a level takes away no sea and no star, whatever other tabs have saved
+  first. Only a link lists a sea. Every voyage is kept, unless it's the very one that the player chose
+  to start over. Which one the page names as that is only tested.
 - Listing a sea changes nothing else, and nothing at all if it's listed already. Removing one takes its
   voyage and stars, and no other level's. Remove goes ahead only after the player has said yes to a
   question. That it's the sea they were asked about is only tested.
 
 Where the proofs stop:
 
-- **Saving in the browser is only tested.** The logbook's rules are about one change at a time, and
-  **two tabs that save at the same moment can lose a change.** REVIEWS.md has a case with two links.
+- **Saving in the browser is only tested.** The logbook's rules are about one change at a time. A link
+  or a choice of level is saved by itself, where no other tab writes. A move, Finish and Remove save
+  the whole logbook, so **if two tabs each do one of those within a few milliseconds, one save can
+  erase the other.** In a browser whose storage is full, links and choices try that way too.
 - The rest of the page is only tested too: which tile, tool and brush a click uses, which level and
   limit are played, Undo and Redo, and getting a code into an address and out again.
 - So is what the page shows: the words, counts and ticks, a brush's outlines, and when, where and how
@@ -221,6 +228,8 @@ Where the proofs stop:
 - That both banners are in view and clear of the tiles, the giant and the tools, on 14 shapes of screen.
 - Charting, trying, finishing, opening links and removing seas on the page, in two tabs and two browsers,
   and each way in which a link is refused. That every level can be copied, and that hints win own seas.
+- Five links that load together, and each way of going to a level while another tab opens a link, wins,
+  undoes, removes or finishes, with neither tab hearing of the other until both have saved.
 - Wide, by mouse, touch and keys: when it's on, and that a stroke is one step to undo, or none if it
   changes nothing. That the charting tools fit in three rows, in the four windows below.
 - That a link from the first release with charting still gives its sea, and that the longest code has
@@ -244,7 +253,8 @@ built to be slow. There, 100 own seas of par 20 added 0.16 seconds to loading th
 - site/src/picture paints a frame, and moves things smoothly toward the state of the game.
   labels.stet finds room for its numbers.
 - site/src/play.stet has that state, charting.stet has the draft's, and scene.stet says which of them
-  is on the sea. The files beside them have the views, keys, links and sounds.
+  is on the sea. saves.stet shares the logbook between tabs. The files beside them have the views,
+  keys, links and sounds.
 
 It uses Stet's look, icons, dialog, toasts, shortcuts, extra/undo and extra/gestures. Toasts are only
 for links, since a cast's refusal is explained before it's made and an ending has to stay up. It leaves

@@ -175,6 +175,18 @@ test "an unfinished sea from the first release's save is on the chart until it's
   expect tab.texts(css(".level-title"))[10..] == ["Uncharted waters"]
 }
 
+test "a win from the first release's save isn't kept as an unfinished voyage" {
+  tab = open_game()
+  tab.store(:local, "logbook", `{"waters":{"charted":1},"casts":[63,63,63],"best":[[1,3]]}`)
+  tab.reload()
+  for _ in 0..2 {
+    choose_level(tab, "2. The Needle")
+    choose_level(tab, "1. First Bite")
+  }
+
+  expect (casts_left(tab), stars_on_chart(tab, 1)) == ("6 casts left", 3)
+}
+
 test "a level picks up from casts that this tab hasn't yet heard of" {
   tab = open_game()
   tab.store(:local, "logbook", `{"waters":{"charted":2},"casts":[73,41]}`, is_heard: false)

@@ -116,6 +116,31 @@ test "opening a link again keeps a voyage that's out of casts" {
   expect tab.is_visible("Out of casts") and saved(tab) == logbook
 }
 
+test "seas are listed in the order that their links were opened, before a move and after it" {
+  set_time_limit(2m)
+  tab = open_game()
+  seas = List.filled_by(12, i => renamed(crab_sea(), "Sea {i}"))
+  for sea in seas { tab.visit("/#sea={sea.code()}") }
+  tab.reload()
+  expect title(tab) == "Sea 11" and saved(tab).own_seas.keys() == seas
+  point_at(tab, 0, 0, 0)
+  click(tab)
+  expect tab.stored_keys(:local) == ["logbook"] and saved(tab).own_seas.keys() == seas
+}
+
+test "when the browser can't save, a link still plays its sea, and an earlier one isn't lost" {
+  tab = open_game(crab_link())
+  tab.set_storage_full(true)
+  tab.visit("/#sea={renamed(crab_sea(), "Twin").code()}")
+  point_at(tab, 0, 0, 0)
+  click(tab)
+  expect (title(tab), casts_left(tab)) == ("Twin", "5 casts left")
+  expect tab.has_text(css("body"), "couldn't be saved")
+  tab.set_storage_full(false)
+  tab.reload()
+  expect title(tab) == crabs
+}
+
 test "no title in a link can spoil the save, or be taken for markup" {
   set_time_limit(2m)
   tab = open_game()

@@ -1,17 +1,16 @@
 // The game in progress, and all that the player can do to it.
-import storage
 import extra/undo
 import ./charting
 import ./rules/forecast { Forecast }
 import ./rules/hex { Direction, Tile, middle, step }
 import ./rules/hint { hint_for }
-import ./rules/logbook { Logbook, Waters }
+import ./rules/logbook { Visit, Waters }
 import ./rules/own_sea { OwnSea }
 import ./rules/voyage { Voyage }
+import ./saves
 import ./sound
 
-live saved = storage.slot("logbook", Logbook {})
-pub live logbook = @saved.value
+pub live logbook = saves.logbook
 
 // Each tab plays its own voyage, and only reads a saved one as it opens or changes level.
 pub var waters = @logbook.waters
@@ -57,29 +56,29 @@ fn history_of(reached: Voyage) -> undo.History<Voyage> {
 // A level picks up where it was left. Choosing the one that's being played leaves it as it is,
 // unless it's over.
 pub fn sail_to(chosen: Waters) {
-  if chosen == @waters and not charting.is_open {
-    if @stage != :fishing { start_over() }
-    return
-  }
-
-  go_to(chosen)
+  if chosen != @waters or charting.is_open { return go_to(Visit { waters: chosen }) }
+  if @stage == :fishing { return }
+  saves.note(Visit { waters: chosen, given_up: @logbook.casts_to_resume(chosen) })
+  clear_casts()
 }
 
 // A sea that's listed already keeps its voyage, even one that's out of casts.
-pub fn open_sea(sea: OwnSea) {
-  @saved.change(it => it.add(sea))
-  go_to(:own(sea))
-}
+pub fn open_sea(sea: OwnSea) { go_to(Visit { waters: :own(sea), is_by_link: true }) }
 
-fn go_to(chosen: Waters) {
+fn go_to(visit: Visit) {
   charting.close()
-  pick_up(chosen)
-  save()
+  saves.note(visit)
+  pick_up(visit.waters)
+
+  // The first release didn't save that a voyage was won, so such a one is shown once more.
+  if @stage == :won {
+    saves.note(Visit { waters: @waters, given_up: @voyage.casts })
+  }
 }
 
 fn pick_up(chosen: Waters) {
   // A tab that has been asleep may not have heard what another has cast there.
-  @saved.read_again()
+  saves.read_again()
   @waters = chosen
   @is_trial = false
   set_out(Voyage.replay(chosen.level(), @logbook.casts_to_resume(chosen)))
@@ -113,12 +112,12 @@ task leave_lost_draft {
 // Moves the draft to the own seas. If they can't be saved, the draft is kept too.
 pub fn finish_draft() -> OwnSea? {
   sea = try OwnSea.of(try charting.newest())
-  @saved.change(it => it.add(sea))
-  if not @saved.has_failed { charting.discard() }
+  saves.change(it => it.add(sea))
+  if not saves.has_failed { charting.discard() }
   sea
 }
 
-pub fn remove_sea(sea: OwnSea) { @saved.change(it => it.remove(sea)) }
+pub fn remove_sea(sea: OwnSea) { saves.change(it => it.remove(sea)) }
 
 // This covers a sea that's removed in another tab too.
 task leave_removed_sea {
@@ -154,9 +153,13 @@ pub fn redo_cast() {
 
 pub fn start_over() {
   if @voyage.casts.is_empty() { return }
+  clear_casts()
+  save()
+}
+
+fn clear_casts() {
   fresh = Voyage(@voyage.level)
   @history.change(edit @voyage, it => it = copy fresh)
-  save()
 }
 
 fn save() {
@@ -166,5 +169,5 @@ fn save() {
   }
 
   (current, casts, is_won) = (@waters, @voyage.casts, @voyage.stage() == :won)
-  @saved.change(it => if it.has(current) { it.record(current, casts, is_won) })
+  saves.change(it => if it.has(current) { it.record(current, casts, is_won) })
 }

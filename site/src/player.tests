@@ -3,7 +3,7 @@ import json
 import test_tabs { BrowserTab, css, open_blank_tab }
 import ./picture/layout { Camera, Point, top }
 import ./rules/hex { Tile }
-import ./rules/logbook { Logbook }
+import ./rules/logbook { Logbook, Visit }
 import ./rules/samples { at }
 import ./rules/voyage { Level, Voyage }
 
@@ -49,11 +49,20 @@ pub fn touch(tab: BrowserTab, point: Point) {
   tab.finger_up()
 }
 
+fn visit_keys(tab: BrowserTab) -> List<Text> {
+  tab.stored_keys(:local).filter(key => key.starts_with("visit/")).sorted()
+}
+
+// The logbook that the page would open with.
 pub fn saved(tab: BrowserTab) -> Logbook {
-  json.decode<Logbook>(tab.stored(:local, "logbook") else panic("Nothing is saved."))
+  visits = visit_keys(tab).map(key => json.decode<Visit>(tab.stored(:local, key) else ""))
+  text = tab.stored(:local, "logbook")
+  if text is none and visits.is_empty() { panic("Nothing is saved.") }
+  json.decode<Logbook>(text else "\{}").after(visits)
 }
 
 pub fn resume(tab: BrowserTab, logbook: Logbook) {
+  for key in visit_keys(tab) { tab.store(:local, key, none) }
   tab.store(:local, "logbook", json.encode(logbook))
   tab.reload()
 }

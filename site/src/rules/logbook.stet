@@ -129,6 +129,50 @@ pub fn Logbook.add(edit self, sea: OwnSea) {
   if not @own_seas.has(sea) { @own_seas[sea] = Listing {} }
 }
 
+// Going to a level, by choosing it or by opening its link, which isn't a move. A level that's
+// chosen in order to start it over names the voyage that's given up.
+pub data Visit { waters: Waters, is_by_link: Bool = false, given_up: List<Tile> = [] }
+Visit is Json { is_saved = true }
+
+// Other tabs may have saved anything since the visit was made, so this holds for every logbook.
+pub fn Logbook.visit(edit self, visit: Visit) {
+  // No star or sea is lost, and only a link lists a sea, so one that's removed stays removed.
+  claim @best == old @best
+  claim every sea: OwnSea {
+    if visit.is_by_link and visit.waters == :own(sea) {
+      @own_seas.get(sea) == ((old @own_seas).get(sea) else Listing { best: none })
+    } else {
+      @own_seas.get(sea) == (old @own_seas).get(sea)
+    }
+  }
+
+  // No voyage is lost, but the very one that was given up.
+  claim every waters: Waters {
+    before = (old self).casts_to_resume(waters)
+    if waters == visit.waters and @has(waters) and before == visit.given_up {
+      @casts_to_resume(waters).is_empty()
+    } else {
+      @casts_to_resume(waters) == before
+    }
+  }
+
+  // It's where the page opens next.
+  claim if @has(visit.waters) {
+    @waters == visit.waters and @casts == @casts_to_resume(visit.waters)
+  }
+
+  if visit.is_by_link and visit.waters is :own(sea) { @add(sea) }
+  if not @has(visit.waters) { return }
+  casts = @casts_to_resume(visit.waters)
+  @record(visit.waters, if casts == visit.given_up { [] } else { casts }, false)
+}
+
+pub fn Logbook.after(take self, visits: [Visit]) -> Logbook {
+  var logbook = self
+  for visit in visits { logbook.visit(visit) }
+  logbook
+}
+
 pub fn Logbook.remove(edit self, sea: OwnSea) {
   claim not @own_seas.has(sea) and @casts_to_resume(:own(sea)).is_empty()
   claim @waters == if old @waters == :own(sea) { Waters.charted(1) } else { old @waters }
