@@ -49,6 +49,10 @@ pub fn touch(tab: BrowserTab, point: Point) {
   tab.finger_up()
 }
 
+pub fn storage_of(tab: BrowserTab) -> Map<Text, Text?> {
+  Map.of(tab.stored_keys(:local), key => (key, tab.stored(:local, key)))
+}
+
 fn visit_keys(tab: BrowserTab) -> List<Text> {
   tab.stored_keys(:local).filter(key => key.starts_with("visit/")).sorted()
 }

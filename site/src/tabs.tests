@@ -3,7 +3,7 @@
 import test_tabs { BrowserTab, css, open_blank_tab }
 import ./author { listed, resume_draft }
 import ./player {
-  cast_at, casts_left, choose_level, click, open_game, point_at, resume, saved, title,
+  cast_at, casts_left, choose_level, click, open_game, point_at, resume, saved, storage_of, title,
 }
 import ./rules/campaign { levels }
 import ./rules/hex { Tile }
@@ -15,10 +15,6 @@ with test_tabs
 fn sea_called(name: Str) -> OwnSea { renamed(crab_sea(), name) }
 
 fn link_to(name: Str) -> Text { "/#sea={sea_called(name).code()}" }
-
-fn storage_of(tab: BrowserTab) -> Map<Text, Text?> {
-  Map.of(tab.stored_keys(:local), key => (key, tab.stored(:local, key)))
-}
 
 // Runs steps in tabs that start from what's `before`, and hear nothing of each other until the end.
 // Each then has its own saves first and the others' on top, so they don't all have the same order.
