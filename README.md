@@ -46,6 +46,10 @@ The brief left these open, so they're this game's choices:
 - A stylus acts as a mouse does.
 - The hook stays on its tile while land moves under a pointer that's resting. A second tap that lands
   on another tile only aims, however near it is.
+- A click casts or edits only where the player aimed at the sea. A double-click or double tap on a
+  dialog's button, up to half a second apart, does just what one click does, and one that begins on a
+  banner doesn't reach the sea. Further clicks that follow as quickly are dropped too. A click counts
+  at once if the pointer has moved, by more than 6 pixels for a mouse or 24 for a finger or a stylus.
 - The banner at the end of a voyage covers no tile and not the seated giant, and stays in view as the
   page scrolls. It's in the sky of a large window, above the side panel in a smaller one, and below
   the tools on a narrow screen. If that's too short to hold them all, the banner lies along its foot,
@@ -225,6 +229,7 @@ Where the proofs stop:
   saved are compared with a model, for every pair of moves.
 - Which tile a click or a tap hauls, near an edge and after a key, and that a winning tap presses
   nothing else. That every card can be scrolled into view, on ten shapes of screen.
+- That a second click or tap changes nothing, on every button of every dialog and of the winning banner.
 - That both banners are in view and clear of the tiles, the giant and the tools, on 14 shapes of screen.
 - Charting, trying, finishing, opening links and removing seas on the page, in two tabs and two browsers,
   and each way in which a link is refused. That every level can be copied, and that hints win own seas.

@@ -5,6 +5,7 @@ import widgets/toasts { ToastList }
 import ./boats { Boats }
 import ./chart_table { DraftReadout, DraftTitle, Palette, Progress }
 import ./charting
+import ./double_click
 import ./draft_forms { BoatForm }
 import ./help { Help, Slopes }
 import ./keys
@@ -36,7 +37,7 @@ fn finish() {
 }
 
 view Page() {
-  <main class="game light" on.keydown={keys.press(event)}>
+  <main class="game light" on.mount={double_click.listen()} on.keydown={keys.press(event)}>
     <Heading/>
     <div class="stage">
       <Stage key={(scene.waters, scene.is_charting)}/>

@@ -135,3 +135,26 @@ test "on every button of every dialog, the second click or tap of a pair changes
     expect (label, tab.screen()) == (label, screen) and storage_of(tab) == storage
   }
 }
+
+test "a third quick click is dropped too, and a later one on that spot hauls" {
+  tab = open_game()
+  tab.click("Levels")
+  click_twice(tab, level("9. Fire Under Water"), 400ms)
+  wait(400ms)
+  click(tab)
+  expect casts_left(tab) == "11 casts left"
+  wait(700ms)
+  click(tab)
+  expect casts_left(tab) == "10 casts left"
+}
+
+test "a key works at once after a double-click, and so does each quick click on a tool" {
+  tab = open_game()
+  resume(tab, Logbook { waters: :charted(2), casts: [0, 1, 2, 3] })
+  tab.click("Levels")
+  click_twice(tab, level("2. The Needle"), 120ms)
+  tab.press_in("Undo", "enter")
+  expect casts_left(tab) == "5 casts left"
+  click_twice(tab, "Undo", 120ms)
+  expect casts_left(tab) == "7 casts left"
+}
