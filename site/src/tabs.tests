@@ -163,3 +163,20 @@ test "opening a link or choosing a level loses nothing that another tab saves at
 
   for tab in tabs { expect belongings(saved(tab)) == belongings(expected) }
 }
+
+test "choosing a level that's won here picks up the voyage that another tab has saved since" {
+  set_time_limit(2m)
+  first = open_game()
+  cast_at(first, levels[0], [63, 63, 63])
+  second = open_game()
+  second.click("Play again")
+  cast_at(second, levels[0], [63, 63])
+  second.close()
+  choose_level(first, "1. First Bite")
+  expect casts_left(first) == "4 casts left"
+  first.reload()
+  expect casts_left(first) == "4 casts left"
+  point_at(first, 0, 0, 2)
+  click(first)
+  expect first.is_visible("You took 3 casts, and par is 3.")
+}
