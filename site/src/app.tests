@@ -140,7 +140,7 @@ test "starting over with nothing cast doesn't erase what another tab has cast" {
 test "choosing the level again when it's out of casts can be undone" {
   set_time_limit(2m)
   tab = open_game()
-  cast_at(tab, levels[0], [0, 1, 2, 3, 4, 5])
+  cast_at(tab, levels[0], [63, 0, 1, 2, 3, 4])
   choose_level(tab, "1. First Bite")
   expect casts_left(tab) == "6 casts left"
   tab.press("z")

@@ -1,5 +1,6 @@
 // Tabs that save at the same moment. A tab hears of another's save a little late, so two browsers
 // stand in for two tabs, until each is told what the other has saved.
+import json
 import test_tabs { BrowserTab, css, open_blank_tab }
 import ./author { listed, resume_draft }
 import ./player {
@@ -179,4 +180,59 @@ test "choosing a level that's won here picks up the voyage that another tab has 
   point_at(first, 0, 0, 2)
   click(first)
   expect first.is_visible("You took 3 casts, and par is 3.")
+}
+
+// How a voyage on level 1 can stand. Each tab has its own first cast, so their voyages differ.
+table Standing | casts: List<Tile> {
+  fresh        | []
+  under_way    | [63]
+  out_of_casts | [1, 2, 3, 4, 5]
+  won          | [63, 63, 63]
+}
+
+fn casts_after(first_cast: Tile, standing: Standing) -> List<Tile> {
+  if standing == :fresh { [] } else { [first_cast] + standing.casts }
+}
+
+test "choosing the current level picks up another tab's unfinished voyage, or else only ends its own" {
+  set_time_limit(2m)
+  here = each(Standing.all)
+  tab = open_game()
+  mine = casts_after(126, here)
+  for there in [none] + Standing.all.map(standing => some(standing)) {
+    for has_sailed_on in [false, true] {
+      var logbook = Logbook {}
+      logbook.record(:charted(1), mine, here == :won)
+      resume(tab, logbook)
+      theirs = there.map(standing => casts_after(125, standing))
+      if theirs is some(casts) { logbook.record(:charted(1), casts, there == :won) }
+      if has_sailed_on { logbook.record(:charted(2), [73], false) }
+      tab.store(:local, "logbook", json.encode(logbook), is_heard: has_sailed_on)
+
+      choose_level(tab, "1. First Bite")
+      is_picked_up = there == :under_way or there == :out_of_casts
+      shown = if is_picked_up { theirs else [] } else if here == :under_way { mine } else { [] }
+      expect (there, casts_left(tab))
+        == (there, "{(6 - shown.size).with_noun("cast", "casts")} left")
+      if there is none and here == :out_of_casts { logbook.record(:charted(1), [], false) }
+      expect belongings(saved(tab)) == belongings(logbook)
+
+      // Undo takes back a voyage that was started over, and otherwise the last cast.
+      tab.press("z")
+      if not shown.is_empty() {
+        expect saved(tab).casts == shown[..shown.size - 1]
+      } else if here != :fresh {
+        expect saved(tab).casts == mine
+      }
+    }
+  }
+}
+
+test "Start over and Play again are moves, so they replace another tab's voyage" {
+  (standing, button) = each((Standing.under_way, "Start over"), (:won, "Play again"))
+  tab = open_game()
+  resume(tab, Logbook { casts: casts_after(126, standing), is_won: standing == :won })
+  tab.store(:local, "logbook", json.encode(Logbook { casts: [125] }))
+  tab.click(button)
+  expect casts_left(tab) == "6 casts left" and saved(tab).casts.is_empty()
 }
