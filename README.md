@@ -42,7 +42,11 @@ The brief left these open, so they're this game's choices:
 - Each level's voyage is kept until it's won, and picks up where it was left. Unfinished uncharted
   seas are listed under Levels. The page opens on the level that was played last, in any tab. Redo,
   and the Undo of a Start over, last only until a reload or a change of level.
-- Two tabs on the same level share one saved voyage, and the last to move wins.
+- Two tabs on the same level share one saved voyage, and the last to move wins. A cast, Undo, Redo,
+  "Start over", "Play again" and "Try again" are moves, and choosing a level isn't.
+- Choosing the current level picks up any unfinished voyage that another tab has since saved there,
+  which is one that has casts and isn't won. Otherwise it starts the level over if it's won or out of
+  casts, and Undo takes that back.
 - A stylus acts as a mouse does.
 - The hook stays on its tile while land moves under a pointer that's resting. A second tap that lands
   on another tile only aims, however near it is.
@@ -235,6 +239,7 @@ Where the proofs stop:
   and each way in which a link is refused. That every level can be copied, and that hints win own seas.
 - Five links that load together, and each way of going to a level while another tab opens a link, wins,
   undoes, removes or finishes, with neither tab hearing of the other until both have saved.
+- Choosing the current level, for each way that this tab's voyage and another's can stand.
 - Wide, by mouse, touch and keys: when it's on, and that a stroke is one step to undo, or none if it
   changes nothing. That the charting tools fit in three rows, in the four windows below.
 - That a link from the first release with charting still gives its sea, and that the longest code has

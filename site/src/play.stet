@@ -12,7 +12,7 @@ import ./sound
 
 pub live logbook = saves.logbook
 
-// Each tab plays its own voyage, and only reads a saved one as it opens or changes level.
+// Each tab plays its own voyage, and only reads a saved one as it opens or chooses a level.
 pub var waters = @logbook.waters
 pub var voyage = Voyage.replay(@waters.level(), @logbook.casts)
 var history = history_of(@voyage)
@@ -54,12 +54,21 @@ fn history_of(reached: Voyage) -> undo.History<Voyage> {
 }
 
 // A level picks up where it was left. Choosing the one that's being played leaves it as it is,
-// unless it's over.
+// unless it's over, or another tab has saved an unfinished voyage there since.
 pub fn sail_to(chosen: Waters) {
-  if chosen != @waters or charting.is_open { return go_to(Visit { waters: chosen }) }
-  if @stage == :fishing { return }
-  saves.note(Visit { waters: chosen, given_up: @logbook.casts_to_resume(chosen) })
-  clear_casts()
+  if chosen != @waters or charting.is_open or is_overtaken() {
+    go_to(Visit { waters: chosen })
+  } else if @stage != :fishing {
+    saves.note(Visit { waters: chosen, given_up: @voyage.casts })
+    clear_casts()
+  }
+}
+
+// Each move is saved, so an unfinished voyage that differs from this one is another tab's.
+fn is_overtaken() -> Bool {
+  saves.read_again()
+  unfinished = @logbook.casts_to_resume(@waters)
+  not unfinished.is_empty() and unfinished != @voyage.casts
 }
 
 // A sea that's listed already keeps its voyage, even one that's out of casts.
