@@ -1,8 +1,17 @@
 // Aiming while Hint's ring shows.
-import test_tabs { BrowserTab, wait }
+import math { tau }
+import test_tabs { BrowserTab }
 import ./player { click, open_game, open_on_phone, readout, resume, saved, sea, spot, touch }
-import ./picture/layout { Point }
+import ./picture/layout { Camera, Point, half_depth, half_width, tile_under, top }
+import ./rules/boat { Boat }
+import ./rules/draft { Draft, raise }
+import ./rules/forecast { Forecast, describe_tile }
+import ./rules/hex { Tile }
+import ./rules/hint { hint_for }
 import ./rules/logbook { Logbook }
+import ./rules/own_sea { OwnSea }
+import ./rules/voyage { Voyage }
+import ./stage { is_ringed }
 
 with test_tabs
 
@@ -36,4 +45,73 @@ test "a click on the rock in front hauls the ringed tile, and the rock if there'
   move_to(tab, ring_west(tab))
   click(tab)
   expect saved(tab).casts.last() == hauled
+}
+
+// One cast at the middle brings up a beach, behind a hill of rock.
+fn behind_a_hill(peak: Tile, height: Int) -> OwnSea {
+  var draft = Draft.blank()
+  draft.shape(:ground(:rock), peak, brush: :wide)
+  draft.shape(:ground(:sand), 63)
+  raise(edit draft, peak, height + 3)
+  raise(edit draft, 63, -draft.seabed.heights[63])
+  expect draft.put_boat(Boat { crew: "The Bathers", anchorage: 0, needs: [:beach] })
+  draft.offer([63])
+  OwnSea.of(draft) else panic("It has no solution.")
+}
+
+test "all over a ring the hook is on the ringed tile, and round it on whatever shows there" {
+  set_time_limit(2m)
+  (peak, height) = each((75, 3), (76, 3), (87, 5), (87, 6), (88, 6))
+  own = behind_a_hill(peak, height)
+  coast = Voyage(own.level()).coast
+  ringed = hint_for(Voyage(own.level()))?.tile else panic("There's no hint.")
+  tab = open_game("/#sea={own.code()}")
+  tab.set_reduced_motion(true)
+  tab.click("Hint")
+  expect is_ringed(tab, ringed)
+  box = tab.bounding_box(sea)
+  var hidden = 0
+
+  // The ring is drawn at 0.72 of the tile's size.
+  for size in [0.1, 0.4, 0.72, 0.9, 1.3] {
+    for step in 0..8 {
+      angle = (F64(step) + 0.3) * tau / 8.0
+      point = top(ringed, F64(coast.seabed.heights[ringed]))
+        .plus(angle.cos() * half_width * size, angle.sin() * half_depth * size)
+      showing = tile_under(coast.seabed, point) else panic("That's the sky.")
+      aimed = if size <= 0.72 { ringed } else { showing }
+      if aimed != showing { hidden += 1 }
+      move_to(tab, Camera { width: box.width, height: box.height }.to_canvas(point))
+      expect readout(tab)
+        .ends_with("{describe_tile(coast, aimed)} | {Forecast(coast.seabed, aimed).summary()}")
+    }
+  }
+
+  expect hidden > 0
+}
+
+test "a ring that comes or goes leaves the hook where it is, under a resting mouse" {
+  tab = open_game()
+  resume(tab, behind_the_rock)
+  move_to(tab, ring_west(tab))
+  tab.press("h")
+  click(tab)
+  expect saved(tab).casts.last() == 74
+  tab.press("z")
+  tab.press("h")
+  move_to(tab, ring_west(tab))
+  click(tab)
+  tab.press("z")
+  click(tab)
+  expect saved(tab).casts == behind_the_rock.casts + [62]
+}
+
+test "a tap in a ring aims at its tile, though the last tap on that spot chose the rock" {
+  tab = open_on_phone(390, 800)
+  resume(tab, behind_the_rock)
+  touch(tab, ring_west(tab))
+  expect readout(tab).starts_with("Rock at 3, dry")
+  tab.tap("Hint")
+  touch(tab, ring_west(tab))
+  expect readout(tab).contains("Rock at 0, under the sea") and saved(tab) == behind_the_rock
 }
