@@ -50,6 +50,8 @@ The brief left these open, so they're this game's choices:
 - A stylus acts as a mouse does.
 - The hook stays on its tile while land moves under a pointer that's resting. A second tap that lands
   on another tile only aims, however near it is.
+- While Hint's ring shows, pointing or tapping inside it, as it is at its widest, aims at the ringed
+  tile, whatever land is in front. A ring that comes up under a resting mouse doesn't move the hook.
 - A click casts or edits only where the player aimed at the sea. A double-click or double tap on a
   dialog's button, up to half a second apart, does just what one click does, and one that begins on a
   banner doesn't reach the sea. Further clicks that follow as quickly are dropped too. A click counts
@@ -233,6 +235,7 @@ Where the proofs stop:
   saved are compared with a model, for every pair of moves.
 - Which tile a click or a tap hauls, near an edge and after a key, and that a winning tap presses
   nothing else. That every card can be scrolled into view, on ten shapes of screen.
+- Aiming inside Hint's ring and round it, on level 9 and behind five hills.
 - That a second click or tap changes nothing, on every button of every dialog and of the winning banner.
 - That both banners are in view and clear of the tiles, the giant and the tools, on 14 shapes of screen.
 - Charting, trying, finishing, opening links and removing seas on the page, in two tabs and two browsers,

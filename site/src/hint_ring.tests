@@ -1,6 +1,6 @@
 // Aiming while Hint's ring shows.
 import math { tau }
-import test_tabs { BrowserTab }
+import test_tabs { BrowserTab, TestColor, wait }
 import ./player { click, open_game, open_on_phone, readout, resume, saved, sea, spot, touch }
 import ./picture/layout { Camera, Point, half_depth, half_width, tile_under, top }
 import ./rules/boat { Boat }
@@ -11,7 +11,6 @@ import ./rules/hint { hint_for }
 import ./rules/logbook { Logbook }
 import ./rules/own_sea { OwnSea }
 import ./rules/voyage { Voyage }
-import ./stage { is_ringed }
 
 with test_tabs
 
@@ -59,6 +58,13 @@ fn behind_a_hill(peak: Tile, height: Int) -> OwnSea {
   OwnSea.of(draft) else panic("It has no solution.")
 }
 
+fn points_round(middle: Point, size: F64) -> List<Point> {
+  List.filled_by(8, step => {
+    angle = (F64(step) + 0.3) * tau / 8.0
+    middle.plus(angle.cos() * half_width * size, angle.sin() * half_depth * size)
+  })
+}
+
 test "all over a ring the hook is on the ringed tile, and round it on whatever shows there" {
   set_time_limit(2m)
   (peak, height) = each((75, 3), (76, 3), (87, 5), (87, 6), (88, 6))
@@ -68,20 +74,22 @@ test "all over a ring the hook is on the ringed tile, and round it on whatever s
   tab = open_game("/#sea={own.code()}")
   tab.set_reduced_motion(true)
   tab.click("Hint")
-  expect is_ringed(tab, ringed)
+  wait(200ms)
   box = tab.bounding_box(sea)
-  var hidden = 0
+  camera = Camera { width: box.width, height: box.height }
+  middle = top(ringed, F64(coast.seabed.heights[ringed]))
 
-  // The ring is drawn at 0.72 of the tile's size.
+  // The ring is drawn at 0.72 of the tile's size. A crew's marker may cover one side of it.
+  drawn = points_round(middle, 0.72).map(point => camera.to_canvas(point))
+  gold = TestColor { r: 0xff, g: 0xd2, b: 0x3f, a: 0xff }
+  expect drawn.count(point => tab.color_at(sea, point.x, point.y) == gold) >= 5
+  var hidden = 0
   for size in [0.1, 0.4, 0.72, 0.9, 1.3] {
-    for step in 0..8 {
-      angle = (F64(step) + 0.3) * tau / 8.0
-      point = top(ringed, F64(coast.seabed.heights[ringed]))
-        .plus(angle.cos() * half_width * size, angle.sin() * half_depth * size)
+    for point in points_round(middle, size) {
       showing = tile_under(coast.seabed, point) else panic("That's the sky.")
       aimed = if size <= 0.72 { ringed } else { showing }
       if aimed != showing { hidden += 1 }
-      move_to(tab, Camera { width: box.width, height: box.height }.to_canvas(point))
+      move_to(tab, camera.to_canvas(point))
       expect readout(tab)
         .ends_with("{describe_tile(coast, aimed)} | {Forecast(coast.seabed, aimed).summary()}")
     }

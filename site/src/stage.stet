@@ -1,10 +1,11 @@
 // The canvas: painting it in every frame, and turning the pointer into aims and casts.
 import browser
 import extra/gestures
-import ./picture/layout { Camera, Point, tile_under }
+import ./picture/layout { Camera, Point, is_in_ring, tile_aimed_at }
 import ./picture/motion { Motion }
 import ./picture/picture { Frame }
 import ./play
+import ./rules/hex { Tile }
 import ./rules/seabed { Seabed }
 import ./scene
 import ./settings
@@ -15,9 +16,10 @@ const finger_slack = 14.0
 
 var pointers = gestures.Pointers.new()
 
-// Where the pointer last chose a tile, and the seabed as it was then. Land moves under a pointer
-// that's resting, so the hook stays on that tile, and a second click hauls the same one again.
-data Rest { spot: Point, seabed: Seabed }
+// Where the pointer last chose a tile, and the seabed and Hint's ring as they were then. Those move
+// under a pointer that's resting, so the hook stays on that tile, and a second click hauls it
+// again.
+data Rest { spot: Point, seabed: Seabed, ringed: Tile? }
 
 var rest: Rest? = none
 
@@ -57,19 +59,22 @@ fn follow(event: PointerEvent) {
   spot = Point { x: event.x, y: event.y }
   point = Camera { width: event.width, height: event.height }.to_picture(event.x, event.y)
   slack = if event.touch { finger_slack } else { mouse_slack }
+  (seabed, ringed) = (scene.voyage.coast.seabed, scene.hinted_tile)
+
+  // A finger is lifted between taps, so one that comes down in a ring has been aimed at it.
+  if event.touch and is_in_ring(seabed, ringed, point) { @rest = none }
 
   // Being near isn't enough, since the next tile may be nearer than the slack, and a key may have
   // taken the hook elsewhere.
   if @rest is some(rest)
       and rest.spot.distance(spot) < slack
       and play.aim is some(hooked)
-      and tile_under(rest.seabed, point) == hooked {
+      and tile_aimed_at(rest.seabed, rest.ringed, point) == hooked {
     return
   }
 
-  seabed = scene.voyage.coast.seabed
-  @rest = Rest { spot, seabed }
-  play.aim_at(tile_under(seabed, point))
+  @rest = Rest { spot, seabed, ringed }
+  play.aim_at(tile_aimed_at(seabed, ringed, point))
 }
 
 fn leave() {

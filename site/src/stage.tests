@@ -1,10 +1,11 @@
 import test_tabs { BoundingBox, BrowserTab, css, open_blank_tab, wait }
+import ./picture/layout { tile_under }
 import ./player {
   cast_at, casts_left, choose_level, click, open_game, open_on_phone, point_at, readout, resume,
   is_readout_clear, readout_screens, saved, sea, spot, touch,
 }
 import ./rules/campaign { levels }
-import ./rules/hex { Tile, hex_of, middle, neighbors }
+import ./rules/hex { hex_of, middle, neighbors }
 import ./rules/logbook { Logbook, Waters }
 import ./rules/samples { at }
 import ./rules/voyage { Level, Voyage }

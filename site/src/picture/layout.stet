@@ -11,6 +11,9 @@ pub const horizon = -240.0
 // The water's surface lies between the shallows and the lowest land.
 pub const sea_level = 0.4
 
+// Hint's ring swells to this share of its tile's width and depth.
+pub const widest_ring = 0.78
+
 pub data Point { x: F64 = 0.0, y: F64 = 0.0 }
 
 pub fn Point.plus(self, x: F64, y: F64) -> Point { Point { x: @x + x, y: @y + y } }
@@ -38,6 +41,17 @@ pub fn top(tile: Tile, height: F64) -> Point {
 pub fn tile_under(seabed: Seabed, point: Point) -> Tile? {
   hits = all_tiles.filter(tile => covers(seabed, tile, point))
   hits.last_where(tile => seabed.is_land(tile)) else return hits.last()
+}
+
+// Hint's ring is drawn over any land in front, so a point inside it means the ringed tile.
+pub fn tile_aimed_at(seabed: Seabed, ringed: Tile?, point: Point) -> Tile? {
+  if is_in_ring(seabed, ringed, point) { ringed } else { tile_under(seabed, point) }
+}
+
+pub fn is_in_ring(seabed: Seabed, ringed: Tile?, point: Point) -> Bool {
+  tile = ringed else return false
+  middle = top(tile, F64(seabed.heights[tile]))
+  ((point.x - middle.x) / half_width).hypot((point.y - middle.y) / half_depth) <= widest_ring
 }
 
 fn covers(seabed: Seabed, tile: Tile, point: Point) -> Bool {

@@ -4,7 +4,7 @@ import ../rules/forecast { Forecast, signed }
 import ../rules/hex { Tile }
 import ../rules/seabed { deepest }
 import ./labels { Label }
-import ./layout { Point, half_depth, half_width }
+import ./layout { Point, half_depth, half_width, widest_ring }
 import ./motion { Splash, splash_time }
 import ./paint {
   Pen, fill, ink, rgb, stamp, stroke, trace_hexagon, trace_oval, trace_pill, white, write,
@@ -63,7 +63,7 @@ pub fn draw_aim(pen: Pen, forecast: Forecast, at: Point) {
 }
 
 pub fn draw_hint(pen: Pen, at: Point, time: F64) {
-  size = 0.72 + (time * 4.0).sin() * 0.06
+  size = widest_ring - (1.0 - (time * 4.0).sin()) * 0.06
   trace_oval(pen, at, half_width * size, half_depth * size)
   stroke(pen, ink.css(0.7), 7.0)
   stroke(pen, gold.css(), 4.0)
