@@ -1,4 +1,4 @@
-import test_tabs { BrowserTab, css }
+import test_tabs { BrowserTab, css, wait }
 import ./author { listed, resume_draft, saved_draft, use }
 import ./player {
   casts_left, is_readout_clear, readout_screens, choose_level, click, open_game, point_at, resume,
@@ -87,6 +87,18 @@ test "a bad link is refused in a sentence, and the page opens where it was with 
     expect tab.stored_keys(:local) == ["logbook"] and tab.stored(:local, "logbook") == before
     tab.close()
   }
+}
+
+test "two bad links leave one notice, which stays until the whole link opens" {
+  set_time_limit(2m)
+  link = "/#sea={renamed(crab_sea(), "Sea A").code()}"
+  tab = open_game(link.first_bytes(link.size - 5))
+  tab.set_frame_rate(1)
+  tab.visit(link.first_bytes(link.size - 9))
+  wait(30s)
+  expect tab.count(css(".toast")) == 1 and notice(tab).starts_with("That link can't be opened")
+  tab.visit(link)
+  expect title(tab) == "Sea A" and notice(tab).is_empty()
 }
 
 test "a link that's pasted over the draft plays its sea, and a bad one leaves the draft open" {
