@@ -101,6 +101,40 @@ test "two bad links leave one notice, which stays until the whole link opens" {
   expect title(tab) == "Sea A" and notice(tab).is_empty()
 }
 
+type Step = cut_link | unsolved_link | good_link | other_fragment | dismiss | change_level
+
+test "after any two steps, the only notice is for a bad link that nothing has since answered" {
+  set_time_limit(3m)
+  first = each(Step.all)
+  tab = open_game()
+  var reasons = List<Text>()
+  for second in Step.all {
+    for step in [Step.cut_link, first, second] {
+      match step {
+        :cut_link => {
+          tab.visit("/#sea=oops")
+          reasons = ["it's cut short"]
+        }
+        :unsolved_link => {
+          tab.visit("/#sea={forged(it => it.solution = [63])}")
+          reasons = ["its solution doesn't win"]
+        }
+        :good_link => {
+          tab.visit(crab_link())
+          reasons.clear()
+        }
+        :other_fragment => tab.visit("/#top")
+        :dismiss => if reasons.pop() is not none { tab.click("Dismiss") }
+        :change_level => choose_level(tab, "2. The Needle")
+      }
+
+      notices = tab.texts(css(".toast"))
+      expect (step, notices.size) == (step, reasons.size)
+      expect reasons.all(reason => notices[0].contains(reason))
+    }
+  }
+}
+
 test "a link that's pasted over the draft plays its sea, and a bad one leaves the draft open" {
   tab = open_game()
   resume_draft(tab, crab_island())
