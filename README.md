@@ -104,7 +104,8 @@ and boats. There's one draft, and the page asks before replacing it.
 - **Finish** needs a solution, and moves the draft to "Own seas", where it never changes. Its link
   holds the whole sea in at most 2,000 characters. Opening that lists the sea, once, and plays it.
 - A link is refused if it's cut short, if its sea couldn't have been charted, or if its solution
-  doesn't win at exactly its last cast. Nothing that's saved changes.
+  doesn't win at exactly its last cast. Nothing that's saved changes. There's one notice at most, for
+  the latest bad link, and it stays until it's closed or a link opens in that tab.
 - **Remove** asks first, and takes the sea's voyage and stars. If it's being played, the page goes to
   level 1.
 
@@ -239,7 +240,8 @@ Where the proofs stop:
 - That a second click or tap changes nothing, on every button of every dialog and of the winning banner.
 - That both banners are in view and clear of the tiles, the giant and the tools, on 14 shapes of screen.
 - Charting, trying, finishing, opening links and removing seas on the page, in two tabs and two browsers,
-  and each way in which a link is refused. That every level can be copied, and that hints win own seas.
+  each way in which a link is refused, and how long its notice stays.
+  That every level can be copied, and that hints win own seas.
 - Five links that load together, and each way of going to a level while another tab opens a link, wins,
   undoes, removes or finishes, with neither tab hearing of the other until both have saved.
 - Choosing the current level, for each way that this tab's voyage and another's can stand.

@@ -3,7 +3,7 @@ import browser
 import router
 import widgets/toasts
 import ./play
-import ./rules/own_sea { OwnSea, explain_bad_link }
+import ./rules/own_sea { BadLink, OwnSea, explain_bad_link }
 
 const marker = "sea="
 
@@ -33,10 +33,18 @@ pub fn follow() -> Bool {
   // Otherwise a reload would come back to this sea, whatever had been played since.
   router.replace("/")
   sea = OwnSea.from_code(code) catch fault {
-    toasts.show(explain_bad_link(fault), kind: :error, duration: 0s)
+    refuse(fault)
     return false
   }
 
+  refuse.stop()
   play.open_sea(sea)
   true
+}
+
+// A toast that has a button goes when the action that's waiting on it is stopped or restarted.
+action refuse(fault: BadLink) {
+  restart if running
+
+  _ = await toasts.show_with_button(explain_bad_link(fault), "OK", kind: :error, duration: 0s)
 }
