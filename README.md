@@ -67,6 +67,7 @@ The brief left these open, so they're this game's choices:
   crew's steps aside, with a line back to where it belongs, and shows even when land is in front. With
   Heights on, a harbor's anchor is beside its height.
 - A saved game is a level's number and its casts, so a level must never change once it's released.
+- If saved progress is damaged from outside the game, the page may start afresh.
 
 Hint gives the first of these that applies. A win counts only if it fits in the casts that are left,
 and none of its casts is refused.
@@ -80,7 +81,7 @@ Where several tiles would do in 1 or 3, it rings the most northern, and then the
 are numbered in that order, from 0 to 126. A hint stays up through undos and is worked out again after
 each, so it may ring a tile sooner than it said. It has to appear within a second, so **apart from the
 level's own solution, Hint looks only two casts ahead.** It may say to take casts back where three or
-more would win.
+more would win. That second is for a desktop, and a phone may take longer.
 
 ## Charting a sea
 
@@ -125,6 +126,8 @@ These were left open, so they're this game's choices:
 
 - A title or a name has 1 to 30 Unicode code points, so a flag or a joined emoji counts as several.
   Counted as they're seen, 30 characters could be too long for any link. It's one line, and isn't blank.
+  It's blank only if it's all white space, so one of other invisible characters is allowed.
+- The Boats tool picks a boat by its tile, and not by its sail.
 - A copy keeps its crews' names, and has the default title. While a draft is open, the "current level"
   is the one that the tab played last.
 - An edit that changes nothing keeps the solution, and isn't a step to undo. Renaming is a step, and
@@ -134,8 +137,8 @@ These were left open, so they're this game's choices:
 - Each tab has its own Wide, as it has its own tool. Switching it doesn't choose Ground, and
   holding G switches it once.
 - A draft is shown as its voyage would begin, so a boat that's settled already is at its home.
-- A tab that's reloaded while charting or trying comes back to the draft, with nothing to undo. A try
-  isn't saved, apart from its win, and earns no stars.
+- A draft's Undo ends at a reload. A tab that's reloaded while charting or trying comes back to the
+  draft. A try isn't saved, apart from its win, and earns no stars.
 - Tabs share the draft. A change in one empties the others' Undo, and a win counts only if it wins
   the draft as it then stands. A tab whose sea is removed in another goes to level 1.
 - Finish opens Levels at the new sea, over the level that was played last. The sea has no stars until
@@ -198,8 +201,8 @@ In the logbook, which holds the voyages, stars and own seas:
   on a charted level or an own sea becomes its best unless there's a better one, and no other best
   changes. A level's stars are those of its best.
 - Opening a link or choosing a level takes away no sea and no star, whatever other tabs have saved
-  first. Only a link lists a sea. Every voyage is kept, unless it's the very one that the player chose
-  to start over. Which one the page names as that is only tested.
+  first. A link lists its own sea, and a choice lists none. Every voyage is kept, but for the very one
+  that's given up by choosing to start it over. Which one the page gives up is only tested.
 - Listing a sea changes nothing else, and nothing at all if it's listed already. Removing one takes its
   voyage and stars, and no other level's. Remove goes ahead only after the player has said yes to a
   question. That it's the sea they were asked about is only tested.
@@ -209,7 +212,8 @@ Where the proofs stop:
 - **Saving in the browser is only tested.** The logbook's rules are about one change at a time. A link
   or a choice of level is saved by itself, where no other tab writes. A move, Finish and Remove save
   the whole logbook, so **if two tabs each do one of those within a few milliseconds, one save can
-  erase the other.** In a browser whose storage is full, links and choices try that way too.
+  erase the other.** So can a link or a choice, if the browser's storage is too full to hold it by
+  itself.
 - The rest of the page is only tested too: which tile, tool and brush a click uses, which level and
   limit are played, Undo and Redo, and getting a code into an address and out again.
 - So is what the page shows: the words, counts and ticks, a brush's outlines, and when, where and how
@@ -240,8 +244,8 @@ Where the proofs stop:
 - That a second click or tap changes nothing, on every button of every dialog and of the winning banner.
 - That both banners are in view and clear of the tiles, the giant and the tools, on 14 shapes of screen.
 - Charting, trying, finishing, opening links and removing seas on the page, in two tabs and two browsers,
-  each way in which a link is refused, and how long its notice stays.
-  That every level can be copied, and that hints win own seas.
+  each way in which a link is refused, and how long its notice stays. That every level can be copied,
+  and that hints win own seas.
 - Five links that load together, and each way of going to a level while another tab opens a link, wins,
   undoes, removes or finishes, with neither tab hearing of the other until both have saved.
 - Choosing the current level, for each way that this tab's voyage and another's can stand.
@@ -274,4 +278,6 @@ built to be slow. There, 100 own seas of par 20 added 0.16 seconds to loading th
 It uses Stet's look, icons, dialog, toasts, shortcuts, extra/undo and extra/gestures. Toasts are only
 for links, since a cast's refusal is explained before it's made and an ending has to stay up. It leaves
 out tooltips, since needs are spelled out on their cards, where a finger doesn't have to hover, and
-tabs, since charting's tools have no panels to show.
+tabs, since charting's tools have no panels to show. Double clicks don't use the gestures' `Taps`,
+which knows one only once it's over, when its press has already reached the page. Visits to a level
+don't use `storage.records`, which loads after the page has had to open one.
