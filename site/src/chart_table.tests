@@ -4,10 +4,10 @@ import test_tabs { BrowserTab, css }
 import ./author { chart_blank, progress, resume_draft, saved_draft, use }
 import ./player { cast_at, casts_left, choose_level, open_game, resume, saved }
 import ./rules/campaign { levels }
-import ./rules/draft { crab_island }
 import ./rules/hex { Tile }
 import ./rules/logbook { Logbook }
 import ./rules/packed { Packed }
+import ./rules/samples { crab_island }
 import ./rules/voyage { Voyage }
 
 with test_tabs

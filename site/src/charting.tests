@@ -3,11 +3,11 @@ import test_tabs { BrowserTab, css }
 import ./author { aim_at, chart_blank, resume_draft, saved_draft, use }
 import ./player {
   casts_left, choose_level, click, is_readout_clear, open_game, open_on_phone, readout,
-  readout_screens, resume, saved, spot, touch,
+  readout_screens, resume, spot, touch,
 }
 import ./rules/campaign { levels }
-import ./rules/draft { raise }
 import ./rules/logbook { Logbook }
+import ./rules/samples { raise }
 
 with test_tabs
 

@@ -5,7 +5,7 @@ import ./player {
 }
 import ./rules/draft { Draft }
 import ./rules/logbook { Logbook }
-import ./rules/own_sea { crab_sea, renamed }
+import ./rules/samples { crab_sea, sea_called }
 
 with test_tabs
 
@@ -42,7 +42,7 @@ test "a double-click on Save or Go on keeps the draft's ground and solution" {
   tab.type("Title", "Crab Key")
   click_twice(tab, "Save", 120ms)
   tab.reload()
-  expect saved_draft(tab) == renamed(crab_sea(), "Crab Key").draft
+  expect saved_draft(tab) == sea_called("Crab Key").draft
   choose_level(tab, "2. The Needle")
   tab.click("Levels")
   click_twice(tab, "Go on with “Crab Key”", 120ms)
@@ -74,7 +74,7 @@ table Cover     | buttons: Str {
 
 fn bring_up(tab: BrowserTab, cover: Cover) {
   var logbook = Logbook { casts: [63, 63, 63], is_won: true }
-  logbook.add(renamed(crab_sea(), "Sea A"))
+  logbook.add(sea_called("Sea A"))
   resume(tab, logbook)
   if cover != :banner { resume_draft(tab, crab_sea().draft) }
   match cover {

@@ -1,15 +1,16 @@
 // Aiming while Hint's ring shows.
 import math { tau }
 import test_tabs { BrowserTab, TestColor, wait }
-import ./player { click, open_game, open_on_phone, readout, resume, saved, sea, spot, touch }
 import ./picture/layout { Camera, Point, half_depth, half_width, tile_under, top }
+import ./player { click, open_game, open_on_phone, readout, resume, saved, sea, spot, touch }
 import ./rules/boat { Boat }
-import ./rules/draft { Draft, raise }
+import ./rules/draft { Draft }
 import ./rules/forecast { Forecast, describe_tile }
 import ./rules/hex { Tile }
 import ./rules/hint { hint_for }
 import ./rules/logbook { Logbook }
 import ./rules/own_sea { OwnSea }
+import ./rules/samples { raise }
 import ./rules/voyage { Voyage }
 
 with test_tabs

@@ -1,21 +1,18 @@
 import test_tabs { BrowserTab, css, wait }
 import ./author { listed, resume_draft, saved_draft, use }
 import ./player {
-  casts_left, is_readout_clear, readout_screens, choose_level, click, open_game, point_at, resume,
-  saved, title,
+  casts_left, choose_level, click, is_readout_clear, is_ringed, open_game, point_at,
+  readout_screens, resume, saved, title,
 }
 import ./rules/boat { Boat }
-import ./rules/draft { crab_island }
 import ./rules/hex { Tile }
 import ./rules/logbook { Logbook }
 import ./rules/need { Landing }
-import ./rules/own_sea { OwnSea, crab_sea, forged, renamed }
+import ./rules/own_sea { OwnSea }
+import ./rules/samples { crab_island, crab_sea, crabs, forged, sea_called }
 import ./rules/voyage { Voyage }
-import ./stage { is_ringed }
 
 with test_tabs
-
-const crabs = "Île aux Crabes 🦀"
 
 fn crab_link() -> Text { "/#sea={crab_sea().code()}" }
 
@@ -91,7 +88,7 @@ test "a bad link is refused in a sentence, and the page opens where it was with 
 
 test "two bad links leave one notice, which stays until the whole link opens" {
   set_time_limit(2m)
-  link = "/#sea={renamed(crab_sea(), "Sea A").code()}"
+  link = "/#sea={sea_called("Sea A").code()}"
   tab = open_game(link.first_bytes(link.size - 5))
   tab.set_frame_rate(1)
   tab.visit(link.first_bytes(link.size - 9))
@@ -165,7 +162,7 @@ test "opening a link again keeps a voyage that's out of casts" {
 test "seas are listed in the order that their links were opened, before a move and after it" {
   set_time_limit(2m)
   tab = open_game()
-  seas = List.filled_by(12, i => renamed(crab_sea(), "Sea {i}"))
+  seas = List.filled_by(12, i => sea_called("Sea {i}"))
   for sea in seas { tab.visit("/#sea={sea.code()}") }
   tab.reload()
   expect title(tab) == "Sea 11" and saved(tab).own_seas.keys() == seas
@@ -177,7 +174,7 @@ test "seas are listed in the order that their links were opened, before a move a
 test "when the browser can't save, a link still plays its sea, and an earlier one isn't lost" {
   tab = open_game(crab_link())
   tab.set_storage_full(true)
-  tab.visit("/#sea={renamed(crab_sea(), "Twin").code()}")
+  tab.visit("/#sea={sea_called("Twin").code()}")
   point_at(tab, 0, 0, 0)
   click(tab)
   expect (title(tab), casts_left(tab)) == ("Twin", "5 casts left")
@@ -192,7 +189,7 @@ test "no title in a link can spoil the save, or be taken for markup" {
   tab = open_game()
   resume(tab, Logbook { casts: [63] })
   titles = ["a", "\u{feff}a", "a\u{0}", "\"\\\u{2028}\u{ffff}", "<b>a</b>", "\u{202e}a"]
-  seas = titles.map(name => renamed(crab_sea(), name))
+  seas = titles.map(name => sea_called(name))
   for sea in seas { tab.visit("/#sea={sea.code()}") }
   tab.reload()
   choose_level(tab, "1. First Bite")

@@ -1,14 +1,11 @@
 import json
 import test_tabs { BrowserTab, css }
-import ./author { chart_blank, listed, resume_draft, saved_draft }
-import ./player { cast_at, casts_left, choose_level, open_game, resume, saved, title }
-import ./rules/draft { crab_island }
+import ./author { listed, resume_draft, saved_draft }
+import ./player { cast_at, casts_left, open_game, resume, saved, title }
 import ./rules/logbook { Logbook }
-import ./rules/own_sea { crab_sea, renamed }
+import ./rules/samples { crab_island, crab_sea, crabs, sea_called }
 
 with test_tabs
-
-const crabs = "Île aux Crabes 🦀"
 
 // Level 1 has a cast and two stars, and the crabs' sea, which is being played, has a cast too.
 fn playing_crabs() -> Logbook {
@@ -83,7 +80,7 @@ test "Remove asks first, and the page goes from the removed sea to level 1's voy
 test "removing a sea leaves the others in order, and the page where it was" {
   tab = open_game()
   var logbook = playing_crabs()
-  for name in ["B", "C", "D"] { logbook.add(renamed(crab_sea(), name)) }
+  for name in ["B", "C", "D"] { logbook.add(sea_called(name)) }
   resume(tab, logbook)
   tab.click("Levels")
   remove(tab, "B")

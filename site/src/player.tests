@@ -1,8 +1,8 @@
 // The steps that a player takes, for the page's tests.
 import json
-import test_tabs { BrowserTab, css, open_blank_tab }
+import test_tabs { BrowserTab, css, open_blank_tab, wait }
 import ./picture/layout { Camera, Point, top }
-import ./rules/hex { Tile }
+import ./rules/hex { Tile, hex_of }
 import ./rules/logbook { Logbook, Visit }
 import ./rules/samples { at }
 import ./rules/voyage { Level, Voyage }
@@ -108,4 +108,19 @@ pub fn is_readout_clear(tab: BrowserTab) -> Bool {
   (canvas, box) = (tab.bounding_box(sea), tab.bounding_box(css(".readout")))
   (north, south) = (spot(tab, 3, -6, 0).y - 6.0, spot(tab, -3, 6, -3).y + 20.0)
   box.y + box.height <= canvas.y + north or box.y >= canvas.y + south
+}
+
+// How high a tile is in the voyage that was saved last.
+pub fn height_of(tab: BrowserTab, tile: Tile) -> Int {
+  logbook = saved(tab)
+  Voyage.replay(logbook.waters.level(), logbook.casts).coast.seabed.heights[tile]
+}
+
+pub fn is_ringed(tab: BrowserTab, tile: Tile) -> Bool {
+  wait(200ms)
+  tile_width = spot(tab, 1, 0, 0).distance(spot(tab, 0, 0, 0))
+  ring =
+    spot(tab, hex_of(tile).q, hex_of(tile).r, height_of(tab, tile)).plus(tile_width * 0.36, 0.0)
+  color = tab.color_at(sea, ring.x, ring.y)
+  (color.r, color.g, color.b) == (0xff, 0xd2, 0x3f)
 }

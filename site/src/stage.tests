@@ -1,8 +1,8 @@
 import test_tabs { BoundingBox, BrowserTab, css, open_blank_tab, wait }
 import ./picture/layout { tile_under }
 import ./player {
-  cast_at, casts_left, choose_level, click, open_game, open_on_phone, point_at, readout, resume,
-  is_readout_clear, readout_screens, saved, sea, spot, touch,
+  cast_at, casts_left, choose_level, click, height_of, is_readout_clear, is_ringed, open_game,
+  open_on_phone, point_at, readout, readout_screens, resume, saved, sea, spot, touch,
 }
 import ./rules/campaign { levels }
 import ./rules/hex { hex_of, middle, neighbors }
@@ -264,20 +264,6 @@ test "a hint stays up through an Undo, and then rings a cast that wins" {
   expect readout(tab) == "Ummock would take back 1 cast first." and not is_ringed(tab, 27)
   tab.click("Undo")
   expect readout(tab) == "Ummock has his eye on the ringed tile." and is_ringed(tab, 27)
-}
-
-fn height_of(tab: BrowserTab, tile: Tile) -> Int {
-  logbook = saved(tab)
-  Voyage.replay(logbook.waters.level(), logbook.casts).coast.seabed.heights[tile]
-}
-
-pub fn is_ringed(tab: BrowserTab, tile: Tile) -> Bool {
-  wait(200ms)
-  tile_width = spot(tab, 1, 0, 0).distance(spot(tab, 0, 0, 0))
-  ring =
-    spot(tab, hex_of(tile).q, hex_of(tile).r, height_of(tab, tile)).plus(tile_width * 0.36, 0.0)
-  color = tab.color_at(sea, ring.x, ring.y)
-  (color.r, color.g, color.b) == (0xff, 0xd2, 0x3f)
 }
 
 test "on a phone that's held sideways, the readout lies over no height" {

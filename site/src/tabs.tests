@@ -9,11 +9,9 @@ import ./player {
 import ./rules/campaign { levels }
 import ./rules/hex { Tile }
 import ./rules/logbook { Logbook }
-import ./rules/own_sea { OwnSea, crab_sea, renamed }
+import ./rules/samples { sea_called }
 
 with test_tabs
-
-fn sea_called(name: Str) -> OwnSea { renamed(crab_sea(), name) }
 
 fn link_to(name: Str) -> Text { "/#sea={sea_called(name).code()}" }
 

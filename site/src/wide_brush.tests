@@ -5,9 +5,10 @@ import ./player {
   cast_at, casts_left, choose_level, click, is_readout_clear, open_game, open_on_phone, readout,
   readout_screens, saved, spot, touch,
 }
-import ./rules/draft { Draft, crab_island, raise, tiles_of }
+import ./rules/draft { Draft }
 import ./rules/hex { Tile, all_tiles, distance, is_rim }
 import ./rules/need { Landing }
+import ./rules/samples { crab_island, raise, tiles_of }
 import ./rules/voyage { Voyage }
 
 with test_tabs

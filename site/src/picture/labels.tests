@@ -5,8 +5,8 @@ import ../rules/need { Need }
 import ../rules/seabed { Ground, Grounds, Seabed }
 import ../rules/uncharted { SeaNumber, sea_count, uncharted_level }
 import ../rules/voyage { Level, Voyage }
+import ./frames { at_rest }
 import ./layout { Camera, half_width, tile_under }
-import ./motion { Motion }
 
 // The canvas in windows of 1280 by 800, 800 by 380, 390 by 800 and 740 by 300.
 const cameras = [
@@ -15,14 +15,6 @@ const cameras = [
   Camera { width: 390.0, height: 437.0 },
   Camera { width: 380.0, height: 300.0 },
 ]
-
-// Looks at the frame in which everything has come to rest.
-pub fn at_rest<T: Owned>(voyage: Voyage, shows_heights: Bool, look: fn(Frame) -> T) -> T {
-  var motion = Motion(voyage.level)
-  motion.skip(voyage, none)
-  prospects = voyage.prospects()
-  look(Frame { voyage, forecast: none, prospects, hinted: none, shows_heights, motion })
-}
 
 fn Labels.all(self) -> List<Label> { @heights + @anchors + @markers.map(marker => marker.label) }
 

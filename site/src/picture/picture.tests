@@ -1,13 +1,13 @@
 // These read the canvas back, to check that it shows the game as it stands.
 import test_tabs { BrowserTab, TestColor, wait }
 import ../author { aim_at, resume_draft }
-import ../player { cast_at, choose_level, click, open_game, point_at, resume, sea, spot }
+import ../player { cast_at, choose_level, click, open_game, point_at, resume, sea }
 import ../rules/campaign { levels }
-import ../rules/draft { Draft, raise }
+import ../rules/draft { Draft }
 import ../rules/hex { middle }
 import ../rules/logbook { Logbook }
-import ../rules/samples { at }
-import ./labels { at_rest }
+import ../rules/samples { at, raise }
+import ./frames { at_rest }
 import ./layout { half_width }
 
 with test_tabs

@@ -1,10 +1,7 @@
 import ./campaign { levels }
 import ./hex { all_tiles, neighbors }
+import ./samples { crab_island, raise, tiles_of }
 import ./uncharted { SeaNumber, sea_count, uncharted_level }
-
-pub fn raise(edit draft: Draft, tile: Tile, times: Int) {
-  for _ in 0..times { draft.shape(:raise, tile) }
-}
 
 // The tiles that are higher or lower than they were, with their new heights.
 fn moved(before: Draft, after: Draft) -> List<(Int, Int)> {
@@ -55,10 +52,6 @@ test "softer ground takes down the peak that stood on it" {
   expect moved(Draft.blank(), draft)
     == [(50, 0), (51, 0), (62, 0), (63, 3), (64, 0), (75, 0), (76, 0)]
   expect moved_by(edit draft, :ground(:sand), 62) == [(62, -2), (63, 1)]
-}
-
-pub fn tiles_of(draft: Draft, terrain: Terrain) -> List<Tile> {
-  all_tiles.filter(tile => draft.seabed.grounds[tile] == terrain.ground)
 }
 
 test "a wide stroke lays any kind of ground up to the outer ring, and is refused on it" {
@@ -117,14 +110,6 @@ test "every level can be copied" {
   for level in levels + List.filled_by(sea_count, i => uncharted_level(SeaNumber(i + 1))) {
     expect Draft.copy_of(level).boats == level.boats
   }
-}
-
-// A bank whose top is just under water, and a boat that needs a beach and room for 7.
-pub fn crab_island() -> Draft {
-  var draft = Draft.blank()
-  raise(edit draft, 63, 3)
-  _ = draft.put_boat(Boat { crew: "The Netmenders", anchorage: 123, needs: [:beach, :room(7)] })
-  draft
 }
 
 test "a draft can't be tried without a boat that's waiting" {

@@ -2,7 +2,7 @@ import codec
 import sha256 { sha256 }
 import ./hex { all_tiles }
 import ./need { Need }
-import ./own_sea { crab_sea, renamed }
+import ./samples { crab_sea, sea_called }
 import ./uncharted { sea_count }
 
 test "every level has a number" {
@@ -22,7 +22,7 @@ test "only a win earns stars, and a worse one takes none away" {
 }
 
 test "an own sea is listed once, and keeps its voyage and stars through a save" {
-  (crabs, twin) = (crab_sea(), renamed(crab_sea(), "Twin"))
+  (crabs, twin) = (crab_sea(), sea_called("Twin"))
   var logbook = Logbook {}
   logbook.add(crabs)
   logbook.add(twin)

@@ -1,27 +1,7 @@
 import ./boat { Boat }
 import ./campaign { levels }
-import ./draft { crab_island }
 import ./hex { Tile }
-
-pub fn crab_sea() -> OwnSea {
-  var draft = crab_island()
-  draft.rename("Île aux Crabes 🦀")
-  draft.offer([63, 63])
-  OwnSea.of(draft) else panic("It has no solution.")
-}
-
-pub fn renamed(sea: OwnSea, title: Str) -> OwnSea {
-  var draft = copy sea.draft
-  draft.rename(title)
-  OwnSea.of(draft) else panic("It has no solution.")
-}
-
-// The code of a link to the crabs' sea that someone has tampered with.
-pub fn forged(tamper: fn(edit Packed)) -> Text {
-  var packed = Packed(crab_sea().draft)
-  tamper(edit packed)
-  codec.base64_url(bytes.encode(packed))
-}
+import ./samples { crab_island, crab_sea, forged }
 
 test "a draft can't be finished without a solution" {
   expect OwnSea.of(each(Draft.blank(), crab_island(), Draft.copy_of(levels[0]))) is none

@@ -1,7 +1,13 @@
-// Coasts that several modules' tests share.
+// The coasts, drafts and seas that several modules' tests share.
+import bytes
+import codec
+import ./boat { Boat }
 import ./chart
 import ./coast { Coast }
-import ./hex { Tile, tile_at }
+import ./draft { Draft, Terrain }
+import ./hex { Tile, all_tiles, tile_at }
+import ./own_sea { OwnSea }
+import ./packed { Packed }
 
 pub fn at(q: Int, r: Int) -> Tile { tile_at(q, r) else panic("off the chart") }
 
@@ -22,4 +28,44 @@ pub fn three_islands() -> Coast {
          .. .. .. .. .. ..
     """
   Coast(chart.parse(text) else panic("unreadable"))
+}
+
+pub fn raise(edit draft: Draft, tile: Tile, times: Int) {
+  for _ in 0..times { draft.shape(:raise, tile) }
+}
+
+pub fn tiles_of(draft: Draft, terrain: Terrain) -> List<Tile> {
+  all_tiles.filter(tile => draft.seabed.grounds[tile] == terrain.ground)
+}
+
+// A bank whose top is just under water, and a boat that needs a beach and room for 7.
+pub fn crab_island() -> Draft {
+  var draft = Draft.blank()
+  raise(edit draft, 63, 3)
+  _ = draft.put_boat(Boat { crew: "The Netmenders", anchorage: 123, needs: [:beach, :room(7)] })
+  draft
+}
+
+pub const crabs = "Île aux Crabes 🦀"
+
+// The crabs' island, finished: two casts at 63 win it.
+pub fn crab_sea() -> OwnSea {
+  var draft = crab_island()
+  draft.rename(crabs)
+  draft.offer([63, 63])
+  OwnSea.of(draft) else panic("It has no solution.")
+}
+
+// The crabs' sea under another title, which makes it another sea.
+pub fn sea_called(title: Str) -> OwnSea {
+  var draft = crab_sea().draft
+  draft.rename(title)
+  OwnSea.of(draft) else panic("It has no solution.")
+}
+
+// The code of a link to the crabs' sea that someone has tampered with.
+pub fn forged(tamper: fn(edit Packed)) -> Text {
+  var packed = Packed(crab_sea().draft)
+  tamper(edit packed)
+  codec.base64_url(bytes.encode(packed))
 }

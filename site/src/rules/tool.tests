@@ -1,5 +1,6 @@
 import ./campaign { levels }
-import ./draft { Terrain, raise }
+import ./draft { Terrain }
+import ./samples { raise }
 import ./seabed { Snag }
 
 fn said(tool: Tool, draft: Draft, tile: Tile, brush: Brush = :narrow) -> Text {
