@@ -1,5 +1,5 @@
-import test_tabs { BrowserTab, css, open_tab, role }
-import ./player { cast_at, casts_left, choose_level, click, open_game, point_at, title }
+import test_tabs { BrowserTab, css, role }
+import ./player { cast_at, casts_left, choose_level, click, open_game, point_at, title, waste_cast }
 import ./rules/campaign { levels }
 import ./rules/uncharted { SeaNumber, uncharted_level }
 
@@ -30,9 +30,8 @@ test "all ten levels can be won with the mouse, one after another" {
 
 test "a wasteful win earns fewer stars, and takes no more casts" {
   tab = open_game()
-  point_at(tab, 0, 5, -3)
-  click(tab)
-  point_at(tab, 0, 0, 0)
+  waste_cast(tab)
+  point_at(tab, 63, 0)
   click(tab, times: 5)
   expect banner(tab) == ["Everyone is ashore", "You took 4 casts, and par is 3."]
   expect tab.count(css(".banner .earned")) == 2
@@ -49,14 +48,9 @@ test "running out of casts offers a way back" {
   expect stars_on_chart(tab, 1) == 0
   tab.click("Take one back")
   expect casts_left(tab) == "1 cast left"
-  click_anywhere(tab)
+  waste_cast(tab)
   tab.click("Try again")
   expect casts_left(tab) == "6 casts left"
-}
-
-fn click_anywhere(tab: BrowserTab) {
-  point_at(tab, 0, 5, -3)
-  click(tab)
 }
 
 test "a reload keeps the level, its casts and their undo" {
@@ -79,7 +73,7 @@ test "a reload keeps a winning cast that was redone, and taking one back keeps i
   tab.click("Undo")
   tab.reload()
   expect (banner(tab).size, stars_on_chart(tab, 1)) == (0, 3)
-  point_at(tab, 0, 0, 2)
+  point_at(tab, 63, 2)
   click(tab)
   tab.click("Undo")
   tab.click("Redo")
@@ -89,7 +83,7 @@ test "a reload keeps a winning cast that was redone, and taking one back keeps i
 
 test "choosing the same level keeps its casts, and Undo doesn't reach into another" {
   tab = open_game()
-  click_anywhere(tab)
+  waste_cast(tab)
   choose_level(tab, "1. First Bite")
   expect casts_left(tab) == "5 casts left"
   choose_level(tab, "10. Somewhere to Sit")
@@ -110,7 +104,7 @@ test "two tabs play their own voyages, and keep each other's stars" {
 
 test "a voyage is still there after a look at another level" {
   tab = open_game()
-  click_anywhere(tab)
+  waste_cast(tab)
   choose_level(tab, "2. The Needle")
   choose_level(tab, "1. First Bite")
   expect casts_left(tab) == "5 casts left"
@@ -122,7 +116,7 @@ test "a cast in one tab doesn't erase the voyage in another" {
   second = open_game()
   choose_level(first, "10. Somewhere to Sit")
   cast_at(first, levels[9], levels[9].solution[..3])
-  click_anywhere(second)
+  waste_cast(second)
   first.reload()
   choose_level(first, "10. Somewhere to Sit")
   expect casts_left(first) == "13 casts left"
@@ -131,7 +125,7 @@ test "a cast in one tab doesn't erase the voyage in another" {
 test "starting over with nothing cast doesn't erase what another tab has cast" {
   first = open_game()
   second = open_game()
-  click_anywhere(first)
+  waste_cast(first)
   second.press("r")
   first.reload()
   expect casts_left(first) == "5 casts left"

@@ -1,9 +1,10 @@
 // The steps that the author of a sea takes, for the page's tests.
 import json
 import test_tabs { BrowserTab, css }
-import ./player { click, open_game, point_at, sea }
+import ./player { click, point_afresh, spot }
 import ./rules/draft { Draft }
-import ./rules/hex { Tile, hex_of }
+import ./rules/hex { Tile }
+import ./rules/own_sea { OwnSea }
 import ./rules/packed { Packed }
 
 pub fn chart_blank(tab: BrowserTab) {
@@ -24,8 +25,7 @@ pub fn saved_draft(tab: BrowserTab) -> Draft {
 }
 
 pub fn aim_at(tab: BrowserTab, tile: Tile) {
-  tab.point_at(sea, 1.0, 1.0)
-  point_at(tab, hex_of(tile).q, hex_of(tile).r, saved_draft(tab).seabed.heights[tile])
+  point_afresh(tab, spot(tab, tile, saved_draft(tab).seabed.heights[tile]))
 }
 
 pub fn use(tab: BrowserTab, tool: Str, tile: Tile, times: Int = 1) {
@@ -38,3 +38,16 @@ pub fn progress(tab: BrowserTab) -> Text { tab.texts(css(".progress p > *")).joi
 
 // The titles under "Own seas", while Levels is open.
 pub fn listed(tab: BrowserTab) -> List<Text> { tab.texts(css(".own-sea .level-title")) }
+
+// Removes an own sea and says yes to the question, while Levels is open.
+pub fn remove_listed(tab: BrowserTab, title: Str) {
+  tab.click("Remove {title}")
+  tab.click(css("dialog.confirm button", text: "Remove"))
+}
+
+// A test can visit only the part of a link that comes after the host.
+pub fn without_host(link: Str) -> Text { "/{link.split('/').list()[3..].join("/")}" }
+
+pub fn link_with(code: Str) -> Text { "/#sea={code}" }
+
+pub fn link_for(sea: OwnSea) -> Text { link_with(sea.code()) }

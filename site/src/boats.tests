@@ -1,4 +1,4 @@
-import test_tabs { css, wait }
+import test_tabs { css }
 import ./player { cast_at, choose_level, click, open_game, open_on_phone, point_at }
 import ./rules/campaign { levels }
 
@@ -9,7 +9,7 @@ test "a card ticks off needs and counts the island as it grows" {
   expect tab.texts(css(".need"))
     == ["A beach: a shore of sand", "Room: an island of 12 tiles or more"]
   expect tab.count(css(".met")) == 0 and tab.count(css(".tally")) == 0
-  point_at(tab, 0, 0, 0)
+  point_at(tab, 63, 0)
   click(tab, times: 2)
   expect tab.texts(css(".met strong")) == ["A beach:"]
   expect tab.texts(css(".tally")) == ["has 7"] and tab.texts(css(".state")) == ["Waiting"]

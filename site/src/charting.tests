@@ -82,10 +82,10 @@ test "a finger aims an edit with one tap, and makes it with the next" {
   tab = open_on_phone(390, 800)
   chart_blank(tab)
   tab.tap("Wreck")
-  touch(tab, spot(tab, 0, 0, -3))
+  touch(tab, spot(tab, 63, -3))
   expect readout(tab) == "Sand at −3, under the sea | Makes it a wreck on sand."
   expect saved_draft(tab) == Draft.blank()
-  touch(tab, spot(tab, 0, 0, -3))
+  touch(tab, spot(tab, 63, -3))
   expect readout(tab).starts_with("Sand with a wreck")
 }
 

@@ -54,7 +54,7 @@ test "moving from a dialog to a tile works at once, and two quick clicks there h
   tab.click("Levels")
   tab.hover(level("1. First Bite"))
   click(tab)
-  point_at(tab, 0, 0, 0)
+  point_at(tab, 63, 0)
   click(tab)
   wait(120ms)
   click(tab)

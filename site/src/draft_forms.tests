@@ -73,7 +73,7 @@ test "the key or the tap that opens a boat's form doesn't also send it" {
   tab.press_in("Crew's name", "enter")
   expect saved_draft(tab).boats.map(boat => boat.anchorage) == [57]
   for _ in 0..2 {
-    touch(tab, spot(tab, -3, 6, -3))
+    touch(tab, spot(tab, 123, -3))
     wait(600ms)
   }
 

@@ -1,8 +1,12 @@
 // Aiming while Hint's ring shows.
 import math { tau }
 import test_tabs { BrowserTab, TestColor, wait }
-import ./picture/layout { Camera, Point, half_depth, half_width, tile_under, top }
-import ./player { click, open_game, open_on_phone, readout, resume, saved, sea, spot, touch }
+import ./author { link_for }
+import ./picture/layout { Point, half_depth, half_width, tile_under, top }
+import ./player {
+  camera_of, click, open_game, open_on_phone, point_afresh, readout, resume, saved, sea, spot,
+  touch,
+}
 import ./rules/boat { Boat }
 import ./rules/draft { Draft }
 import ./rules/forecast { Forecast, describe_tile }
@@ -18,14 +22,9 @@ with test_tabs
 // The next hint rings 62, which is half hidden by the rock at 74.
 const behind_the_rock = Logbook { waters: :charted(9), casts: [74, 74, 48, 73, 60] }
 
-fn ring_middle(tab: BrowserTab) -> Point { spot(tab, -1, 0, 0) }
+fn ring_middle(tab: BrowserTab) -> Point { spot(tab, 62, 0) }
 
-fn ring_west(tab: BrowserTab) -> Point { ring_middle(tab).toward(spot(tab, -2, 0, 0), 0.2) }
-
-fn move_to(tab: BrowserTab, point: Point) {
-  tab.point_at(sea, 1.0, 1.0)
-  tab.point_at(sea, point.x, point.y)
-}
+fn ring_west(tab: BrowserTab) -> Point { ring_middle(tab).toward(spot(tab, 61, 0), 0.2) }
 
 test "two taps on the middle of level 9's last ring win it in par" {
   tab = open_on_phone(390, 800)
@@ -42,7 +41,7 @@ test "a click on the rock in front hauls the ringed tile, and the rock if there'
   tab = open_game()
   resume(tab, behind_the_rock)
   if has_hint { tab.click("Hint") }
-  move_to(tab, ring_west(tab))
+  point_afresh(tab, ring_west(tab))
   click(tab)
   expect saved(tab).casts.last() == hauled
 }
@@ -72,12 +71,11 @@ test "all over a ring the hook is on the ringed tile, and round it on whatever s
   own = behind_a_hill(peak, height)
   coast = Voyage(own.level()).coast
   ringed = hint_for(Voyage(own.level()))?.tile else panic("There's no hint.")
-  tab = open_game("/#sea={own.code()}")
+  tab = open_game(link_for(own))
   tab.set_reduced_motion(true)
   tab.click("Hint")
   wait(200ms)
-  box = tab.bounding_box(sea)
-  camera = Camera { width: box.width, height: box.height }
+  camera = camera_of(tab)
   middle = top(ringed, F64(coast.seabed.heights[ringed]))
 
   // The ring is drawn at 0.72 of the tile's size. A crew's marker may cover one side of it.
@@ -90,7 +88,7 @@ test "all over a ring the hook is on the ringed tile, and round it on whatever s
       showing = tile_under(coast.seabed, point) else panic("That's the sky.")
       aimed = if size <= 0.72 { ringed } else { showing }
       if aimed != showing { hidden += 1 }
-      move_to(tab, camera.to_canvas(point))
+      point_afresh(tab, camera.to_canvas(point))
       expect readout(tab)
         .ends_with("{describe_tile(coast, aimed)} | {Forecast(coast.seabed, aimed).summary()}")
     }
@@ -102,13 +100,13 @@ test "all over a ring the hook is on the ringed tile, and round it on whatever s
 test "a ring that comes or goes leaves the hook where it is, under a resting mouse" {
   tab = open_game()
   resume(tab, behind_the_rock)
-  move_to(tab, ring_west(tab))
+  point_afresh(tab, ring_west(tab))
   tab.press("h")
   click(tab)
   expect saved(tab).casts.last() == 74
   tab.press("z")
   tab.press("h")
-  move_to(tab, ring_west(tab))
+  point_afresh(tab, ring_west(tab))
   click(tab)
   tab.press("z")
   click(tab)

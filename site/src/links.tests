@@ -1,5 +1,7 @@
 import test_tabs { BrowserTab, css, wait }
-import ./author { listed, resume_draft, saved_draft, use }
+import ./author {
+  link_for, link_with, listed, remove_listed, resume_draft, saved_draft, use, without_host,
+}
 import ./player {
   casts_left, choose_level, click, is_readout_clear, is_ringed, open_game, point_at,
   readout_screens, resume, saved, title,
@@ -14,8 +16,6 @@ import ./rules/voyage { Voyage }
 
 with test_tabs
 
-fn crab_link() -> Text { "/#sea={crab_sea().code()}" }
-
 fn notice(tab: BrowserTab) -> Text { tab.texts(css(".toast")).join("") }
 
 test "a sea that's finished in one browser is played in another, from the link that's copied" {
@@ -26,9 +26,7 @@ test "a sea that's finished in one browser is played in another, from the link t
   author.click("Copy the link to {crabs}")
   copied = author.copied() else panic("Nothing was copied.")
   expect author.texts(css(".sea-link")) == [copied] and copied.starts_with("http")
-
-  // A test can visit only the part after the host.
-  link = "/{copied.split('/').list()[3..].join("/")}"
+  link = without_host(copied)
 
   earlier = open_game()
   resume(earlier, Logbook { waters: :charted(2), casts: [73] })
@@ -38,11 +36,11 @@ test "a sea that's finished in one browser is played in another, from the link t
   expect title(tab) == crabs and tab.texts(css(".casts p")) == ["6 casts left · par 2"]
   tab.click("Hint")
   expect is_ringed(tab, 63)
-  point_at(tab, 0, 0, 0)
+  point_at(tab, 63, 0)
   click(tab)
   tab.visit(link)
   expect casts_left(tab) == "5 casts left"
-  point_at(tab, 0, 0, 1)
+  point_at(tab, 63, 1)
   click(tab)
   expect Voyage.replay(saved(tab).waters.level(), saved(tab).casts).homes
     == [some(Landing { shore: 75, berth: 86 })]
@@ -52,8 +50,7 @@ test "a sea that's finished in one browser is played in another, from the link t
   tab.reload()
   expect (title(tab), casts_left(tab)) == ("2. The Needle", "7 casts left")
   tab.click("Levels")
-  tab.click("Remove {crabs}")
-  tab.click(css("dialog.confirm button", text: "Remove"))
+  remove_listed(tab, crabs)
   expect saved(tab) == Logbook { waters: :charted(2), casts: [73] }
 }
 
@@ -63,7 +60,7 @@ test "a bad link is refused in a sentence, and the page opens where it was with 
   resume(first, Logbook { waters: :charted(2), casts: [73] })
   before = first.stored(:local, "logbook")
   first.close()
-  link = crab_link()
+  link = link_for(crab_sea())
   (cut, uncharted, unsolved) = (
     "it's cut short or damaged.",
     "its sea couldn't have been charted.",
@@ -72,11 +69,11 @@ test "a bad link is refused in a sentence, and the page opens where it was with 
   for (address, reason) in [
     (Text(link.first_bytes(link.size - 5)), cut),
     ("/#se", cut),
-    ("/#sea=%F0%9F", cut),
-    ("/#sea={forged(it => it.tiles[63] = 4)}", uncharted),
-    ("/#sea={forged(it => it.boats[0].anchorage = 63)}", uncharted),
-    ("/#sea={forged(it => it.solution = [63])}", unsolved),
-    ("/#sea={forged(it => it.solution = [63, 63, 63])}", unsolved),
+    (link_with("%F0%9F"), cut),
+    (link_with(forged(it => it.tiles[63] = 4)), uncharted),
+    (link_with(forged(it => it.boats[0].anchorage = 63)), uncharted),
+    (link_with(forged(it => it.solution = [63])), unsolved),
+    (link_with(forged(it => it.solution = [63, 63, 63])), unsolved),
   ] {
     tab = open_game(address)
     expect notice(tab).starts_with("That link can't be opened, since {reason}")
@@ -88,7 +85,7 @@ test "a bad link is refused in a sentence, and the page opens where it was with 
 
 test "two bad links leave one notice, which stays until the whole link opens" {
   set_time_limit(2m)
-  link = "/#sea={sea_called("Sea A").code()}"
+  link = link_for(sea_called("Sea A"))
   tab = open_game(link.first_bytes(link.size - 5))
   tab.set_frame_rate(1)
   tab.visit(link.first_bytes(link.size - 9))
@@ -109,15 +106,15 @@ test "after any two steps, the only notice is for a bad link that nothing has si
     for step in [Step.cut_link, first, second] {
       match step {
         :cut_link => {
-          tab.visit("/#sea=oops")
+          tab.visit(link_with("oops"))
           reasons = ["it's cut short"]
         }
         :unsolved_link => {
-          tab.visit("/#sea={forged(it => it.solution = [63])}")
+          tab.visit(link_with(forged(it => it.solution = [63])))
           reasons = ["its solution doesn't win"]
         }
         :good_link => {
-          tab.visit(crab_link())
+          tab.visit(link_for(crab_sea()))
           reasons.clear()
         }
         :other_fragment => tab.visit("/#top")
@@ -136,26 +133,26 @@ test "a link that's pasted over the draft plays its sea, and a bad one leaves th
   tab = open_game()
   resume_draft(tab, crab_island())
   use(tab, "Raise", 0)
-  tab.visit("/#sea=oops")
+  tab.visit(link_with("oops"))
   expect not notice(tab).is_empty()
 
   // The page wasn't loaded again, or there'd be nothing to undo.
   tab.press("z")
   tab.click("Levels")
-  tab.visit(crab_link())
+  tab.visit(link_for(crab_sea()))
   expect title(tab) == crabs and not tab.is_visible("Own seas")
   choose_level(tab, "2. The Needle")
-  tab.visit(crab_link())
+  tab.visit(link_for(crab_sea()))
   tab.reload()
   expect title(tab) == crabs and saved_draft(tab) == crab_island()
 }
 
 test "opening a link again keeps a voyage that's out of casts" {
-  tab = open_game(crab_link())
+  tab = open_game(link_for(crab_sea()))
   var logbook = saved(tab)
   logbook.record(:own(crab_sea()), [0, 1, 2, 3, 4, 5], false)
   resume(tab, logbook)
-  tab.visit(crab_link())
+  tab.visit(link_for(crab_sea()))
   expect tab.is_visible("Out of casts") and saved(tab) == logbook
 }
 
@@ -163,19 +160,19 @@ test "seas are listed in the order that their links were opened, before a move a
   set_time_limit(2m)
   tab = open_game()
   seas = List.filled_by(12, i => sea_called("Sea {i}"))
-  for sea in seas { tab.visit("/#sea={sea.code()}") }
+  for sea in seas { tab.visit(link_for(sea)) }
   tab.reload()
   expect title(tab) == "Sea 11" and saved(tab).own_seas.keys() == seas
-  point_at(tab, 0, 0, 0)
+  point_at(tab, 63, 0)
   click(tab)
   expect tab.stored_keys(:local) == ["logbook"] and saved(tab).own_seas.keys() == seas
 }
 
 test "when the browser can't save, a link still plays its sea, and an earlier one isn't lost" {
-  tab = open_game(crab_link())
+  tab = open_game(link_for(crab_sea()))
   tab.set_storage_full(true)
-  tab.visit("/#sea={sea_called("Twin").code()}")
-  point_at(tab, 0, 0, 0)
+  tab.visit(link_for(sea_called("Twin")))
+  point_at(tab, 63, 0)
   click(tab)
   expect (title(tab), casts_left(tab)) == ("Twin", "5 casts left")
   expect tab.has_text(css("body"), "couldn't be saved")
@@ -190,7 +187,7 @@ test "no title in a link can spoil the save, or be taken for markup" {
   resume(tab, Logbook { casts: [63] })
   titles = ["a", "\u{feff}a", "a\u{0}", "\"\\\u{2028}\u{ffff}", "<b>a</b>", "\u{202e}a"]
   seas = titles.map(name => sea_called(name))
-  for sea in seas { tab.visit("/#sea={sea.code()}") }
+  for sea in seas { tab.visit(link_for(sea)) }
   tab.reload()
   choose_level(tab, "1. First Bite")
   expect saved(tab).own_seas.keys() == seas and casts_left(tab) == "5 casts left"
@@ -221,12 +218,12 @@ fn largest_sea(letter: Str) -> OwnSea {
 test "the largest sea has a link of under 2,000 characters, and fits every screen" {
   set_time_limit(3m)
   sea = largest_sea(each("🦀", "W"))
-  tab = open_game("/#sea={sea.code()}")
+  tab = open_game(link_for(sea))
   expect saved(tab).waters == :own(sea) and casts_left(tab) == "24 casts left"
   tab.click("Hint")
   for (width, height) in readout_screens {
     tab.resize(width, height)
-    point_at(tab, 0, 0, 0)
+    point_at(tab, 63, 0)
     expect (width, height, is_readout_clear(tab)) == (width, height, true)
     expect tab.bounding_box(css(".casts")).x >= 0.0 and not tab.overflows_horizontally(css("html"))
   }

@@ -1,6 +1,6 @@
 import test_tabs { BoundingBox, BrowserTab, css }
-import ./picture/layout { Camera, Point, half_depth, half_width, top }
-import ./player { open_on_phone, resume, saved, sea }
+import ./picture/layout { Point, half_depth, half_width, top }
+import ./player { camera_for, open_on_phone, resume, saved, sea }
 import ./rules/campaign { levels }
 import ./rules/hex { all_tiles }
 import ./rules/logbook { Logbook }
@@ -12,7 +12,7 @@ const banner = css(".banner")
 
 // Where the part of the picture that's between two corners is in the window.
 fn in_window(canvas: BoundingBox, from: Point, to: Point) -> BoundingBox {
-  camera = Camera { width: canvas.width, height: canvas.height }
+  camera = camera_for(canvas)
   (near, far) = (camera.to_canvas(from), camera.to_canvas(to))
   BoundingBox {
     x: canvas.x + near.x,

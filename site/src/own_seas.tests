@@ -1,6 +1,6 @@
 import json
-import test_tabs { BrowserTab, css }
-import ./author { listed, resume_draft, saved_draft }
+import test_tabs { css }
+import ./author { listed, remove_listed, resume_draft, saved_draft }
 import ./player { cast_at, casts_left, open_game, resume, saved, title }
 import ./rules/logbook { Logbook }
 import ./rules/samples { crab_island, crab_sea, crabs, sea_called }
@@ -13,11 +13,6 @@ fn playing_crabs() -> Logbook {
   logbook.add(crab_sea())
   logbook.record(:own(crab_sea()), [0], false)
   logbook
-}
-
-fn remove(tab: BrowserTab, sea_title: Str) {
-  tab.click("Remove {sea_title}")
-  tab.click(css("dialog.confirm button", text: "Remove"))
 }
 
 test "Finish needs a solution, and moves the draft to the own seas" {
@@ -71,7 +66,7 @@ test "Remove asks first, and the page goes from the removed sea to level 1's voy
   tab.click("Remove {crabs}")
   tab.click("Cancel")
   expect saved(tab) == playing_crabs()
-  remove(tab, crabs)
+  remove_listed(tab, crabs)
   expect listed(tab).is_empty()
     and (title(tab), casts_left(tab)) == ("1. First Bite", "5 casts left")
   expect saved(tab) == Logbook { casts: [63], best: playing_crabs().best }
@@ -83,7 +78,7 @@ test "removing a sea leaves the others in order, and the page where it was" {
   for name in ["B", "C", "D"] { logbook.add(sea_called(name)) }
   resume(tab, logbook)
   tab.click("Levels")
-  remove(tab, "B")
+  remove_listed(tab, "B")
   expect listed(tab) == ["D", "C", crabs]
     and (title(tab), casts_left(tab)) == (crabs, "5 casts left")
 }

@@ -3,7 +3,6 @@ import test_tabs { BrowserTab }
 import ./player { casts_left, choose_level, click, open_game, point_at, saved }
 import ./rules/campaign { levels }
 import ./rules/logbook { LevelNumber }
-import ./rules/samples { at }
 
 with test_tabs
 
@@ -35,9 +34,10 @@ fn Model.make(edit self, move: Move, tab: BrowserTab) {
   match move {
     :cast => {
       // Each cast is at the next tile along the southern rim, so that their order shows.
-      point_at(tab, -@casts.size, 6, -3)
+      tile = Tile(126 - @casts.size)
+      point_at(tab, tile, -3)
       click(tab)
-      @change_to(@casts + [at(-@casts.size, 6)])
+      @change_to(@casts + [tile])
     }
     :undo => {
       tab.press("z")

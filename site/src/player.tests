@@ -1,10 +1,9 @@
-// The steps that a player takes, for the page's tests.
+// The steps that a player takes, for the page's tests. A tile is always given by its number.
 import json
-import test_tabs { BrowserTab, css, open_blank_tab, wait }
-import ./picture/layout { Camera, Point, top }
-import ./rules/hex { Tile, hex_of }
+import test_tabs { BoundingBox, BrowserTab, css, open_blank_tab, wait }
+import ./picture/layout { Camera, Point, half_width, top }
+import ./rules/hex { Tile }
 import ./rules/logbook { Logbook, Visit }
-import ./rules/samples { at }
 import ./rules/voyage { Level, Voyage }
 
 pub const sea = css("canvas")
@@ -25,14 +24,26 @@ pub fn open_on_phone(width: Int, height: Int) -> BrowserTab {
   tab
 }
 
-// Where on the canvas a tile's top is, when it's at that height.
-pub fn spot(tab: BrowserTab, q: Int, r: Int, height: Int) -> Point {
-  box = tab.bounding_box(sea)
-  Camera { width: box.width, height: box.height }.to_canvas(top(at(q, r), F64(height)))
+pub fn camera_for(canvas: BoundingBox) -> Camera {
+  Camera { width: canvas.width, height: canvas.height }
 }
 
-pub fn point_at(tab: BrowserTab, q: Int, r: Int, height: Int) {
-  point = spot(tab, q, r, height)
+pub fn camera_of(tab: BrowserTab) -> Camera { camera_for(tab.bounding_box(sea)) }
+
+// Where on the canvas a tile's top is, when it's at that height.
+pub fn spot(tab: BrowserTab, tile: Tile, height: Int) -> Point {
+  camera_of(tab).to_canvas(top(tile, F64(height)))
+}
+
+pub fn point_at(tab: BrowserTab, tile: Tile, height: Int) {
+  point = spot(tab, tile, height)
+  tab.point_at(sea, point.x, point.y)
+}
+
+// A mouse that hardly moves keeps the tile that it had, even if the land has moved since. So this
+// goes by way of a corner of the sky, and the page has to choose a tile again.
+pub fn point_afresh(tab: BrowserTab, point: Point) {
+  tab.point_at(sea, 1.0, 1.0)
   tab.point_at(sea, point.x, point.y)
 }
 
@@ -84,16 +95,20 @@ pub fn choose_level(tab: BrowserTab, title: Str) {
 
 // Clicks each tile in turn, near its far corner, which nothing can hide.
 pub fn cast_at(tab: BrowserTab, level: Level, casts: [Tile]) {
-  box = tab.bounding_box(sea)
-  camera = Camera { width: box.width, height: box.height }
+  camera = camera_of(tab)
   var voyage = Voyage(level)
   for tile in casts {
-    point = camera.to_canvas(top(tile, F64(voyage.coast.seabed.heights[tile])).plus(0.0, -18.0))
-    tab.point_at(sea, 1.0, 1.0)
-    tab.point_at(sea, point.x, point.y)
+    far_corner = top(tile, F64(voyage.coast.seabed.heights[tile])).plus(0.0, -18.0)
+    point_afresh(tab, camera.to_canvas(far_corner))
     click(tab)
     voyage.cast(tile)
   }
+}
+
+// Casts at 118, which on level 1 is deep water, far from anything that the boat needs.
+pub fn waste_cast(tab: BrowserTab) {
+  point_at(tab, 118, -3)
+  click(tab)
 }
 
 // A laptop, phones either way up, and both sides of where the layout changes.
@@ -106,7 +121,7 @@ pub const readout_screens = [
 // row's at −3.
 pub fn is_readout_clear(tab: BrowserTab) -> Bool {
   (canvas, box) = (tab.bounding_box(sea), tab.bounding_box(css(".readout")))
-  (north, south) = (spot(tab, 3, -6, 0).y - 6.0, spot(tab, -3, 6, -3).y + 20.0)
+  (north, south) = (spot(tab, 3, 0).y - 6.0, spot(tab, 123, -3).y + 20.0)
   box.y + box.height <= canvas.y + north or box.y >= canvas.y + south
 }
 
@@ -116,11 +131,14 @@ pub fn height_of(tab: BrowserTab, tile: Tile) -> Int {
   Voyage.replay(logbook.waters.level(), logbook.casts).coast.seabed.heights[tile]
 }
 
+// A point on the east side of Hint's ring, if the ring is on this tile.
+pub fn ring_spot(tab: BrowserTab, tile: Tile, height: Int) -> Point {
+  camera_of(tab).to_canvas(top(tile, F64(height)).plus(half_width * 0.72, 0.0))
+}
+
 pub fn is_ringed(tab: BrowserTab, tile: Tile) -> Bool {
   wait(200ms)
-  tile_width = spot(tab, 1, 0, 0).distance(spot(tab, 0, 0, 0))
-  ring =
-    spot(tab, hex_of(tile).q, hex_of(tile).r, height_of(tab, tile)).plus(tile_width * 0.36, 0.0)
+  ring = ring_spot(tab, tile, height_of(tab, tile))
   color = tab.color_at(sea, ring.x, ring.y)
   (color.r, color.g, color.b) == (0xff, 0xd2, 0x3f)
 }

@@ -1,20 +1,20 @@
 import test_tabs { BoundingBox, BrowserTab, css, open_blank_tab, wait }
 import ./picture/layout { tile_under }
 import ./player {
-  cast_at, casts_left, choose_level, click, height_of, is_readout_clear, is_ringed, open_game,
-  open_on_phone, point_at, readout, readout_screens, resume, saved, sea, spot, touch,
+  camera_of, cast_at, casts_left, choose_level, click, height_of, is_readout_clear, is_ringed,
+  open_game, open_on_phone, point_afresh, point_at, readout, readout_screens, resume, ring_spot,
+  saved, sea, spot, touch,
 }
 import ./rules/campaign { levels }
-import ./rules/hex { hex_of, middle, neighbors }
+import ./rules/hex { middle }
 import ./rules/logbook { Logbook, Waters }
-import ./rules/samples { at }
 import ./rules/voyage { Level, Voyage }
 
 with test_tabs
 
 test "pointing says what a cast would do, and clicking does it" {
   tab = open_game()
-  point_at(tab, 0, 0, 0)
+  point_at(tab, 63, 0)
 
   // The bank is 19 tiles. Of the 18 round it, one is already higher, and one has no slope above it.
   expect readout(tab) == "Sand at 0, under the sea | Lifts 35 tiles, 1 out of the water."
@@ -27,7 +27,7 @@ test "pointing says what a cast would do, and clicking does it" {
 }
 
 // A spot at the front of the middle tile, which its neighbor covers after two hauls.
-fn near_edge(tab: BrowserTab) -> Point { spot(tab, 0, 0, 0).toward(spot(tab, 0, 1, -1), 0.4) }
+fn near_edge(tab: BrowserTab) -> Point { spot(tab, 63, 0).toward(spot(tab, 76, -1), 0.4) }
 
 test "the hook stays on its tile while the land rises under a resting mouse" {
   tab = open_game()
@@ -42,10 +42,7 @@ test "the hook stays on its tile under a finger that taps one spot" {
   tab.add_touch_screen()
   tab.visit("/")
   point = near_edge(tab)
-  for _ in 0..4 {
-    tab.finger_down(sea, point.x, point.y)
-    tab.finger_up()
-  }
+  for _ in 0..4 { touch(tab, point) }
 
   expect tab.is_visible("You took 3 casts, and par is 3.")
 }
@@ -53,14 +50,14 @@ test "the hook stays on its tile under a finger that taps one spot" {
 test "a tap that corrects a near miss aims, and doesn't haul the tile that was missed" {
   tab = open_on_phone(360, 700)
   touch(tab, near_edge(tab))
-  touch(tab, spot(tab, 0, 1, -1))
+  touch(tab, spot(tab, 76, -1))
   expect casts_left(tab) == "6 casts left"
   expect readout(tab).starts_with("Sand at −1")
 }
 
 test "a click hauls the tile under the mouse, after the keys have moved the hook away" {
   tab = open_game()
-  point_at(tab, 0, 0, 0)
+  point_at(tab, 63, 0)
   click(tab)
   for _ in 0..4 { tab.press("left") }
   click(tab)
@@ -70,9 +67,8 @@ test "a click hauls the tile under the mouse, after the keys have moved the hook
 test "a click hauls the tile that's forecast, after Undo has lowered it under the mouse" {
   tab = open_game()
   cast_at(tab, levels[0], [middle, middle])
-  far_corner = spot(tab, 0, 0, 2).plus(0.0, -20.0)
-  tab.point_at(sea, 1.0, 1.0)
-  tab.point_at(sea, far_corner.x, far_corner.y)
+  far_corner = spot(tab, 63, 2).plus(0.0, -20.0)
+  point_afresh(tab, far_corner)
   tab.press("z")
   tab.press("z")
   expect readout(tab).starts_with("Sand at 0")
@@ -84,10 +80,10 @@ test "a finger hauls only a tile that it has tapped twice running, however close
   set_time_limit(3m)
   tab = open_on_phone(360, 700)
 
-  // The seabed is flat here, so two tiles meet halfway between their middles.
-  missed = spot(tab, 0, 4, -3)
-  for tile in neighbors(at(0, 4)).filter(tile => hex_of(tile).r >= 4) {
-    wanted = spot(tab, hex_of(tile).q, hex_of(tile).r, -3)
+  // The seabed is flat between 109 and these neighbors, so they meet halfway between their middles.
+  missed = spot(tab, 109, -3)
+  for tile in [108, 110, 117, 118] {
+    wanted = spot(tab, tile, -3)
     for share in [0.55, 1.0] {
       touch(tab, missed.toward(wanted, 0.45))
       touch(tab, missed.toward(wanted, share))
@@ -110,9 +106,8 @@ test "a click hauls the tile that the mouse chose, whatever key was pressed in b
       tab.press("r")
       cast_at(tab, levels[2], [middle, middle])
       tab.press("z")
-      point = spot(tab, 0, 0, 0).plus(0.0, edge)
-      tab.point_at(sea, 1.0, 1.0)
-      tab.point_at(sea, point.x, point.y)
+      point = spot(tab, 63, 0).plus(0.0, edge)
+      point_afresh(tab, point)
       if has_clicked { click(tab) }
       tab.press(key)
       before = saved(tab).casts
@@ -126,8 +121,7 @@ test "a click hauls the tile that the mouse chose, whatever key was pressed in b
 }
 
 fn tile_at_point(tab: BrowserTab, level: Level, casts: [Tile], point: Point) -> Tile {
-  box = tab.bounding_box(sea)
-  in_picture = Camera { width: box.width, height: box.height }.to_picture(point.x, point.y)
+  in_picture = camera_of(tab).to_picture(point.x, point.y)
   tile_under(Voyage.replay(level, casts).coast.seabed, in_picture) else panic("That's the sky.")
 }
 
@@ -136,16 +130,16 @@ test "a click on the sky, a right click and a drag cast nothing" {
   tab.point_at(sea, 400.0, 20.0)
   click(tab)
   tab.right_click(sea)
-  point_at(tab, 0, 0, 0)
+  point_at(tab, 63, 0)
   tab.pointer_down()
-  point_at(tab, 2, 0, -2)
+  point_at(tab, 65, -2)
   tab.pointer_up()
   expect casts_left(tab) == "6 casts left"
 }
 
 test "a cast that would beach the rim says so, and costs nothing" {
   tab = open_game()
-  point_at(tab, 6, 0, -3)
+  point_at(tab, 69, -3)
   click(tab, times: 4)
   expect casts_left(tab) == "3 casts left"
   expect readout(tab)
@@ -156,9 +150,8 @@ test "a finger aims with one tap and hauls with the next, unless it's interrupte
   tab = open_blank_tab()
   tab.add_touch_screen()
   tab.visit("/")
-  point = spot(tab, 0, 0, 0)
-  tab.finger_down(sea, point.x, point.y)
-  tab.finger_up()
+  point = spot(tab, 63, 0)
+  touch(tab, point)
   expect readout(tab).starts_with("Sand at 0")
   tab.finger_down(sea, point.x, point.y)
   tab.cancel_touch()
@@ -179,7 +172,7 @@ fn haul_slowly(tab: BrowserTab, point: Point) {
 test "the tap that ends a voyage doesn't also press Try again" {
   tab = open_on_phone(740, 300)
   resume(tab, Logbook { casts: [126, 125, 124, 123, 122] })
-  haul_slowly(tab, spot(tab, 6, -6, -3))
+  haul_slowly(tab, spot(tab, 6, -3))
   expect casts_left(tab) == "0 casts left" and tab.is_visible("Out of casts")
 }
 
@@ -187,7 +180,7 @@ test "the tap that ends a voyage doesn't also press Try again" {
 test "the tap that ends a voyage doesn't press a button that appears under it" {
   tab = open_on_phone(480, 320)
   resume(tab, Logbook { casts: [126, 125, 124, 123, 122] })
-  (canvas, point) = (tab.bounding_box(sea), spot(tab, 4, 2, -3))
+  (canvas, point) = (tab.bounding_box(sea), spot(tab, 92, -3))
   haul_slowly(tab, point)
   expect casts_left(tab) == "0 casts left"
   finger = BoundingBox { x: canvas.x + point.x, y: canvas.y + point.y, width: 1.0, height: 1.0 }
@@ -202,7 +195,7 @@ test "on every charted level, the winning tap makes its cast and does nothing el
     resume(tab, Logbook { waters, casts: earlier })
     last = level.solution[earlier.size]
     height = Voyage.replay(level, earlier).coast.seabed.heights[last]
-    haul_slowly(tab, spot(tab, hex_of(last).q, hex_of(last).r, height).plus(0.0, -5.0))
+    haul_slowly(tab, spot(tab, last, height).plus(0.0, -5.0))
     expect (saved(tab).waters, saved(tab).casts) == (waters, level.solution)
   }
 }
@@ -210,7 +203,7 @@ test "on every charted level, the winning tap makes its cast and does nothing el
 test "casts can be undone and redone, and so can starting over" {
   tab = open_game()
   expect tab.is_disabled("Undo") and tab.is_disabled("Redo") and tab.is_disabled("Start over")
-  point_at(tab, 0, 0, 0)
+  point_at(tab, 63, 0)
   click(tab, times: 2)
   tab.click("Undo")
   expect casts_left(tab) == "5 casts left"
@@ -224,7 +217,7 @@ test "casts can be undone and redone, and so can starting over" {
 test "a hint rings a tile, once the casts that it objects to are undone" {
   tab = open_game()
   tab.set_reduced_motion(true)
-  ring = spot(tab, 0, 0, 0).plus(spot(tab, 1, 0, 0).distance(spot(tab, 0, 0, 0)) * 0.36, 0.0)
+  ring = ring_spot(tab, 63, 0)
   cast_at(tab, levels[0], [0, 1, 2, 3])
   tab.click("Hint")
   wait(200ms)
@@ -234,7 +227,7 @@ test "a hint rings a tile, once the casts that it objects to are undone" {
   wait(200ms)
   expect readout(tab) == "Ummock has his eye on the ringed tile."
   expect tab.color_at(sea, ring.x, ring.y).r == 255
-  point_at(tab, 0, 0, 0)
+  point_at(tab, 63, 0)
   click(tab)
   expect tab.count(css(".hint")) == 0
 }
@@ -247,7 +240,7 @@ test "hints finish a player's own way to win, in par" {
     expect not is_ringed(tab, tile)
     tab.click("Hint")
     expect is_ringed(tab, tile)
-    point_at(tab, hex_of(tile).q, hex_of(tile).r, height_of(tab, tile))
+    point_at(tab, tile, height_of(tab, tile))
     click(tab)
   }
 
@@ -274,9 +267,9 @@ test "on a phone that's held sideways, the readout lies over no height" {
 
   // A hint and a snag make the longest readout.
   tab.click("Hint")
-  touch(tab, spot(tab, 6, 0, 0))
+  touch(tab, spot(tab, 69, 0))
   expect readout(tab).ends_with("where the boats wait.")
-  (north, south) = (spot(tab, 3, -6, 0).y - 6.0, spot(tab, -3, 6, -3).y + 6.0)
+  (north, south) = (spot(tab, 3, 0).y - 6.0, spot(tab, 123, -3).y + 6.0)
   box = tab.bounding_box(css(".readout"))
   expect box.y + box.height <= north or box.y >= south
   expect not box.overlaps(tab.bounding_box(css(".casts")))
@@ -289,7 +282,7 @@ test "on a screen of any shape, the longest readout lies over no height" {
   tab.click("Hint")
   for (width, height) in readout_screens {
     tab.resize(width, height)
-    point_at(tab, 6, 0, 0)
+    point_at(tab, 69, 0)
     expect readout(tab).starts_with("Ummock") and readout(tab).ends_with("where the boats wait.")
     expect (width, height, is_readout_clear(tab)) == (width, height, true)
   }

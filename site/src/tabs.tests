@@ -1,8 +1,8 @@
 // Tabs that save at the same moment. A tab hears of another's save a little late, so two browsers
 // stand in for two tabs, until each is told what the other has saved.
 import json
-import test_tabs { BrowserTab, css, open_blank_tab }
-import ./author { listed, resume_draft }
+import test_tabs { BrowserTab, open_blank_tab }
+import ./author { link_for, listed, remove_listed, resume_draft }
 import ./player {
   cast_at, casts_left, choose_level, click, open_game, point_at, resume, saved, storage_of, title,
 }
@@ -12,8 +12,6 @@ import ./rules/logbook { Logbook }
 import ./rules/samples { sea_called }
 
 with test_tabs
-
-fn link_to(name: Str) -> Text { "/#sea={sea_called(name).code()}" }
 
 // Runs steps in tabs that start from what's `before`, and hear nothing of each other until the end.
 // Each then has its own saves first and the others' on top, so they don't all have the same order.
@@ -47,12 +45,6 @@ fn own_seas(tab: BrowserTab) -> List<Text> {
   titles.sorted()
 }
 
-fn remove(tab: BrowserTab, name: Str) {
-  tab.click("Levels")
-  tab.click("Remove {name}")
-  tab.click(css("dialog.confirm button", text: "Remove"))
-}
-
 test "five links that load together each play their sea, and all are listed once" {
   set_time_limit(3m)
   earlier = open_game()
@@ -60,7 +52,11 @@ test "five links that load together each play their sea, and all are listed once
   choose_level(earlier, "2. The Needle")
   cast_at(earlier, levels[1], [73])
   names: List<Text> = ["Sea A", "Sea B", "Sea C", "Sea D", "Sea E"]
-  tabs = at_once(storage_of(earlier), 5, all => for i, tab in all { tab.visit(link_to(names[i])) })
+  tabs = at_once(
+    storage_of(earlier),
+    5,
+    all => for i, tab in all { tab.visit(link_for(sea_called(names[i]))) },
+  )
   for i, tab in tabs {
     expect (title(tab), casts_left(tab)) == (names[i], "6 casts left")
     expect own_seas(tab) == names
@@ -76,13 +72,14 @@ test "five links that load together each play their sea, and all are listed once
 test "a sea whose link loaded together with another's stays removed" {
   set_time_limit(2m)
   second = at_once(Map(), 2, tabs => {
-    tabs[0].visit(link_to("Sea A"))
-    tabs[1].visit(link_to("Sea B"))
+    tabs[0].visit(link_for(sea_called("Sea A")))
+    tabs[1].visit(link_for(sea_called("Sea B")))
   })[1]
 
   expect own_seas(second) == ["Sea A", "Sea B"]
-  first = open_game(link_to("Sea A"), browser: "tab 1")
-  remove(second, "Sea A")
+  first = open_game(link_for(sea_called("Sea A")), browser: "tab 1")
+  second.click("Levels")
+  remove_listed(second, "Sea A")
   expect (title(first), title(second)) == ("1. First Bite", "Sea B")
   for tab in [first, second] {
     tab.reload()
@@ -121,28 +118,31 @@ test "opening a link or choosing a level loses nothing that another tab saves at
   expected.record(:charted(2), spent, false)
   earlier = open_game()
   resume(earlier, expected)
-  earlier.visit(link_to("Sea B"))
+  earlier.visit(link_for(sea_called("Sea B")))
   choose_level(earlier, "2. The Needle")
   expected.add(sea_called("Sea B"))
 
   tabs = at_once(storage_of(earlier), 2, both => {
     match going {
-      :new_link => both[0].visit(link_to("Sea C"))
-      :listed_link => both[0].visit(link_to("Sea B"))
+      :new_link => both[0].visit(link_for(sea_called("Sea C")))
+      :listed_link => both[0].visit(link_for(sea_called("Sea B")))
       :charted_level => choose_level(both[0], "1. First Bite")
       :own_sea => choose_level(both[0], "Sea A")
       :same_level => choose_level(both[0], "2. The Needle")
     }
 
     match doing {
-      :link => both[1].visit(link_to("Sea D"))
+      :link => both[1].visit(link_for(sea_called("Sea D")))
       :win => {
         choose_level(both[1], "1. First Bite")
-        point_at(both[1], 0, 0, 2)
+        point_at(both[1], 63, 2)
         click(both[1])
       }
       :undo => both[1].click("Undo")
-      :remove => remove(both[1], "Sea A")
+      :remove => {
+        both[1].click("Levels")
+        remove_listed(both[1], "Sea A")
+      }
       :finish => {
         resume_draft(both[1], sea_called("Sea E").draft)
         both[1].click("Finish")
@@ -175,7 +175,7 @@ test "choosing a level that's won here picks up the voyage that another tab has 
   expect casts_left(first) == "4 casts left"
   first.reload()
   expect casts_left(first) == "4 casts left"
-  point_at(first, 0, 0, 2)
+  point_at(first, 63, 2)
   click(first)
   expect first.is_visible("You took 3 casts, and par is 3.")
 }

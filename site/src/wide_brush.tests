@@ -1,6 +1,6 @@
 // Charting with Wide on.
 import test_tabs { BrowserTab, css }
-import ./author { aim_at, chart_blank, progress, resume_draft, saved_draft, use }
+import ./author { aim_at, chart_blank, progress, resume_draft, saved_draft, use, without_host }
 import ./player {
   cast_at, casts_left, choose_level, click, is_readout_clear, open_game, open_on_phone, readout,
   readout_screens, saved, spot, touch,
@@ -115,7 +115,7 @@ test "a sea that was laid wide is the same in another browser" {
   author.click("To the draft")
   author.click("Finish")
   link = author.texts(css(".sea-link"))[0]
-  tab = open_game("/#{link.cut('#').1 else panic("It has no code.")}", browser: "friend")
+  tab = open_game(without_host(link), browser: "friend")
   expect tab.texts(css(".casts p")) == ["6 casts left · par 2"]
   :own(sea) = saved(tab).waters else panic("It isn't being played.")
   expect tiles_of(sea.draft, :rock) == middle_patch and sea.draft.seabed == trial.seabed
@@ -125,10 +125,10 @@ test "a finger aims a stroke with one tap and lays it with the next, and a reloa
   tab = open_on_phone(390, 800)
   chart_blank(tab)
   for label in ["Wide", "Forest"] { tab.tap(label) }
-  touch(tab, spot(tab, 0, 0, -3))
+  touch(tab, spot(tab, 63, -3))
   expect readout(tab).ends_with("| Makes each of 7 tiles a forest on clay.")
   expect saved_draft(tab) == Draft.blank()
-  touch(tab, spot(tab, 0, 0, -3))
+  touch(tab, spot(tab, 63, -3))
   expect is_wide(tab)
   tab.reload()
   expect tiles_of(saved_draft(tab), :forest) == middle_patch and not is_wide(tab)

@@ -1,7 +1,7 @@
 // These read the canvas back, to check that it shows the game as it stands.
 import test_tabs { BrowserTab, TestColor, wait }
 import ../author { aim_at, resume_draft }
-import ../player { cast_at, choose_level, click, open_game, point_at, resume, sea }
+import ../player { camera_of, cast_at, choose_level, click, open_game, point_at, resume, sea }
 import ../rules/campaign { levels }
 import ../rules/draft { Draft }
 import ../rules/hex { middle }
@@ -39,26 +39,26 @@ fn is_near(seen: TestColor, hex: Int) -> Bool {
 }
 
 // A spot on a tile's top that nothing stands on.
-fn bare_spot(q: Int, r: Int, height: Int) -> Point { top(at(q, r), F64(height)).plus(-19.0, -6.0) }
+fn bare_spot(tile: Tile, height: Int) -> Point { top(tile, F64(height)).plus(-19.0, -6.0) }
 
 test "water darkens with depth, and a haul turns it to sand until it's undone" {
   tab = still_game()
-  greens = [0, 1, 2, 3].map(q => color(tab, bare_spot(-q, 0, -q)).g)
+  greens = [0, 1, 2, 3].map(depth => color(tab, bare_spot(middle - depth, -depth)).g)
   expect greens[0] > greens[1] > greens[2] > greens[3]
   cast_at(tab, levels[0], levels[0].solution[..1])
   tab.hover("Undo")
-  expect is_near(color(tab, bare_spot(0, 0, 1)), 0xf5dfa6)
-  expect color(tab, bare_spot(-1, 0, 0)).g == greens[0]
+  expect is_near(color(tab, bare_spot(63, 1)), 0xf5dfa6)
+  expect color(tab, bare_spot(62, 0)).g == greens[0]
   tab.click("Undo")
-  expect color(tab, bare_spot(0, 0, 0)).g == greens[0]
+  expect color(tab, bare_spot(63, 0)).g == greens[0]
 }
 
 test "gold marks just the tiles that would surface" {
   tab = still_game()
-  before = [0, -1].map(q => color(tab, bare_spot(q, 0, q)))
-  point_at(tab, 0, 0, 0)
-  expect color(tab, bare_spot(0, 0, 0)).r > before[0].r + 30
-  expect color(tab, bare_spot(-1, 0, -1)) == before[1]
+  before = colors(tab, [bare_spot(63, 0), bare_spot(62, -1)])
+  point_at(tab, 63, 0)
+  expect color(tab, bare_spot(63, 0)).r > before[0].r + 30
+  expect color(tab, bare_spot(62, -1)) == before[1]
 }
 
 // Thin lines need more pixels than usual to show their own color.
@@ -78,7 +78,7 @@ test "arrows mark just the tiles that then rise, wet or dry, and are gold on tho
   after = Voyage.replay(level, [middle, middle]).coast.seabed.heights
   tips = all_tiles.map(tile => top(tile, F64(before[tile])).plus(0.0, -14.0))
   unmarked = colors(tab, tips)
-  point_at(tab, 0, 0, 1)
+  point_at(tab, 63, 1)
   marked = colors(tab, tips)
   arrows = all_tiles.filter(tile => marked[tile] != unmarked[tile] and marked[tile].r > 200)
   expect arrows == all_tiles.filter(tile => after[tile] > before[tile])
@@ -145,33 +145,33 @@ test "Heights writes a tile's height on it, and keeps up with the hauls" {
   for height, strokes in [2, 1, 3] {
     tab.hover("Heights")
     expect strokes_of_number(tab, height) == strokes
-    point_at(tab, 0, 0, height)
+    point_at(tab, 63, height)
     click(tab)
   }
 }
 
 test "a boat leaves its anchorage, and builds on the nearest beach" {
   tab = still_game()
-  anchored_sail = center(at(-3, 6)).plus(3.0, -30.0)
+  anchored_sail = center(123).plus(3.0, -30.0)
   expect is_near(color(tab, anchored_sail), 0xe2492f)
   cast_at(tab, levels[0], levels[0].solution)
   expect not is_near(color(tab, anchored_sail), 0xe2492f)
 
   // Three beaches are as near as each other, and the western one is first in reading order.
-  roof = top(at(-2, 2), 1.0).plus(5.0, -9.0)
+  roof = top(86, 1.0).plus(5.0, -9.0)
   expect is_near(color(tab, roof), 0xe2492f)
 }
 
 test "a lagoon turns green as it closes, and a harbor gets an anchor" {
   tab = still_game()
   choose_level(tab, "10. Somewhere to Sit")
-  lagoon = center(at(-1, -1)).plus(0.0, -6.0)
+  lagoon = center(49).plus(0.0, -6.0)
   expect color(tab, lagoon).g < 180
   cast_at(tab, levels[9], levels[9].solution[..9])
   tab.hover("Undo")
   expect color(tab, lagoon).g > 200
   choose_level(tab, "9. Fire Under Water")
-  expect color(tab, center(at(0, -1))).r > 200 and color(tab, center(at(1, -1))).r < 150
+  expect color(tab, center(50)).r > 200 and color(tab, center(51)).r < 150
 }
 
 // The colors along a line across the middle of a label.
@@ -211,11 +211,6 @@ fn figure_height(tab: BrowserTab, label: Label, is_inked: fn(TestColor) -> Bool)
   (points[last].y - points[first].y + step) * camera_of(tab).scale()
 }
 
-fn camera_of(tab: BrowserTab) -> Camera {
-  box = tab.bounding_box(sea)
-  Camera { width: box.width, height: box.height }
-}
-
 // In any plain font, a figure in type of 9 pixels is over 6 high.
 test "heights and markers are drawn in type of 9 pixels, on a screen of each size" {
   set_time_limit(2m)
@@ -226,7 +221,7 @@ test "heights and markers are drawn in type of 9 pixels, on a screen of each siz
   resume(tab, Logbook { waters: :charted(10), casts: voyage.casts })
   tab.click("Heights")
   shown = at_rest(voyage, true, frame => Labels(frame, camera_of(tab)))
-  expect figure_height(tab, shown.heights[at(3, -1)], seen => seen.r < 150) > 6.0
+  expect figure_height(tab, shown.heights[53], seen => seen.r < 150) > 6.0
   for marker in shown.markers {
     label = marker.label
     if marker.kind == :prospect {
