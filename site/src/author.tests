@@ -24,6 +24,11 @@ pub fn saved_draft(tab: BrowserTab) -> Draft {
   packed.unpack() else panic("The draft can't be read.")
 }
 
+pub fn heights(tab: BrowserTab, tiles: [Tile]) -> List<Int> {
+  seabed = saved_draft(tab).seabed
+  tiles.map(tile => Int(seabed.heights[tile]))
+}
+
 pub fn aim_at(tab: BrowserTab, tile: Tile) {
   point_afresh(tab, spot(tab, tile, saved_draft(tab).seabed.heights[tile]))
 }

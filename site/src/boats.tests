@@ -33,13 +33,6 @@ test "each of several cards is measured against its own shore" {
   expect tab.texts(css(".crew-4 .tally")) == ["has 1"]
 }
 
-test "the page fits a phone" {
-  tab = open_game()
-  tab.resize(360, 700)
-  expect not tab.overflows_horizontally(css("html"))
-  expect tab.bounding_box(css("canvas")).height > 300.0
-}
-
 test "a phone that's held sideways has room for a boat's card" {
   tab = open_on_phone(844, 340)
   choose_level(tab, "10. Somewhere to Sit")

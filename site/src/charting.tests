@@ -1,6 +1,5 @@
-import json
-import test_tabs { BrowserTab, css }
-import ./author { aim_at, chart_blank, resume_draft, saved_draft, use }
+import test_tabs { css }
+import ./author { aim_at, chart_blank, heights, resume_draft, saved_draft, use }
 import ./player {
   casts_left, choose_level, click, is_readout_clear, open_game, open_on_phone, readout,
   readout_screens, resume, spot, touch,
@@ -10,11 +9,6 @@ import ./rules/logbook { Logbook }
 import ./rules/samples { raise }
 
 with test_tabs
-
-fn heights(tab: BrowserTab, tiles: [Tile]) -> List<Int> {
-  seabed = saved_draft(tab).seabed
-  tiles.map(tile => Int(seabed.heights[tile]))
-}
 
 test "Raise and Lower shape a blank draft, and say when they can't" {
   set_time_limit(2m)
@@ -104,37 +98,6 @@ test "a draft is replaced only once the player agrees" {
   tab.click("Replace")
   expect saved_draft(tab) == Draft.copy_of(levels[1]) and tab.is_disabled("Undo")
   expect tab.texts(css(".boat h3")) == ["The Lamplighters", "The Cocklers"]
-}
-
-test "coming back from the draft doesn't start over a voyage that's out of casts" {
-  tab = open_game()
-  resume(tab, Logbook { casts: [0, 1, 2, 3, 4, 5] })
-  chart_blank(tab)
-  expect not tab.is_visible("Out of casts")
-  choose_level(tab, "1. First Bite")
-  tab.reload()
-  expect tab.is_visible("Out of casts")
-}
-
-test "two tabs edit one draft, and neither's Undo erases the other's work" {
-  set_time_limit(2m)
-  first = open_game()
-  chart_blank(first)
-  use(first, "Raise", 63)
-  second = open_game()
-  second.click("Levels")
-  second.click("Go on with “A New Sea”")
-  use(second, "Raise", 0)
-  expect first.is_disabled("Undo")
-  use(first, "Raise", 126)
-  expect heights(first, [0, 63, 126]) == [-2, -2, -2]
-
-  // A tab that was asleep hears of a change only as it makes its own.
-  var unheard = saved_draft(first)
-  raise(edit unheard, 6, 1)
-  first.store(:local, "draft", json.encode(Packed(unheard)), is_heard: false)
-  first.press("z")
-  expect saved_draft(first) == unheard
 }
 
 test "on a screen of any shape, an edit's readout lies over no height, and its tools fit" {

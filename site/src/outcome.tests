@@ -1,6 +1,9 @@
 import test_tabs { BoundingBox, BrowserTab, css }
 import ./picture/layout { Point, half_depth, half_width, top }
-import ./player { camera_for, open_on_phone, resume, saved, sea }
+import ./player {
+  banner_text, camera_for, cast_at, casts_left, click, open_game, open_on_phone, point_at, resume,
+  saved, sea, stars_of, waste_cast,
+}
 import ./rules/campaign { levels }
 import ./rules/hex { all_tiles }
 import ./rules/logbook { Logbook }
@@ -9,6 +12,31 @@ import ./rules/voyage { Voyage }
 with test_tabs
 
 const banner = css(".banner")
+
+test "a wasteful win earns fewer stars, and takes no more casts" {
+  tab = open_game()
+  waste_cast(tab)
+  point_at(tab, 63, 0)
+  click(tab, times: 5)
+  expect banner_text(tab) == ["Everyone is ashore", "You took 4 casts, and par is 3."]
+  expect tab.count(css(".banner .earned")) == 2
+  expect (stars_of(tab, 1), stars_of(tab, 2)) == (2, 0)
+  tab.click("Play again")
+  expect casts_left(tab) == "6 casts left" and banner_text(tab).is_empty()
+}
+
+test "running out of casts offers a way back" {
+  set_time_limit(2m)
+  tab = open_game()
+  cast_at(tab, levels[0], [0, 1, 2, 3, 4, 5])
+  expect banner_text(tab) == ["Out of casts", "1 boat is still waiting."]
+  expect stars_of(tab, 1) == 0
+  tab.click("Take one back")
+  expect casts_left(tab) == "1 cast left"
+  waste_cast(tab)
+  tab.click("Try again")
+  expect casts_left(tab) == "6 casts left"
+}
 
 // Where the part of the picture that's between two corners is in the window.
 fn in_window(canvas: BoundingBox, from: Point, to: Point) -> BoundingBox {

@@ -1,19 +1,10 @@
-import json
 import test_tabs { css }
 import ./author { listed, remove_listed, resume_draft, saved_draft }
 import ./player { cast_at, casts_left, open_game, resume, saved, title }
 import ./rules/logbook { Logbook }
-import ./rules/samples { crab_island, crab_sea, crabs, sea_called }
+import ./rules/samples { crab_island, crab_sea, crabs, playing_crabs, sea_called }
 
 with test_tabs
-
-// Level 1 has a cast and two stars, and the crabs' sea, which is being played, has a cast too.
-fn playing_crabs() -> Logbook {
-  var logbook = Logbook { casts: [63], best: Map.of([1], number => (number, 4)) }
-  logbook.add(crab_sea())
-  logbook.record(:own(crab_sea()), [0], false)
-  logbook
-}
 
 test "Finish needs a solution, and moves the draft to the own seas" {
   set_time_limit(2m)
@@ -81,31 +72,4 @@ test "removing a sea leaves the others in order, and the page where it was" {
   remove_listed(tab, "B")
   expect listed(tab) == ["D", "C", crabs]
     and (title(tab), casts_left(tab)) == (crabs, "5 casts left")
-}
-
-test "a tab can't bring back a sea that another has removed, or spoil level 1 for it" {
-  set_time_limit(2m)
-  tab = open_game()
-  resume(tab, playing_crabs())
-  var removed = playing_crabs()
-  removed.remove(crab_sea())
-  is_heard = each(true, false)
-  tab.store(:local, "logbook", json.encode(removed), is_heard: is_heard)
-  if not is_heard { tab.press("z") }
-  expect (title(tab), casts_left(tab)) == ("1. First Bite", "5 casts left")
-  expect saved(tab) == removed
-}
-
-test "a tab that's trying a draft goes back to its level when another finishes the draft" {
-  set_time_limit(2m)
-  first = open_game()
-  resume(first, Logbook { casts: [63] })
-  resume_draft(first, crab_sea().draft)
-  first.click("Try it")
-  second = open_game()
-  second.click("Levels")
-  second.click("Go on with “{crabs}”")
-  second.click("Finish")
-  second.click("Begin blank")
-  expect (title(first), casts_left(first)) == ("1. First Bite", "5 casts left")
 }

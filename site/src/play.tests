@@ -1,10 +1,55 @@
-// Undo, redo and saving, against a model that's only lists of casts.
+// Undo, redo and saving, by examples and against a model that's only lists of casts.
 import test_tabs { BrowserTab }
-import ./player { casts_left, choose_level, click, open_game, point_at, saved }
+import ./player {
+  banner_text, cast_at, casts_left, choose_level, click, open_game, point_at, saved, stars_of,
+  title,
+}
 import ./rules/campaign { levels }
 import ./rules/logbook { LevelNumber }
 
 with test_tabs
+
+test "casts can be undone and redone, and so can starting over" {
+  tab = open_game()
+  expect tab.is_disabled("Undo") and tab.is_disabled("Redo") and tab.is_disabled("Start over")
+  point_at(tab, 63, 0)
+  click(tab, times: 2)
+  tab.click("Undo")
+  expect casts_left(tab) == "5 casts left"
+  tab.click("Redo")
+  tab.click("Start over")
+  expect casts_left(tab) == "6 casts left"
+  tab.click("Undo")
+  expect casts_left(tab) == "4 casts left"
+}
+
+test "a reload keeps the level, its casts and their undo" {
+  set_time_limit(2m)
+  tab = open_game()
+  choose_level(tab, "2. The Needle")
+  cast_at(tab, levels[1], levels[1].solution[..3])
+  tab.click("Undo")
+  tab.reload()
+  expect (title(tab), casts_left(tab)) == ("2. The Needle", "6 casts left")
+  tab.click("Undo")
+  tab.click("Undo")
+  expect casts_left(tab) == "8 casts left" and tab.is_disabled("Undo")
+}
+
+test "a reload keeps a winning cast that was redone, and taking one back keeps its stars" {
+  set_time_limit(2m)
+  tab = open_game()
+  cast_at(tab, levels[0], levels[0].solution)
+  tab.click("Undo")
+  tab.reload()
+  expect (banner_text(tab).size, stars_of(tab, 1)) == (0, 3)
+  point_at(tab, 63, 2)
+  click(tab)
+  tab.click("Undo")
+  tab.click("Redo")
+  tab.reload()
+  expect banner_text(tab) == ["Everyone is ashore", "You took 3 casts, and par is 3."]
+}
 
 type Move = cast | undo | redo | start_over | reload | change_level
 

@@ -88,9 +88,19 @@ pub fn title(tab: BrowserTab) -> Text { tab.texts(css(".heading h2")).join("") }
 
 pub fn readout(tab: BrowserTab) -> Text { tab.texts(css(".readout > *")).join(" | ") }
 
+pub fn banner_text(tab: BrowserTab) -> List<Text> { tab.texts(css(".banner :is(h2, p)")) }
+
 pub fn choose_level(tab: BrowserTab, title: Str) {
   tab.click("Levels")
   tab.click(css(".level-title", text: title))
+}
+
+// How many stars Levels shows for a charted level.
+pub fn stars_of(tab: BrowserTab, number: Int) -> Int {
+  tab.click("Levels")
+  stars = tab.count(css(".levels button:nth-child({number}) .earned"))
+  tab.click("Close")
+  stars
 }
 
 // Clicks each tile in turn, near its far corner, which nothing can hide.

@@ -200,20 +200,6 @@ test "on every charted level, the winning tap makes its cast and does nothing el
   }
 }
 
-test "casts can be undone and redone, and so can starting over" {
-  tab = open_game()
-  expect tab.is_disabled("Undo") and tab.is_disabled("Redo") and tab.is_disabled("Start over")
-  point_at(tab, 63, 0)
-  click(tab, times: 2)
-  tab.click("Undo")
-  expect casts_left(tab) == "5 casts left"
-  tab.click("Redo")
-  tab.click("Start over")
-  expect casts_left(tab) == "6 casts left"
-  tab.click("Undo")
-  expect casts_left(tab) == "4 casts left"
-}
-
 test "a hint rings a tile, once the casts that it objects to are undone" {
   tab = open_game()
   tab.set_reduced_motion(true)

@@ -1,19 +1,62 @@
-// Tabs that save at the same moment. A tab hears of another's save a little late, so two browsers
-// stand in for two tabs, until each is told what the other has saved.
+// Several tabs, which share the logbook and the draft.
 import json
 import test_tabs { BrowserTab, open_blank_tab }
-import ./author { link_for, listed, remove_listed, resume_draft }
+import ./author {
+  chart_blank, heights, link_for, listed, remove_listed, resume_draft, saved_draft, use,
+}
 import ./player {
-  cast_at, casts_left, choose_level, click, open_game, point_at, resume, saved, storage_of, title,
+  cast_at, casts_left, choose_level, click, open_game, point_at, resume, saved, stars_of,
+  storage_of, title, waste_cast,
 }
 import ./rules/campaign { levels }
 import ./rules/hex { Tile }
 import ./rules/logbook { Logbook }
-import ./rules/samples { sea_called }
+import ./rules/packed { Packed }
+import ./rules/samples { crab_island, crab_sea, crabs, playing_crabs, raise, sea_called }
 
 with test_tabs
 
-// Runs steps in tabs that start from what's `before`, and hear nothing of each other until the end.
+test "two tabs play their own voyages, and keep each other's stars" {
+  set_time_limit(2m)
+  first = open_game()
+  second = open_game()
+  choose_level(second, "3. The Drowned Wood")
+  cast_at(first, levels[0], levels[0].solution)
+  cast_at(second, levels[2], levels[2].solution)
+  expect title(first) == "1. First Bite"
+  expect (stars_of(first, 1), stars_of(first, 3)) == (3, 3)
+}
+
+test "a cast in one tab doesn't erase the voyage in another" {
+  set_time_limit(2m)
+  first = open_game()
+  second = open_game()
+  choose_level(first, "10. Somewhere to Sit")
+  cast_at(first, levels[9], levels[9].solution[..3])
+  waste_cast(second)
+  first.reload()
+  choose_level(first, "10. Somewhere to Sit")
+  expect casts_left(first) == "13 casts left"
+}
+
+test "starting over with nothing cast doesn't erase what another tab has cast" {
+  first = open_game()
+  second = open_game()
+  waste_cast(first)
+  second.press("r")
+  first.reload()
+  expect casts_left(first) == "5 casts left"
+}
+
+test "a level picks up from casts that this tab hasn't yet heard of" {
+  tab = open_game()
+  tab.store(:local, "logbook", `{"waters":{"charted":2},"casts":[73,41]}`, is_heard: false)
+  choose_level(tab, "2. The Needle")
+  expect casts_left(tab) == "6 casts left"
+}
+
+// A tab hears of another's save a little late, so here browsers stand in for tabs that save at the
+// same moment. They start from what's `before`, and hear nothing of each other until the end.
 // Each then has its own saves first and the others' on top, so they don't all have the same order.
 fn at_once(before: Map<Text, Text?>, count: Int, steps: fn([BrowserTab])) -> List<BrowserTab> {
   tabs = List.filled_by(count, i => open_blank_tab(browser: "tab {i}"))
@@ -233,4 +276,63 @@ test "Start over and Play again are moves, so they replace another tab's voyage"
   tab.store(:local, "logbook", json.encode(Logbook { casts: [125] }))
   tab.click(button)
   expect casts_left(tab) == "6 casts left" and saved(tab).casts.is_empty()
+}
+
+test "a tab can't bring back a sea that another has removed, or spoil level 1 for it" {
+  set_time_limit(2m)
+  tab = open_game()
+  resume(tab, playing_crabs())
+  var removed = playing_crabs()
+  removed.remove(crab_sea())
+  is_heard = each(true, false)
+  tab.store(:local, "logbook", json.encode(removed), is_heard: is_heard)
+  if not is_heard { tab.press("z") }
+  expect (title(tab), casts_left(tab)) == ("1. First Bite", "5 casts left")
+  expect saved(tab) == removed
+}
+
+test "two tabs edit one draft, and neither's Undo erases the other's work" {
+  set_time_limit(2m)
+  first = open_game()
+  chart_blank(first)
+  use(first, "Raise", 63)
+  second = open_game()
+  second.click("Levels")
+  second.click("Go on with “A New Sea”")
+  use(second, "Raise", 0)
+  expect first.is_disabled("Undo")
+  use(first, "Raise", 126)
+  expect heights(first, [0, 63, 126]) == [-2, -2, -2]
+
+  // A tab that was asleep hears of a change only as it makes its own.
+  var unheard = saved_draft(first)
+  raise(edit unheard, 6, 1)
+  first.store(:local, "draft", json.encode(Packed(unheard)), is_heard: false)
+  first.press("z")
+  expect saved_draft(first) == unheard
+}
+
+test "a win on a draft that another tab has since changed isn't its solution" {
+  tab = open_game()
+  resume_draft(tab, crab_island())
+  tab.click("Try it")
+  var deeper = crab_island()
+  deeper.shape(:lower, 63)
+  tab.store(:local, "draft", json.encode(Packed(deeper)), is_heard: each(true, false))
+  cast_at(tab, crab_island().trial(), [63, 63])
+  expect tab.is_visible("You took 2 casts. It has no solution yet.") and saved_draft(tab) == deeper
+}
+
+test "a tab that's trying a draft goes back to its level when another finishes the draft" {
+  set_time_limit(2m)
+  first = open_game()
+  resume(first, Logbook { casts: [63] })
+  resume_draft(first, crab_sea().draft)
+  first.click("Try it")
+  second = open_game()
+  second.click("Levels")
+  second.click("Go on with “{crabs}”")
+  second.click("Finish")
+  second.click("Begin blank")
+  expect (title(first), casts_left(first)) == ("1. First Bite", "5 casts left")
 }

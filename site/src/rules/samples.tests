@@ -6,6 +6,7 @@ import ./chart
 import ./coast { Coast }
 import ./draft { Draft, Terrain }
 import ./hex { Tile, all_tiles, tile_at }
+import ./logbook { Logbook }
 import ./own_sea { OwnSea }
 import ./packed { Packed }
 
@@ -68,4 +69,12 @@ pub fn forged(tamper: fn(edit Packed)) -> Text {
   var packed = Packed(crab_sea().draft)
   tamper(edit packed)
   codec.base64_url(bytes.encode(packed))
+}
+
+// Level 1 has a cast and two stars, and the crabs' sea, which is being played, has a cast too.
+pub fn playing_crabs() -> Logbook {
+  var logbook = Logbook { casts: [63], best: Map.of([1], number => (number, 4)) }
+  logbook.add(crab_sea())
+  logbook.record(:own(crab_sea()), [0], false)
+  logbook
 }

@@ -1,12 +1,10 @@
 // Trying a draft, and what becomes of its solution.
-import json
 import test_tabs { BrowserTab, css }
 import ./author { chart_blank, progress, resume_draft, saved_draft, use }
 import ./player { cast_at, casts_left, choose_level, open_game, resume, saved }
 import ./rules/campaign { levels }
 import ./rules/hex { Tile }
 import ./rules/logbook { Logbook }
-import ./rules/packed { Packed }
 import ./rules/samples { crab_island }
 import ./rules/voyage { Voyage }
 
@@ -82,17 +80,6 @@ test "a try has no Hint" {
   expect tab.texts(css(".casts p")) == ["20 casts left · no par yet"]
   tab.click("Edit draft")
   expect tab.is_visible("Raise")
-}
-
-test "a win on a draft that another tab has since changed isn't its solution" {
-  tab = open_game()
-  resume_draft(tab, crab_island())
-  tab.click("Try it")
-  var deeper = crab_island()
-  deeper.shape(:lower, 63)
-  tab.store(:local, "draft", json.encode(Packed(deeper)), is_heard: each(true, false))
-  cast_at(tab, crab_island().trial(), [63, 63])
-  expect tab.is_visible("You took 2 casts. It has no solution yet.") and saved_draft(tab) == deeper
 }
 
 test "a copy of the last level starts afresh, isn't a finale, and leaves the level's voyage alone" {
