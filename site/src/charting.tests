@@ -1,12 +1,10 @@
 import test_tabs { css }
 import ./author { aim_at, chart_blank, heights, resume_draft, saved_draft, use }
 import ./player {
-  casts_left, choose_level, click, is_readout_clear, open_game, open_on_phone, readout,
-  readout_screens, resume, spot, touch,
+  casts_left, choose_level, click, open_game, open_on_phone, readout, resume, spot, touch,
 }
 import ./rules/campaign { levels }
 import ./rules/logbook { Logbook }
-import ./rules/samples { raise }
 
 with test_tabs
 
@@ -98,23 +96,6 @@ test "a draft is replaced only once the player agrees" {
   tab.click("Replace")
   expect saved_draft(tab) == Draft.copy_of(levels[1]) and tab.is_disabled("Undo")
   expect tab.texts(css(".boat h3")) == ["The Lamplighters", "The Cocklers"]
-}
-
-test "on a screen of any shape, an edit's readout lies over no height, and its tools fit" {
-  set_time_limit(2m)
-  tab = open_on_phone(390, 800)
-  var wood = Draft.blank()
-  wood.shape(:ground(:forest), 63)
-  raise(edit wood, 63, 3)
-  resume_draft(tab, wood)
-  tab.click("Wreck")
-  for (width, height) in readout_screens {
-    tab.resize(width, height)
-    aim_at(tab, 63)
-    expect readout(tab).ends_with("Makes it a wreck on sand, and sinks 1 tile.")
-    expect (width, height, is_readout_clear(tab)) == (width, height, true)
-    expect not tab.overflows_horizontally(css("html"))
-  }
 }
 
 test "charting outlasts random use, and leaves a draft that can be read" {

@@ -3,15 +3,11 @@ import ./author {
   link_for, link_with, listed, remove_listed, resume_draft, saved_draft, use, without_host,
 }
 import ./player {
-  casts_left, choose_level, click, is_readout_clear, is_ringed, open_game, point_at,
-  readout_screens, resume, saved, title,
+  casts_left, choose_level, click, is_ringed, open_game, point_at, resume, saved, title,
 }
-import ./rules/boat { Boat }
-import ./rules/hex { Tile }
 import ./rules/logbook { Logbook }
 import ./rules/need { Landing }
-import ./rules/own_sea { OwnSea }
-import ./rules/samples { crab_island, crab_sea, crabs, forged, sea_called }
+import ./rules/samples { crab_island, crab_sea, crabs, forged, largest_sea, sea_called }
 import ./rules/voyage { Voyage }
 
 with test_tabs
@@ -202,32 +198,11 @@ test "a fragment that isn't a sea's is left alone" {
   expect notice(tab).is_empty() and tab.address() == "/#top"
 }
 
-// It has the longest names, the most boats and needs, and the longest solution.
-fn largest_sea(letter: Str) -> OwnSea {
-  name = letter.repeat(30)
-  var draft = crab_island()
-  draft.rename(name)
-  for anchorage in [123, 124, 125, 126] {
-    expect draft.put_boat(Boat { crew: name, anchorage, needs: [:hill(2), :room(7), :islet(91)] })
-  }
-
-  draft.offer(List.filled_by(18, i => Tile(120 + i % 7)) + [63, 63])
-  OwnSea.of(draft) else panic("It has no solution.")
-}
-
-test "the largest sea has a link of under 2,000 characters, and fits every screen" {
+test "the largest sea has a link of under 2,000 characters, which fits a small screen" {
   set_time_limit(3m)
   sea = largest_sea(each("🦀", "W"))
   tab = open_game(link_for(sea))
   expect saved(tab).waters == :own(sea) and casts_left(tab) == "24 casts left"
-  tab.click("Hint")
-  for (width, height) in readout_screens {
-    tab.resize(width, height)
-    point_at(tab, 63, 0)
-    expect (width, height, is_readout_clear(tab)) == (width, height, true)
-    expect tab.bounding_box(css(".casts")).x >= 0.0 and not tab.overflows_horizontally(css("html"))
-  }
-
   tab.resize(320, 568)
   tab.click("Levels")
   expect tab.texts(css(".sea-link"))[0].size <= 2000

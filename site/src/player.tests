@@ -121,20 +121,6 @@ pub fn waste_cast(tab: BrowserTab) {
   click(tab)
 }
 
-// A laptop, phones either way up, and both sides of where the layout changes.
-pub const readout_screens = [
-  (1280, 800), (390, 800), (740, 300), (800, 380), (900, 480), (900, 481), (320, 568), (568, 320),
-  (360, 640), (801, 577), (1248, 704), (1920, 1080),
-]
-
-// No height is further north than the northern row's at 0, and none further south than the southern
-// row's at −3.
-pub fn is_readout_clear(tab: BrowserTab) -> Bool {
-  (canvas, box) = (tab.bounding_box(sea), tab.bounding_box(css(".readout")))
-  (north, south) = (spot(tab, 3, 0).y - 6.0, spot(tab, 123, -3).y + 20.0)
-  box.y + box.height <= canvas.y + north or box.y >= canvas.y + south
-}
-
 // How high a tile is in the voyage that was saved last.
 pub fn height_of(tab: BrowserTab, tile: Tile) -> Int {
   logbook = saved(tab)

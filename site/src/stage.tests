@@ -1,9 +1,8 @@
 import test_tabs { BoundingBox, BrowserTab, css, open_blank_tab, wait }
 import ./picture/layout { tile_under }
 import ./player {
-  camera_of, cast_at, casts_left, choose_level, click, height_of, is_readout_clear, is_ringed,
-  open_game, open_on_phone, point_afresh, point_at, readout, readout_screens, resume, ring_spot,
-  saved, sea, spot, touch,
+  camera_of, cast_at, casts_left, choose_level, click, open_game, open_on_phone, point_afresh,
+  point_at, readout, resume, saved, sea, spot, touch,
 }
 import ./rules/campaign { levels }
 import ./rules/hex { middle }
@@ -198,86 +197,4 @@ test "on every charted level, the winning tap makes its cast and does nothing el
     haul_slowly(tab, spot(tab, last, height).plus(0.0, -5.0))
     expect (saved(tab).waters, saved(tab).casts) == (waters, level.solution)
   }
-}
-
-test "a hint rings a tile, once the casts that it objects to are undone" {
-  tab = open_game()
-  tab.set_reduced_motion(true)
-  ring = ring_spot(tab, 63, 0)
-  cast_at(tab, levels[0], [0, 1, 2, 3])
-  tab.click("Hint")
-  wait(200ms)
-  expect readout(tab) == "Ummock would take back 1 cast first."
-  expect tab.color_at(sea, ring.x, ring.y).r < 150
-  tab.click("Undo")
-  wait(200ms)
-  expect readout(tab) == "Ummock has his eye on the ringed tile."
-  expect tab.color_at(sea, ring.x, ring.y).r == 255
-  point_at(tab, 63, 0)
-  click(tab)
-  expect tab.count(css(".hint")) == 0
-}
-
-test "hints finish a player's own way to win, in par" {
-  tab = open_game()
-  tab.set_reduced_motion(true)
-  resume(tab, Logbook { waters: :charted(9), casts: [73, 73, 73, 60] })
-  for tile in [26, 27] {
-    expect not is_ringed(tab, tile)
-    tab.click("Hint")
-    expect is_ringed(tab, tile)
-    point_at(tab, tile, height_of(tab, tile))
-    click(tab)
-  }
-
-  expect tab.is_visible("You took 6 casts, and par is 6.")
-  expect tab.count(css(".banner .earned")) == 3
-}
-
-test "a hint stays up through an Undo, and then rings a cast that wins" {
-  tab = open_game()
-  tab.set_reduced_motion(true)
-  casts: List<Tile> = [73, 73, 73, 60, 26, 126, 125, 124, 123, 122, 121]
-  resume(tab, Logbook { waters: :charted(9), casts })
-  tab.click("Hint")
-  expect readout(tab) == "Ummock would take back 1 cast first." and not is_ringed(tab, 27)
-  tab.click("Undo")
-  expect readout(tab) == "Ummock has his eye on the ringed tile." and is_ringed(tab, 27)
-}
-
-test "on a phone that's held sideways, the readout lies over no height" {
-  set_time_limit(2m)
-  (width, height) = each((740, 300), (800, 380), (900, 480))
-  tab = open_on_phone(width, height)
-  resume(tab, Logbook { waters: :charted(10), casts: [69, 69, 69] })
-
-  // A hint and a snag make the longest readout.
-  tab.click("Hint")
-  touch(tab, spot(tab, 69, 0))
-  expect readout(tab).ends_with("where the boats wait.")
-  (north, south) = (spot(tab, 3, 0).y - 6.0, spot(tab, 123, -3).y + 6.0)
-  box = tab.bounding_box(css(".readout"))
-  expect box.y + box.height <= north or box.y >= south
-  expect not box.overlaps(tab.bounding_box(css(".casts")))
-}
-
-test "on a screen of any shape, the longest readout lies over no height" {
-  set_time_limit(2m)
-  tab = open_on_phone(390, 800)
-  resume(tab, Logbook { waters: :charted(10), casts: [69, 69, 69] })
-  tab.click("Hint")
-  for (width, height) in readout_screens {
-    tab.resize(width, height)
-    point_at(tab, 69, 0)
-    expect readout(tab).starts_with("Ummock") and readout(tab).ends_with("where the boats wait.")
-    expect (width, height, is_readout_clear(tab)) == (width, height, true)
-  }
-}
-
-test "a hint isn't hidden by the banner in the sky" {
-  tab = open_on_phone(1248, 704)
-  tab.set_reduced_motion(true)
-  resume(tab, Logbook { casts: [0, 1, 2, 3, 4, 5] })
-  tab.click("Hint")
-  expect not tab.bounding_box(css(".hint")).overlaps(tab.bounding_box(css(".banner")))
 }

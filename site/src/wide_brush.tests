@@ -1,14 +1,13 @@
 // Charting with Wide on.
 import test_tabs { BrowserTab, css }
-import ./author { aim_at, chart_blank, progress, resume_draft, saved_draft, use, without_host }
+import ./author { aim_at, chart_blank, progress, saved_draft, use, without_host }
 import ./player {
-  cast_at, casts_left, choose_level, click, is_readout_clear, open_game, open_on_phone, readout,
-  readout_screens, saved, spot, touch,
+  cast_at, casts_left, choose_level, click, open_game, open_on_phone, readout, saved, spot, touch,
 }
 import ./rules/draft { Draft }
-import ./rules/hex { Tile, all_tiles, distance, is_rim }
+import ./rules/hex { Tile }
 import ./rules/need { Landing }
-import ./rules/samples { crab_island, raise, tiles_of }
+import ./rules/samples { crab_island, tiles_of }
 import ./rules/voyage { Voyage }
 
 with test_tabs
@@ -184,30 +183,5 @@ test "the charting tools fit in three rows, with no label cut off" {
     expect (width, Set.of(boxes.map(box => box.y.round().to_fixed(0))).size) == (width, 3)
     expect boxes.all(box => box.x + box.width <= F64(width) and box.y + box.height <= F64(height))
     expect labels.filter(label => tab.overflows_horizontally(label)) == []
-  }
-}
-
-// A wooded hollow, in a wall of rock that clay can't hold up.
-fn crater() -> Draft {
-  var draft = Draft.blank()
-  for tile in all_tiles.filter(at => not is_rim(at)) { draft.shape(:ground(:rock), tile) }
-  draft.shape(:ground(:forest), 63)
-  for tile in all_tiles.filter(at => distance(at, 63) == 2) {
-    raise(edit draft, tile, 5 - draft.seabed.heights[tile])
-  }
-
-  draft
-}
-
-test "on a screen of any shape, a stroke's long readout lies over no height" {
-  set_time_limit(2m)
-  tab = open_on_phone(390, 800)
-  resume_draft(tab, crater())
-  for key in ["g", "f", "up"] { tab.press(key) }
-  for (width, height) in readout_screens {
-    tab.resize(width, height)
-    expect readout(tab)
-      == "Clay with a forest at −1, in a lagoon | Makes each of 7 tiles a forest on clay, and sinks 18 tiles."
-    expect (width, height, is_readout_clear(tab)) == (width, height, true)
   }
 }

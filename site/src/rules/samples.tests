@@ -78,3 +78,16 @@ pub fn playing_crabs() -> Logbook {
   logbook.record(:own(crab_sea()), [0], false)
   logbook
 }
+
+// It has the longest names, the most boats and needs, and the longest solution.
+pub fn largest_sea(letter: Str) -> OwnSea {
+  name = letter.repeat(30)
+  var draft = crab_island()
+  draft.rename(name)
+  for anchorage in [123, 124, 125, 126] {
+    expect draft.put_boat(Boat { crew: name, anchorage, needs: [:hill(2), :room(7), :islet(91)] })
+  }
+
+  draft.offer(List.filled_by(18, i => Tile(120 + i % 7)) + [63, 63])
+  OwnSea.of(draft) else panic("It has no solution.")
+}

@@ -1,13 +1,14 @@
-// Aiming while Hint's ring shows.
+// Hint on the page: what it says, where its ring is drawn, and aiming while that shows.
 import math { tau }
-import test_tabs { BrowserTab, TestColor, wait }
+import test_tabs { BrowserTab, TestColor, css, wait }
 import ./author { link_for }
 import ./picture/layout { Point, half_depth, half_width, tile_under, top }
 import ./player {
-  camera_of, click, open_game, open_on_phone, point_afresh, readout, resume, saved, sea, spot,
-  touch,
+  camera_of, cast_at, click, height_of, is_ringed, open_game, open_on_phone, point_afresh, point_at,
+  readout, resume, ring_spot, saved, sea, spot, touch,
 }
 import ./rules/boat { Boat }
+import ./rules/campaign { levels }
 import ./rules/draft { Draft }
 import ./rules/forecast { Forecast, describe_tile }
 import ./rules/hex { Tile }
@@ -18,6 +19,59 @@ import ./rules/samples { raise }
 import ./rules/voyage { Voyage }
 
 with test_tabs
+
+test "a hint rings a tile, once the casts that it objects to are undone" {
+  tab = open_game()
+  tab.set_reduced_motion(true)
+  ring = ring_spot(tab, 63, 0)
+  cast_at(tab, levels[0], [0, 1, 2, 3])
+  tab.click("Hint")
+  wait(200ms)
+  expect readout(tab) == "Ummock would take back 1 cast first."
+  expect tab.color_at(sea, ring.x, ring.y).r < 150
+  tab.click("Undo")
+  wait(200ms)
+  expect readout(tab) == "Ummock has his eye on the ringed tile."
+  expect tab.color_at(sea, ring.x, ring.y).r == 255
+  point_at(tab, 63, 0)
+  click(tab)
+  expect tab.count(css(".hint")) == 0
+}
+
+test "hints finish a player's own way to win, in par" {
+  tab = open_game()
+  tab.set_reduced_motion(true)
+  resume(tab, Logbook { waters: :charted(9), casts: [73, 73, 73, 60] })
+  for tile in [26, 27] {
+    expect not is_ringed(tab, tile)
+    tab.click("Hint")
+    expect is_ringed(tab, tile)
+    point_at(tab, tile, height_of(tab, tile))
+    click(tab)
+  }
+
+  expect tab.is_visible("You took 6 casts, and par is 6.")
+  expect tab.count(css(".banner .earned")) == 3
+}
+
+test "a hint stays up through an Undo, and then rings a cast that wins" {
+  tab = open_game()
+  tab.set_reduced_motion(true)
+  casts: List<Tile> = [73, 73, 73, 60, 26, 126, 125, 124, 123, 122, 121]
+  resume(tab, Logbook { waters: :charted(9), casts })
+  tab.click("Hint")
+  expect readout(tab) == "Ummock would take back 1 cast first." and not is_ringed(tab, 27)
+  tab.click("Undo")
+  expect readout(tab) == "Ummock has his eye on the ringed tile." and is_ringed(tab, 27)
+}
+
+test "a hint isn't hidden by the banner in the sky" {
+  tab = open_on_phone(1248, 704)
+  tab.set_reduced_motion(true)
+  resume(tab, Logbook { casts: [0, 1, 2, 3, 4, 5] })
+  tab.click("Hint")
+  expect not tab.bounding_box(css(".hint")).overlaps(tab.bounding_box(css(".banner")))
+}
 
 // The next hint rings 62, which is half hidden by the rock at 74.
 const behind_the_rock = Logbook { waters: :charted(9), casts: [74, 74, 48, 73, 60] }
