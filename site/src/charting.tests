@@ -1,10 +1,12 @@
 import test_tabs { css }
 import ./author { aim_at, chart_blank, heights, resume_draft, saved_draft, use }
 import ./player {
-  casts_left, choose_level, click, open_game, open_on_phone, readout, resume, spot, touch,
+  casts_left, choose_level, click, is_pressed, open_game, open_on_phone, readout, resume, spot,
+  touch,
 }
 import ./rules/campaign { levels }
 import ./rules/logbook { Logbook }
+import ./rules/samples { tiles_of }
 
 with test_tabs
 
@@ -79,6 +81,23 @@ test "a finger aims an edit with one tap, and makes it with the next" {
   expect saved_draft(tab) == Draft.blank()
   touch(tab, spot(tab, 63, -3))
   expect readout(tab).starts_with("Sand with a wreck")
+}
+
+test "Ground lays rock at first, and then what it laid last, even in a new draft" {
+  set_time_limit(2m)
+  tab = open_game()
+  chart_blank(tab)
+  tab.click("Ground")
+  aim_at(tab, 63)
+  expect readout(tab).ends_with("| Makes it rock.")
+  for tool in ["Forest", "Raise", "Ground"] { tab.click(tool) }
+  aim_at(tab, 63)
+  expect readout(tab).ends_with("| Makes it a forest on clay.")
+  chart_blank(tab)
+  tab.click("Replace")
+  expect is_pressed(tab, "Raise")
+  use(tab, "Ground", 63)
+  expect tiles_of(saved_draft(tab), :forest) == [63]
 }
 
 test "a draft is replaced only once the player agrees" {

@@ -1,6 +1,6 @@
 import test_tabs { BrowserTab, css, wait }
 import ./author { chart_blank, resume_draft, saved_draft, use }
-import ./player { open_game, open_on_phone, readout, spot, touch }
+import ./player { is_pressed, open_game, open_on_phone, readout, spot, touch }
 import ./rules/campaign { levels }
 import ./rules/draft { Draft }
 
@@ -93,7 +93,7 @@ test "a title has 1 to 30 characters, and typing it presses no shortcut" {
   tab.type("Title", "🦀".repeat(30))
   tab.click("Save")
   expect tab.texts(css(".heading h2")) == ["🦀".repeat(30)]
-  expect tab.attribute("Raise", "aria-pressed") == "true"
+  expect is_pressed(tab, "Raise")
   tab.click("Undo")
   expect tab.texts(css(".heading h2")) == ["A New Sea"]
 }

@@ -4,8 +4,8 @@ import test_tabs { BrowserTab, TestColor, css, wait }
 import ./author { link_for }
 import ./picture/layout { Point, half_depth, half_width, tile_under, top }
 import ./player {
-  camera_of, cast_at, click, height_of, is_ringed, open_game, open_on_phone, point_afresh, point_at,
-  readout, resume, ring_spot, saved, sea, spot, touch,
+  camera_of, cast_at, casts_left, choose_level, click, height_of, is_ringed, open_game,
+  open_on_phone, point_afresh, point_at, readout, resume, ring_spot, saved, sea, spot, touch,
 }
 import ./rules/boat { Boat }
 import ./rules/campaign { levels }
@@ -63,6 +63,22 @@ test "a hint stays up through an Undo, and then rings a cast that wins" {
   expect readout(tab) == "Ummock would take back 1 cast first." and not is_ringed(tab, 27)
   tab.click("Undo")
   expect readout(tab) == "Ummock has his eye on the ringed tile." and is_ringed(tab, 27)
+}
+
+test "a hint follows Start over and its Undo, and goes with a change of level" {
+  set_time_limit(2m)
+  tab = open_game()
+  tab.set_reduced_motion(true)
+  cast_at(tab, levels[0], [0, 1, 2, 3, 4])
+  tab.click("Hint")
+  expect readout(tab) == "Ummock would take back 2 casts first."
+  tab.click("Start over")
+  expect is_ringed(tab, 63)
+  tab.click("Undo")
+  expect readout(tab) == "Ummock would take back 2 casts first."
+  choose_level(tab, "2. The Needle")
+  choose_level(tab, "1. First Bite")
+  expect casts_left(tab) == "1 cast left" and tab.count(css(".hint")) == 0
 }
 
 test "a hint isn't hidden by the banner in the sky" {

@@ -1,5 +1,6 @@
 import test_tabs { css }
-import ./player { casts_left, open_game, readout }
+import ./author { chart_blank }
+import ./player { casts_left, is_pressed, open_game, readout }
 
 with test_tabs
 
@@ -33,7 +34,7 @@ test "a held key casts once, and Enter on a button doesn't cast" {
   tab.press_in("Heights", "enter")
   expect casts_left(tab) == "5 casts left"
   tab.reload()
-  expect tab.attribute("Heights", "aria-pressed") == "true"
+  expect is_pressed(tab, "Heights")
 }
 
 test "the help gives each material's slope, and keeps keys from the game" {
@@ -45,4 +46,16 @@ test "the help gives each material's slope, and keeps keys from the game" {
   tab.press("r")
   tab.press("escape")
   expect casts_left(tab) == "5 casts left"
+}
+
+test "N switches Heights in play and in charting alike" {
+  tab = open_game()
+  for key in ["up", "n"] { tab.press(key) }
+  expect is_pressed(tab, "Heights")
+  chart_blank(tab)
+  expect is_pressed(tab, "Heights")
+  tab.press("n")
+  expect not is_pressed(tab, "Heights")
+  tab.reload()
+  expect not is_pressed(tab, "Heights")
 }

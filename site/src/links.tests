@@ -91,6 +91,17 @@ test "two bad links leave one notice, which stays until the whole link opens" {
   expect title(tab) == "Sea A" and notice(tab).is_empty()
 }
 
+test "OK takes a notice down and casts nothing, and the same bad link brings it back" {
+  link = link_for(crab_sea())
+  cut_short = link.first_bytes(link.size - 5)
+  tab = open_game(cut_short)
+  tab.click("OK")
+  expect notice(tab).is_empty()
+    and (title(tab), casts_left(tab)) == ("1. First Bite", "6 casts left")
+  tab.visit(cut_short)
+  expect tab.count(css(".toast")) == 1
+}
+
 type Step = cut_link | unsolved_link | good_link | other_fragment | dismiss | change_level
 
 test "after any two steps, the only notice is for a bad link that nothing has since answered" {

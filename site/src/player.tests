@@ -90,6 +90,10 @@ pub fn readout(tab: BrowserTab) -> Text { tab.texts(css(".readout > *")).join(" 
 
 pub fn banner_text(tab: BrowserTab) -> List<Text> { tab.texts(css(".banner :is(h2, p)")) }
 
+pub fn is_pressed(tab: BrowserTab, button: Str) -> Bool {
+  tab.attribute(button, "aria-pressed") == "true"
+}
+
 pub fn choose_level(tab: BrowserTab, title: Str) {
   tab.click("Levels")
   tab.click(css(".level-title", text: title))

@@ -2,7 +2,8 @@
 import test_tabs { BrowserTab, css }
 import ./author { aim_at, chart_blank, progress, saved_draft, use, without_host }
 import ./player {
-  cast_at, casts_left, choose_level, click, open_game, open_on_phone, readout, saved, spot, touch,
+  cast_at, casts_left, choose_level, click, is_pressed, open_game, open_on_phone, readout, saved,
+  spot, touch,
 }
 import ./rules/draft { Draft }
 import ./rules/hex { Tile }
@@ -14,7 +15,7 @@ with test_tabs
 
 const middle_patch: List<Tile> = [50, 51, 62, 63, 64, 75, 76]
 
-fn is_wide(tab: BrowserTab) -> Bool { tab.attribute("Wide", "aria-pressed") == "true" }
+fn is_wide(tab: BrowserTab) -> Bool { is_pressed(tab, "Wide") }
 
 fn chart_wide() -> BrowserTab {
   tab = open_game()
