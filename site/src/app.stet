@@ -3,19 +3,19 @@ import router
 import widgets/dialog { ConfirmDialog }
 import widgets/toasts { ToastList }
 import ./boats { Boats }
-import ./chart_table { DraftReadout, DraftTitle, Palette, Progress }
 import ./charting
+import ./charting_panel { DraftReadout, DraftTitle, Palette, Progress }
 import ./double_click
 import ./draft_forms { BoatForm }
 import ./help { Help, Slopes }
 import ./keys
+import ./levels_dialog { LevelsDialog }
 import ./links
 import ./outcome { Outcome }
 import ./play
 import ./rules/forecast { describe_tile }
 import ./rules/own_sea { OwnSea }
 import ./scene
-import ./sea_chart { SeaChart }
 import ./settings
 import ./stage { Stage }
 
@@ -52,7 +52,9 @@ view Page() {
       <Slopes/>
     </div>
     <Tools/>
-    if @sheet is some(:levels(sea)) { <SeaChart just_finished={sea} on.close={@sheet = none}/> }
+    if @sheet is some(:levels(sea)) {
+      <LevelsDialog just_finished={sea} on.close={@sheet = none}/>
+    }
     if @sheet == :help { <Help on.close={@sheet = none}/> }
     if scene.draft is some(draft) and charting.open_boat is some(boat) {
       <BoatForm boat={boat} is_new={draft.crew_at(boat.anchorage) is none}/>

@@ -3,10 +3,11 @@ import storage
 import extra/undo
 import ./rules/boat { Boat }
 import ./rules/brush { Brush }
-import ./rules/draft { Draft, Terrain }
+import ./rules/draft { Draft }
 import ./rules/fleet { Name }
 import ./rules/hex { Tile }
 import ./rules/packed { Packed }
+import ./rules/terrain { Terrain }
 import ./rules/tool { Tool }
 import ./sound
 

@@ -2,8 +2,8 @@
 import widgets/shortcuts { Command, Keys }
 import ./charting
 import ./play
-import ./rules/draft { Terrain }
 import ./rules/hex { Direction }
+import ./rules/terrain { Terrain }
 import ./rules/tool { Tool }
 import ./scene
 import ./settings

@@ -2,6 +2,7 @@
 import icons { Icon }
 import ./charting
 import ./play
+import ./stars { Stars }
 
 pub view Outcome(on.levels) {
   <div class="outcome" role="status">
@@ -61,12 +62,4 @@ view OutOfCasts() {
       <button class="primary" on.click={play.start_over()}>"Try again"</button>
     </div>
   </div>
-}
-
-pub view Stars(count: Int) {
-  <span class="stars" role="img" aria-label="{count} of 3 stars">
-    for i in 0..3 {
-      <span class.earned={i < count}><Icon name={icons.star}/></span>
-    }
-  </span>
 }

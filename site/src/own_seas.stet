@@ -2,10 +2,10 @@
 import icons { Icon }
 import widgets/dialog
 import ./links
-import ./outcome { Stars }
 import ./play
 import ./rules/own_sea { OwnSea }
 import ./scene
+import ./stars { Stars }
 
 pub view OwnSeas(just_finished: OwnSea?, on.choose: OwnSea) {
   <section class="own-seas" tabindex="-1">

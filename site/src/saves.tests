@@ -17,7 +17,7 @@ test "a save that the first release wrote still opens where it left off" {
   expect stars_of(tab, 1) == 2
 }
 
-test "an unfinished sea from the first release's save is on the chart until it's won" {
+test "an unfinished sea from the first release's save is under Levels until it's won" {
   set_time_limit(2m)
   tab = open_game()
   level = uncharted_level(7)

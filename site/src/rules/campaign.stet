@@ -1,9 +1,9 @@
-// The giant's ten fishing grounds, in the order that he visits them. chart.stet explains the
-// charts.
+// The giant's ten fishing grounds, in the order that he visits them. sounding.stet explains how
+// their seabeds are written.
 import ./boat { Boat }
-import ./chart
 import ./hex { Tile, tile_at }
 import ./seabed { Seabed }
+import ./sounding
 import ./voyage { Level }
 
 pub const levels: List<Level> = [
@@ -21,10 +21,10 @@ pub const levels: List<Level> = [
 
 fn at(q: Int, r: Int) -> Tile { tile_at(q, r) else panic("There's no tile at {q}, {r}.") }
 
-fn charted(text: Str) -> Seabed { chart.parse(text) else panic("A chart can't be read.") }
+fn seabed_from(text: Str) -> Seabed { sounding.parse(text) else panic("A seabed can't be read.") }
 
 fn first_bite() -> Level {
-  chart_text = """
+  soundings = """
          .. .. .. .. .. ..
         .. .. .. .. .. .. ..
        .. r2 .. .. .. .. .. ..
@@ -40,7 +40,7 @@ fn first_bite() -> Level {
   Level {
     title: "First Bite",
     story: "Ummock the giant has stood in the sea for three hundred years, and would like to sit down. Hook the top of the sandbank, and see how much comes with it.",
-    seabed: charted(chart_text),
+    seabed: seabed_from(soundings),
     boats: [Boat { crew: "The Netmenders", anchorage: at(-3, 6), needs: [:beach, :room(12)] }],
     cast_limit: 6,
     solution: [at(0, 0), at(0, 0), at(0, 0)],
@@ -48,7 +48,7 @@ fn first_bite() -> Level {
 }
 
 fn the_needle() -> Level {
-  chart_text = """
+  soundings = """
          .. .. .. .. .. ..
         .. .. .. .. .. .. ..
        .. .. .. .. .. r2 r2 ..
@@ -64,7 +64,7 @@ fn the_needle() -> Level {
   Level {
     title: "The Needle",
     story: "Sand can stand only one step above its neighbors, so it comes up broad. Rock can stand three, so it comes up nearly alone.",
-    seabed: charted(chart_text),
+    seabed: seabed_from(soundings),
     boats: [
       Boat { crew: "The Lamplighters", anchorage: at(6, 0), needs: [:cliff, :hill(3), :islet(2)] },
       Boat { crew: "The Cocklers", anchorage: at(-6, 4), needs: [:beach, :room(5)] },
@@ -75,7 +75,7 @@ fn the_needle() -> Level {
 }
 
 fn the_drowned_wood() -> Level {
-  chart_text = """
+  soundings = """
          .. .. .. .. .. ..
         .. .. .. .. .. .. ..
        .. .. f2 .. .. .. .. ..
@@ -91,7 +91,7 @@ fn the_drowned_wood() -> Level {
   Level {
     title: "The Drowned Wood",
     story: "A forest went under here, and it's still holding its breath. You could hook the trees one by one, or find the ground that they all hang from.",
-    seabed: charted(chart_text),
+    seabed: seabed_from(soundings),
     boats: [Boat { crew: "The Shipwrights", anchorage: at(0, 6), needs: [:timber(5), :beach] }],
     cast_limit: 8,
     solution: [at(0, 0), at(0, 0), at(0, 0), at(0, 0)],
@@ -99,7 +99,7 @@ fn the_drowned_wood() -> Level {
 }
 
 fn safe_harbor() -> Level {
-  chart_text = """
+  soundings = """
          .. .. .. .. .. ..
         .. .. .. .. .. .. ..
        .. .. .. .. .. .. .. ..
@@ -115,7 +115,7 @@ fn safe_harbor() -> Level {
   Level {
     title: "Safe Harbor",
     story: "Traders want deep water with land around it. Sand drags up whatever is beside it, so let rock face the water.",
-    seabed: charted(chart_text),
+    seabed: seabed_from(soundings),
     boats: [Boat { crew: "The Salt Traders", anchorage: at(-3, 6), needs: [:harbor, :room(7)] }],
     cast_limit: 7,
     solution: [at(1, 1), at(1, 1), at(1, 1)],
@@ -123,7 +123,7 @@ fn safe_harbor() -> Level {
 }
 
 fn finders_keepers() -> Level {
-  chart_text = """
+  soundings = """
          .. .. .. .. .. ..
         .. .. .. .. .. .. ..
        .. .. .. .. .. .. .. ..
@@ -139,7 +139,7 @@ fn finders_keepers() -> Level {
   Level {
     title: "Finders Keepers",
     story: "Two wrecks lie on the same bank. One crew wants a whole town, and the other wants no neighbors at all.",
-    seabed: charted(chart_text),
+    seabed: seabed_from(soundings),
     boats: [
       Boat { crew: "The Tinkers", anchorage: at(-6, 3), needs: [:wreck, :room(10)] },
       Boat { crew: "Old Marrow", anchorage: at(3, 3), needs: [:wreck, :islet(2)] },
@@ -150,7 +150,7 @@ fn finders_keepers() -> Level {
 }
 
 fn still_water() -> Level {
-  chart_text = """
+  soundings = """
          .. .. .. .. .. ..
         .. .. .. .. .. .. ..
        .. .. .. .. .. .. .. ..
@@ -166,7 +166,7 @@ fn still_water() -> Level {
   Level {
     title: "Still Water",
     story: "Close a ring of land, and the water inside it turns calm and green. Mind that you don't haul up the middle as well.",
-    seabed: charted(chart_text),
+    seabed: seabed_from(soundings),
     boats: [Boat { crew: "The Pearl Divers", anchorage: at(0, 6), needs: [:lagoon, :beach] }],
     cast_limit: 9,
     solution: [at(-3, 1), at(-3, 2), at(-2, 2), at(-1, 0), at(-1, 1)],
@@ -174,7 +174,7 @@ fn still_water() -> Level {
 }
 
 fn high_pasture() -> Level {
-  chart_text = """
+  soundings = """
          .. .. .. .. .. ..
         .. .. .. .. .. .. ..
        .. .. f1 c1 .. .. .. ..
@@ -190,7 +190,7 @@ fn high_pasture() -> Level {
   Level {
     title: "High Pasture",
     story: "Goats like a hill, and a hill drags everything toward it. The hermit would rather not be dragged.",
-    seabed: charted(chart_text),
+    seabed: seabed_from(soundings),
     boats: [
       Boat {
         crew: "The Goatherds",
@@ -205,7 +205,7 @@ fn high_pasture() -> Level {
 }
 
 fn the_narrows() -> Level {
-  chart_text = """
+  soundings = """
          .. .. .. .. .. ..
         .. .. .. .. .. .. ..
        .. .. .. .. .. .. .. ..
@@ -221,7 +221,7 @@ fn the_narrows() -> Level {
   Level {
     title: "The Narrows",
     story: "Two banks lie either side of a rocky trench. Join them up, but leave some deep water for the ferry.",
-    seabed: charted(chart_text),
+    seabed: seabed_from(soundings),
     boats: [
       Boat { crew: "The Ferry Folk", anchorage: at(-2, 6), needs: [:harbor, :timber(1), :wreck] },
       Boat { crew: "The Egg Pickers", anchorage: at(-6, 1), needs: [:cliff, :room(12)] },
@@ -232,7 +232,7 @@ fn the_narrows() -> Level {
 }
 
 fn fire_under_water() -> Level {
-  chart_text = """
+  soundings = """
          .. .. .. .. .. ..
         .. .. .. .. .. .. ..
        .. .. .. f1 c1 .. .. ..
@@ -248,7 +248,7 @@ fn fire_under_water() -> Level {
   Level {
     title: "Fire Under Water",
     story: "An old volcano sleeps here, with a crater that's nearly whole. Three boats have their eyes on it.",
-    seabed: charted(chart_text),
+    seabed: seabed_from(soundings),
     boats: [
       Boat { crew: "The Eel Keepers", anchorage: at(-6, 3), needs: [:lagoon, :timber(1)] },
       Boat { crew: "The Stargazers", anchorage: at(6, -3), needs: [:cliff, :hill(3)] },
@@ -260,7 +260,7 @@ fn fire_under_water() -> Level {
 }
 
 fn somewhere_to_sit() -> Level {
-  chart_text = """
+  soundings = """
          .. .. .. .. .. ..
         .. .. .. .. .. .. ..
        .. .. .. .. f1 .. .. ..
@@ -276,7 +276,7 @@ fn somewhere_to_sit() -> Level {
   Level {
     title: "Somewhere to Sit",
     story: "Only four boats are left, and the first carries Ummock's own kettle and blankets. A giant needs a very large chair.",
-    seabed: charted(chart_text),
+    seabed: seabed_from(soundings),
     boats: [
       Boat {
         crew: "Ummock's Luggage",

@@ -1,7 +1,7 @@
-import ./chart { Sounding }
 import ./hex { distance, is_rim, middle }
 import ./samples { at, three_islands }
 import ./seabed { Ground, Grounds, Height }
+import ./sounding { Sounding }
 
 test "each island is measured by itself" {
   coast = three_islands()
@@ -49,7 +49,7 @@ test "islands and lagoons match a slow model" (is_dry: [Bool; tile_count], tile:
     soundings[each] = Sounding { ground: Ground { material: :rock }, height }
   }
 
-  seabed = chart.build(soundings) else panic("snagged")
+  seabed = sounding.build(soundings) else panic("snagged")
   coast = Coast(seabed)
   region = slow_region(seabed, tile)
   if seabed.is_land(tile) {
@@ -63,7 +63,7 @@ test "islands and lagoons match a slow model" (is_dry: [Bool; tile_count], tile:
 fn rocks(heights: [(Tile, Height)]) -> Coast {
   var soundings = [Sounding { ground: Ground { material: :rock } }; tile_count]
   for (tile, height) in heights { soundings[tile].height = height }
-  Coast(chart.build(soundings) else panic("snagged"))
+  Coast(sounding.build(soundings) else panic("snagged"))
 }
 
 test "water is a harbor with land on three, four or five sides, and a lagoon with six" {

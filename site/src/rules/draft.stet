@@ -6,19 +6,8 @@ import ./fleet {
 }
 import ./hex { Tile, is_rim, tile_count }
 import ./seabed { Ground, Seabed, Snag, is_haul, is_lowering, is_relaying }
+import ./terrain { Terrain, terrain_of }
 import ./voyage { Level, Voyage }
-
-pub table Terrain | label: Str | noun: Str          | ground: Ground {
-  sand            | "Sand"     | "sand"             | Ground { material: :sand }
-  clay            | "Clay"     | "clay"             | Ground { material: :clay }
-  rock            | "Rock"     | "rock"             | Ground { material: :rock }
-  forest          | "Forest"   | "a forest on clay" | Ground { material: :clay, feature: :forest }
-  wreck           | "Wreck"    | "a wreck on sand"  | Ground { material: :sand, feature: :wreck }
-}
-
-pub fn terrain_of(ground: Ground) -> Terrain? {
-  Terrain.all.first_where(terrain => terrain.ground == ground)
-}
 
 // The tools that change the seabed.
 pub type Shaping = raise | lower | ground(Terrain)

@@ -1,5 +1,5 @@
-import ./chart
 import ./samples { at, three_islands }
+import ./sounding
 
 // Lists the needs that a landing meets, of some that lie on either side of each limit.
 fn met_at(shore: Tile, berth: Tile) -> List<Need> {
@@ -30,7 +30,8 @@ test "a cliff is rock that's at least two steps high" {
 
 test "salvage takes one wreck or more, and one that's still under water doesn't count" {
   (row, is_met) = each(("W1 W1", true), ("W1 w0", true), ("S1 w0", false))
-  coast = Coast(chart.parse("{".. ".repeat(45)}{row}{" ..".repeat(44)}") else panic("unreadable"))
+  coast =
+    Coast(sounding.parse("{".. ".repeat(45)}{row}{" ..".repeat(44)}") else panic("unreadable"))
   expect Need.wreck.is_met(coast, Landing { shore: at(0, 0), berth: at(-1, 0) }) == is_met
 }
 

@@ -3,10 +3,11 @@
 import bytes { Bytes }
 import json { Json }
 import ./boat { Boat }
-import ./draft { Draft, Terrain, terrain_of }
+import ./draft { Draft }
 import ./fleet { Name }
 import ./hex { Tile, tile_count }
 import ./seabed { Ground, Height, Seabed, deepest }
+import ./terrain { Terrain, terrain_of }
 
 // Nothing here can be trusted until it's unpacked. In a tile's byte, the tens are its terrain, and
 // the units are how far it is above the deepest.

@@ -2,15 +2,16 @@
 import bytes
 import codec
 import ./boat { Boat }
-import ./chart
 import ./coast { Coast }
-import ./draft { Draft, Terrain }
+import ./draft { Draft }
 import ./hex { Tile, all_tiles, tile_at }
 import ./logbook { Logbook }
 import ./own_sea { OwnSea }
 import ./packed { Packed }
+import ./sounding
+import ./terrain { Terrain }
 
-pub fn at(q: Int, r: Int) -> Tile { tile_at(q, r) else panic("off the chart") }
+pub fn at(q: Int, r: Int) -> Tile { tile_at(q, r) else panic("There's no such tile.") }
 
 // In the west is a ring of land round a lagoon, with two forests and a wreck. In the east is a
 // rocky cove, whose harbor opens to the north. In the south is a lone stack.
@@ -28,7 +29,7 @@ pub fn three_islands() -> Coast {
         .. .. R3 .. .. .. ..
          .. .. .. .. .. ..
     """
-  Coast(chart.parse(text) else panic("unreadable"))
+  Coast(sounding.parse(text) else panic("unreadable"))
 }
 
 pub fn raise(edit draft: Draft, tile: Tile, times: Int) {

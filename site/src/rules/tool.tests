@@ -1,7 +1,7 @@
 import ./campaign { levels }
-import ./draft { Terrain }
 import ./samples { raise }
 import ./seabed { Snag }
+import ./terrain { Terrain }
 
 fn said(tool: Tool, draft: Draft, tile: Tile, brush: Brush = :narrow) -> Text {
   tool.summary(draft, tool.preview(draft, tile, brush: brush))

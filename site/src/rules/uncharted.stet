@@ -2,31 +2,31 @@
 // then ask for what he made, so there's always a way to win.
 import random { Rng }
 import ./boat { Boat }
-import ./chart { Sounding }
 import ./coast { Coast }
 import ./hex { Tile, all_tiles, distance, hex_of, is_rim, middle, neighbors, tile_count }
 import ./need { Landing, Need }
 import ./seabed { Ground, Material, Seabed }
+import ./sounding { Sounding }
 import ./voyage { Level, Voyage }
 
 pub const sea_count = 500
 pub type SeaNumber = Int where 1 <= it <= sea_count
 
-const drafts_per_sea = 12
+const candidates_per_sea = 12
 
 const crews: List<Text> = [
   "The Beekeepers", "The Kelp Cutters", "The Ropemakers", "The Runaways", "The Potters",
   "The Fiddlers", "The Mapmakers", "The Sailmakers", "The Cheesemongers", "The Widow Limpet",
 ]
 
-// Makes several drafts, and keeps the one whose crews want the most different things.
+// Makes several candidates, and keeps the one whose crews want the most different things.
 pub fn uncharted_level(number: SeaNumber) -> Level {
-  var rng = random.new(number), drafts = List<Level>()
-  while drafts.size < drafts_per_sea {
-    if draft(edit rng, number) is some(level) { drafts.push(level) }
+  var rng = random.new(number), candidates = List<Level>()
+  while candidates.size < candidates_per_sea {
+    if candidate(edit rng, number) is some(level) { candidates.push(level) }
   }
 
-  best = drafts.max_by(level => variety(level)) else panic("There are no drafts.")
+  best = candidates.max_by(level => variety(level)) else panic("There are no candidates.")
   solution = without_waste(best)
   Level { ..best, solution, cast_limit: solution.size + 4 }
 }
@@ -35,7 +35,7 @@ fn variety(level: Level) -> Int {
   Set.of(level.boats.flat_map(boat => boat.needs.map(need => Text(need.title())))).size
 }
 
-fn draft(edit rng: Rng, number: SeaNumber) -> Level? {
+fn candidate(edit rng: Rng, number: SeaNumber) -> Level? {
   seabed = try random_seabed(edit rng)
   var fished = copy seabed
   solution = try fish(edit rng, edit fished)
@@ -66,7 +66,7 @@ fn random_seabed(edit rng: Rng) -> Seabed? {
     soundings[summit] = Sounding { ground: Ground { material }, height: 0 }
   }
 
-  chart.build(soundings)
+  sounding.build(soundings)
 }
 
 fn random_ground(edit rng: Rng, material: Material) -> Ground {

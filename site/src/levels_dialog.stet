@@ -2,7 +2,6 @@
 import icons { Icon }
 import widgets/dialog { Dialog }
 import ./charting
-import ./outcome { Stars }
 import ./own_seas { OwnSeas }
 import ./play
 import ./rules/campaign { levels }
@@ -11,8 +10,9 @@ import ./rules/logbook { Waters }
 import ./rules/own_sea { OwnSea }
 import ./rules/uncharted { sea_count }
 import ./scene
+import ./stars { Stars }
 
-pub view SeaChart(just_finished: OwnSea?, on.close) {
+pub view LevelsDialog(just_finished: OwnSea?, on.close) {
   fn choose(waters: Waters) {
     play.sail_to(waters)
     on.close()

@@ -3,8 +3,9 @@ import icons { Icon }
 import ./charting
 import ./draft_forms { TitleForm }
 import ./play
-import ./rules/draft { Draft, Terrain, explain_obstacle }
+import ./rules/draft { Draft, explain_obstacle }
 import ./rules/forecast { describe_tile }
+import ./rules/terrain { Terrain }
 import ./rules/tool { Tool }
 import ./scene
 

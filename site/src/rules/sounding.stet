@@ -1,36 +1,28 @@
-// Seabeds written as text. A chart has a word for each tile inside the rim, row by row:
+// Making a seabed from soundings, each of which gives a tile's ground and height. As text, there's
+// a word for each tile inside the rim, row by row.
 //
-//     s  sand      c  clay      r  rock      f  a forest, on clay      w  a wreck, on sand
-//
-// A digit after a small letter is the tile's depth, and after a capital it's the tile's height. So
-// `r2` is rock two steps down, and `S1` is a beach. `..` is sand, as deep as the slopes allow.
+// A word begins with the initial of a `Terrain`. A digit after a small letter is the tile's depth,
+// and after a capital it's the tile's height. So `r2` is rock two steps down, and `F1` is a forest
+// that's just dry. `..` is sand, as deep as the slopes allow.
 import ./hex { Tile, all_tiles, is_rim, tile_count }
 import ./seabed { Ground, Height, Seabed, deepest }
+import ./terrain { Terrain }
 
 pub data Sounding { ground: Ground = Ground {}, height: Height = deepest }
-
-table ground_of(letter: Str) -> Ground? {
-  "s"  => Ground { material: :sand }
-  "c"  => Ground { material: :clay }
-  "r"  => Ground { material: :rock }
-  "f"  => Ground { material: :clay, feature: :forest }
-  "w"  => Ground { material: :sand, feature: :wreck }
-  else => none
-}
 
 fn parse_sounding(word: Str) -> Sounding? {
   if word == ".." { return Sounding {} }
   letter = word.first_bytes(1)
-  ground = try ground_of(letter.lower_ascii())
+  terrain = try Terrain.all.first_where(kind => kind.name.first_bytes(1) == letter.lower_ascii())
   steps = try (try word.strip_prefix(letter)).parse_digits(10)
   height = try Height.of(if letter == letter.lower_ascii() { -steps } else { steps })
-  Sounding { ground, height }
+  Sounding { ground: terrain.ground, height }
 }
 
-// Returns none if the chart is misspelled, or has the wrong number of tiles.
-pub fn parse(chart: Str) -> Seabed? {
+// Returns none if the text is misspelled, or has the wrong number of tiles.
+pub fn parse(text: Str) -> Seabed? {
   inner_tiles = all_tiles.filter(tile => not is_rim(tile))
-  words = chart.words().list()
+  words = text.words().list()
   if words.size != inner_tiles.size { return none }
   var soundings = [Sounding {}; tile_count]
   for i, tile in inner_tiles { soundings[tile] = try parse_sounding(words[i]) }
