@@ -13,7 +13,6 @@ import ./levels_dialog { LevelsDialog }
 import ./links
 import ./outcome { Outcome }
 import ./play
-import ./rules/forecast { describe_tile }
 import ./rules/own_sea { OwnSea }
 import ./scene
 import ./settings
@@ -42,7 +41,7 @@ view Page() {
     <div class="stage">
       <Stage key={(scene.waters, scene.is_charting)}/>
       <div class="sky">
-        if scene.draft is some(draft) { <DraftReadout draft={draft}/> } else { <Casts/><Readout/> }
+        if scene.is_charting { <DraftReadout/> } else { <Casts/><Readout/> }
       </div>
     </div>
     if not scene.is_charting { <Outcome on.levels={@sheet = :levels(none)}/> }
@@ -112,7 +111,7 @@ view Readout() {
   <p class="readout" role="status">
     if play.hint is some(hint) { <span class="hint">{hint.advice()}</span> }
     if play.forecast is some(forecast) {
-      <strong>{describe_tile(play.voyage.coast, forecast.hooked)}</strong>
+      <strong>{play.voyage.coast.describe(forecast.hooked)}</strong>
       <span>{forecast.summary()}</span>
     } else if play.stage == :fishing and play.hint is none {
       <span class="for-mouse">"Point at the seabed to see what would rise. Click to haul."</span>

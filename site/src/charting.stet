@@ -77,7 +77,7 @@ pub fn use_tool(tile: Tile) {
   :shape(shaping) = @tool else return edit_boat(tile)
   preview = @tool.preview(@draft else return, tile, brush: @brush)
   change(it => it.shape(shaping, tile, brush: @brush)) catch _ { return sound.snag() }
-  sound.haul(preview.rising.size + preview.sinking.size)
+  sound.haul(preview.rising().size + preview.sinking().size)
 }
 
 pub fn edit_boat(anchorage: Tile) {

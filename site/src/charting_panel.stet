@@ -4,7 +4,6 @@ import ./charting
 import ./draft_forms { TitleForm }
 import ./play
 import ./rules/draft { Draft, explain_obstacle }
-import ./rules/forecast { describe_tile }
 import ./rules/terrain { Terrain }
 import ./rules/tool { Tool }
 import ./scene
@@ -23,11 +22,11 @@ pub view DraftTitle(draft: Draft) {
   }
 }
 
-pub view DraftReadout(draft: Draft) {
+pub view DraftReadout() {
   <p class="readout" role="status">
-    if scene.forecast is some(preview) {
-      <strong>{describe_tile(scene.voyage.coast, preview.hooked)}</strong>
-      <span>{charting.tool.summary(draft, preview)}</span>
+    if scene.preview is some(preview) {
+      <strong>{scene.voyage.coast.describe(preview.aimed)}</strong>
+      <span>{preview.summary()}</span>
     } else {
       <span class="for-mouse">
         "Point at a tile to see what the tool would do. Click to do it."

@@ -3,8 +3,7 @@ import icons { Icon }
 import widgets/dialog { Dialog }
 import widgets/shortcuts
 import ./keys
-import ./rules/seabed { Material, deepest, highest }
-import ./rules/forecast { signed }
+import ./rules/seabed { Material, deepest, highest, signed }
 import ./scene
 
 pub view Help(on.close) {

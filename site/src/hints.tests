@@ -10,7 +10,7 @@ import ./player {
 import ./rules/boat { Boat }
 import ./rules/campaign { levels }
 import ./rules/draft { Draft }
-import ./rules/forecast { Forecast, describe_tile }
+import ./rules/forecast { Forecast }
 import ./rules/hex { Tile }
 import ./rules/hint { hint_for }
 import ./rules/logbook { Logbook }
@@ -160,7 +160,7 @@ test "all over a ring the hook is on the ringed tile, and round it on whatever s
       if aimed != showing { hidden += 1 }
       point_afresh(tab, camera.to_canvas(point))
       expect readout(tab)
-        .ends_with("{describe_tile(coast, aimed)} | {Forecast(coast.seabed, aimed).summary()}")
+        .ends_with("{coast.describe(aimed)} | {Forecast(coast.seabed, aimed).summary()}")
     }
   }
 

@@ -1,6 +1,7 @@
 // What's on the sea, which is either a voyage or the draft, and where a click or a key goes.
 import ./charting
 import ./play
+import ./rules/preview { Preview }
 import ./rules/voyage { Voyage }
 
 // The draft, if that's what is on the sea.
@@ -16,10 +17,10 @@ pub live voyage = if @draft is some(draft) { Voyage(draft.trial()) } else { play
 // For each boat, its home, or else the landing that comes closest to being one.
 pub live prospects = @voyage.prospects()
 
-pub live forecast = if @draft is some(draft) {
+pub live preview = if @draft is some(draft) {
   play.aim.map(tile => charting.tool.preview(draft, tile, brush: charting.brush))
 } else {
-  play.forecast
+  play.forecast.map(forecast => Preview.of_haul(forecast))
 }
 
 pub live hinted_tile = if @is_charting { none } else { play.hinted_tile }

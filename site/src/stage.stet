@@ -88,7 +88,7 @@ fn animate(canvas: HTMLCanvasElement) {
   var last_frame = await Window.next_frame()
   loop {
     now = await Window.next_frame()
-    aim = scene.forecast?.hooked
+    aim = scene.preview?.aimed
     if Window.matches_media("(prefers-reduced-motion: reduce)") {
       motion.skip(scene.voyage, aim)
     } else {
@@ -99,7 +99,7 @@ fn animate(canvas: HTMLCanvasElement) {
     last_frame = now
     frame = Frame {
       voyage: scene.voyage,
-      forecast: scene.forecast,
+      preview: scene.preview,
       prospects: scene.prospects,
       hinted: scene.hinted_tile,
       shows_heights: settings.shows_heights,

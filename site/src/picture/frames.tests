@@ -8,5 +8,5 @@ pub fn at_rest<T: Owned>(voyage: Voyage, shows_heights: Bool, look: fn(Frame) ->
   var motion = Motion(voyage.level)
   motion.skip(voyage, none)
   prospects = voyage.prospects()
-  look(Frame { voyage, forecast: none, prospects, hinted: none, shows_heights, motion })
+  look(Frame { voyage, preview: none, prospects, hinted: none, shows_heights, motion })
 }

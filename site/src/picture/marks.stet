@@ -1,8 +1,9 @@
-// The marks that show what a cast would do, and the spray that one throws up.
+// The marks that show what a cast or an edit would do, and the spray that a cast throws up.
 import browser
-import ../rules/forecast { Forecast, signed }
+import ../rules/forecast { Forecast }
 import ../rules/hex { Tile }
-import ../rules/seabed { deepest }
+import ../rules/preview { Preview }
+import ../rules/seabed { deepest, signed }
 import ./labels { Label }
 import ./layout { Point, half_depth, half_width, widest_ring }
 import ./motion { Splash, splash_time }
@@ -34,10 +35,10 @@ pub fn draw_pull(pen: Pen, forecast: Forecast, tile: Tile, at: Point) {
 }
 
 // A tile that an edit would sink is shaded, and gets an arrow that points down.
-pub fn draw_slump(pen: Pen, forecast: Forecast, tile: Tile, at: Point) {
-  claim (stroke called) == forecast.sinking.has(tile)
+pub fn draw_slump(pen: Pen, preview: Preview, tile: Tile, at: Point) {
+  claim (stroke called) == preview.sinking().has(tile)
 
-  if not forecast.sinking.has(tile) { return }
+  if not preview.sinking().has(tile) { return }
   trace_hexagon(pen, at, size: 0.86)
   fill(pen, ink.css(0.3))
   pen.begin_path()
@@ -47,19 +48,19 @@ pub fn draw_slump(pen: Pen, forecast: Forecast, tile: Tile, at: Point) {
 }
 
 // The rest of a wide brush is outlined more thinly than the tile that's aimed at.
-pub fn draw_brush(pen: Pen, forecast: Forecast, tile: Tile, at: Point) {
-  claim (stroke called) == (forecast.laid.has(tile) and tile != forecast.hooked)
+pub fn draw_brush(pen: Pen, preview: Preview, tile: Tile, at: Point) {
+  claim (stroke called) == (preview.laid().has(tile) and tile != preview.aimed)
 
-  if not forecast.laid.has(tile) or tile == forecast.hooked { return }
+  if not preview.laid().has(tile) or tile == preview.aimed { return }
   trace_hexagon(pen, at)
   stroke(pen, ink.css(0.6), 3.6)
   stroke(pen, white.css(), 2.0)
 }
 
-pub fn draw_aim(pen: Pen, forecast: Forecast, at: Point) {
+pub fn draw_aim(pen: Pen, preview: Preview, at: Point) {
   trace_hexagon(pen, at)
   stroke(pen, ink.css(0.6), 5.0)
-  stroke(pen, (if forecast.snag is none { white } else { warning }).css(), 2.6)
+  stroke(pen, (if preview.is_refused() { warning } else { white }).css(), 2.6)
 }
 
 pub fn draw_hint(pen: Pen, at: Point, time: F64) {

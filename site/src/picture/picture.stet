@@ -1,8 +1,8 @@
 // Paints one frame, from the back to the front.
 import browser
-import ../rules/forecast { Forecast }
 import ../rules/hex { Tile, all_tiles, hex_of, is_rim, radius, tile_count }
 import ../rules/need { Landing }
+import ../rules/preview { Preview }
 import ../rules/voyage { Voyage }
 import ./backdrop { draw_backdrop, draw_waves }
 import ./giant
@@ -19,7 +19,7 @@ import ./wildlife
 // All that a frame shows.
 pub data Frame {
   voyage: read Voyage,
-  forecast: Forecast?,
+  preview: Preview?,
   prospects: [Landing?],
   hinted: Tile?,
   shows_heights: Bool,
@@ -52,7 +52,7 @@ pub fn Frame.draw(self, pen: Pen, camera: Camera) {
   for anchor in labels.anchors { marks.draw_anchor(pen, anchor) }
   if @shows_heights { @draw_heights(pen, labels.heights) }
   for splash in @motion.splashes { marks.draw_splash(pen, splash) }
-  if @forecast is some(forecast) { marks.draw_aim(pen, forecast, @top(forecast.hooked)) }
+  if @preview is some(preview) { marks.draw_aim(pen, preview, @top(preview.aimed)) }
   if @hinted is some(tile) { marks.draw_hint(pen, @top(tile), @motion.time) }
   faded(pen, standing, () => giant.draw_line(pen, @motion))
   @draw_seated_giant(pen)
@@ -113,8 +113,8 @@ fn Frame.draw_land(self, pen: Pen) {
 
 // It goes over any land in front, so that all of it shows, but under the numbers.
 fn Frame.draw_brush(self, pen: Pen) {
-  forecast = @forecast else return
-  for tile in forecast.laid { marks.draw_brush(pen, forecast, tile, @top(tile)) }
+  preview = @preview else return
+  for tile in preview.laid() { marks.draw_brush(pen, preview, tile, @top(tile)) }
 }
 
 fn Frame.draw_houses(self, pen: Pen, tile: Tile) {
@@ -161,8 +161,10 @@ fn make_room(at: Point, crew: Int, is_here: [Bool]) -> Point {
 
 fn Frame.draw_marks(self, pen: Pen, tile: Tile) {
   if @motion.is_hauling() { return }
-  if @forecast is some(forecast) {
+  preview = @preview else return
+  if preview.effect is :haul(forecast) {
     marks.draw_pull(pen, forecast, tile, @top(tile))
-    marks.draw_slump(pen, forecast, tile, @top(tile))
+  } else {
+    marks.draw_slump(pen, preview, tile, @top(tile))
   }
 }

@@ -4,7 +4,7 @@ import ./hex {
   Tile, all_tiles, distance, is_rim, neighbors, neighbors_are_one_step_apart, rim_leads_back,
   tile_count,
 }
-import ./seabed { Seabed }
+import ./seabed { Seabed, signed }
 
 part proofs/coast
 
@@ -74,6 +74,24 @@ pub fn Coast.new(seabed: Seabed) -> Coast {
   }
 
   Coast { seabed, places, islands }
+}
+
+pub fn Coast.describe(self, tile: Tile) -> Text {
+  ground = @seabed.grounds[tile]
+  feature = match ground.feature {
+    :bare => ""
+    :forest => " with a forest"
+    :wreck => " with a wreck"
+  }
+
+  place = match @places[tile] {
+    :land => "dry"
+    :sea => "under the sea"
+    :harbor => "in a harbor"
+    :lagoon => "in a lagoon"
+  }
+
+  "{ground.material.label}{feature} at {signed(@seabed.heights[tile])}, {place}"
 }
 
 // How many tiles a boat has to sail to reach each other one.

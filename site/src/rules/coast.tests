@@ -80,3 +80,11 @@ test "an island doesn't have a lagoon because another one does" {
   expect coast.islands[ring[0]] == Island { size: 6, peak: 1, has_lagoon: true }
   expect coast.islands[disc[0]] == Island { size: 7, peak: 1 }
 }
+
+test "a tile is described by its ground, its height and its water" {
+  coast = three_islands()
+  expect coast.describe(at(-2, -1)) == "Clay with a forest at 2, dry"
+  expect coast.describe(at(-4, 0)) == "Sand with a wreck at 1, dry"
+  expect coast.describe(at(3, 0)) == "Rock at −2, in a harbor"
+  expect coast.describe(at(-3, 0)) == "Sand at 0, in a lagoon"
+}

@@ -2,10 +2,10 @@
 import ./boat { Boat }
 import ./brush { Brush }
 import ./fleet {
-  Name, default_boat, flaw_in, is_fleet, is_lawful_boat, is_lawful_fleet, most_boats,
+  Flaw, Name, default_boat, flaw_in, is_fleet, is_lawful_boat, is_lawful_fleet, most_boats,
 }
 import ./hex { Tile, is_rim, tile_count }
-import ./seabed { Ground, Seabed, Snag, is_haul, is_lowering, is_relaying }
+import ./seabed { Ground, Seabed, is_haul, is_lowering, is_relaying }
 import ./terrain { Terrain, terrain_of }
 import ./voyage { Level, Voyage }
 
@@ -111,8 +111,8 @@ pub fn Draft.crew_at(self, anchorage: Tile) -> Int? {
 // The boat that's anchored at a tile, or else a new one that could be.
 pub fn Draft.boat_for(self, tile: Tile) -> Boat {
   if @crew_at(tile) is some(crew) { return @boats[crew] }
-  if not is_rim(tile) { fail Snag.off_the_rim }
-  if @boats.size == most_boats { fail Snag.fleet_is_full }
+  if not is_rim(tile) { fail Flaw.off_the_rim }
+  if @boats.size == most_boats { fail Flaw.fleet_is_full }
   default_boat(tile, @boats)
 }
 

@@ -1,6 +1,7 @@
 import ./campaign { levels }
 import ./hex { all_tiles, neighbors }
 import ./samples { crab_island, raise, tiles_of }
+import ./seabed { Snag }
 import ./uncharted { SeaNumber, sea_count, uncharted_level }
 
 // The tiles that are higher or lower than they were, with their new heights.
@@ -94,8 +95,8 @@ test "Raise and Lower ignore the brush" {
 
 test "a boat takes the place of the one at its anchorage, and a fifth is refused" {
   var draft = Draft.copy_of(levels[9])
-  expect draft.boat_for(0) fails Snag.fleet_is_full
-  expect draft.boat_for(63) fails Snag.off_the_rim
+  expect draft.boat_for(0) fails Flaw.fleet_is_full
+  expect draft.boat_for(63) fails Flaw.off_the_rim
   expect not draft.put_boat(default_boat(0, []))
   second = Boat { ..draft.boats[1], needs: [:wreck] }
   expect draft.put_boat(second) and draft.boats.size == 4 and draft.boats[1] == second

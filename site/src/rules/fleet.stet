@@ -60,7 +60,8 @@ pub proof fn parts_make_the_need(need: Need) {
   claim make_need(parts_of(need).0, parts_of(need).1 else 0) == need
 }
 
-pub type Flaw = bad_name | off_the_rim | need_count | repeated_need | bad_number
+// Why a boat can't be put in a sea. All but the last are flaws in the boat itself.
+pub type Flaw = bad_name | off_the_rim | need_count | repeated_need | bad_number | fleet_is_full
 
 pub table explain_flaw(flaw: Flaw) -> Str {
   :bad_name      => "A name has 1 to 30 characters."
@@ -68,6 +69,7 @@ pub table explain_flaw(flaw: Flaw) -> Str {
   :need_count    => "A boat has one to three needs."
   :repeated_need => "A boat's needs have to be of different kinds."
   :bad_number    => "A hill's number is 1 to 6, and timber's, room's and quiet's are 1 to 91."
+  :fleet_is_full => "A sea has room for only four boats."
 }
 
 pub fn flaw_in(boat: Boat) -> Flaw? {

@@ -26,3 +26,8 @@ test "a fleet is up to four boats, each on its own tile of the outer ring" {
   expect not is_fleet(boats + [default_boat(1, [])])
   expect not is_fleet(boats[..2] + [default_boat(each(0, 63), [])])
 }
+
+test explain_flaw {
+  Flaw.off_the_rim   => "Boats wait on the outer ring."
+  Flaw.fleet_is_full => "A sea has room for only four boats."
+}

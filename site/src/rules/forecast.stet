@@ -1,7 +1,6 @@
 // What a cast would do, so that the player can see it before spending one.
-import ./coast { Coast }
 import ./hex { Tile, all_tiles }
-import ./seabed { Seabed, Snag, is_haul }
+import ./seabed { Seabed, Snag, explain_snag, is_haul }
 
 pub data Forecast {
   hooked: Tile,
@@ -9,10 +8,6 @@ pub data Forecast {
   rising: List<Tile> = [],
   // Those of the rising tiles that would come out of the water.
   surfacing: List<Tile> = [],
-  // Only an edit to a draft can sink a tile.
-  sinking: List<Tile> = [],
-  // The tiles that Ground would lay, including any that have that ground already.
-  laid: List<Tile> = [],
 }
 
 // Makes the haul on a copy, so that a forecast can't differ from the real thing.
@@ -42,39 +37,7 @@ pub fn Forecast.new(seabed: Seabed, hooked: Tile) -> Forecast {
 }
 
 pub fn Forecast.summary(self) -> Text {
-  if @snag is some(snag) { return explain(snag) }
+  if @snag is some(snag) { return explain_snag(snag) }
   lifted = "Lifts {@rising.size.with_noun("tile", "tiles")}"
   if @surfacing.is_empty() { "{lifted}." } else { "{lifted}, {@surfacing.size} out of the water." }
-}
-
-table explain(snag: Snag) -> Str {
-  :too_high          => "The rod can't lift it any higher."
-  :rim_would_surface => "That would beach the outer ring, where the boats wait."
-  :too_deep          => "It can't go any deeper."
-  :rim_is_fixed      => "The outer ring has to stay bare sand."
-  :off_the_rim       => "Boats wait on the outer ring."
-  :fleet_is_full     => "A sea has room for only four boats."
-}
-
-// A height as it's shown everywhere, with a real minus sign.
-pub fn signed(height: Int) -> Text {
-  if height < 0 { "−{-height}" } else { "{height}" }
-}
-
-pub fn describe_tile(coast: Coast, tile: Tile) -> Text {
-  ground = coast.seabed.grounds[tile]
-  feature = match ground.feature {
-    :bare => ""
-    :forest => " with a forest"
-    :wreck => " with a wreck"
-  }
-
-  place = match coast.places[tile] {
-    :land => "dry"
-    :sea => "under the sea"
-    :harbor => "in a harbor"
-    :lagoon => "in a lagoon"
-  }
-
-  "{ground.material.label}{feature} at {signed(coast.seabed.heights[tile])}, {place}"
 }

@@ -10,6 +10,11 @@ pub const highest = 6
 pub type Height = Int where deepest <= it <= highest
 pub type Heights = [Height; tile_count]
 
+// A height as it's shown everywhere, with a real minus sign.
+pub fn signed(height: Int) -> Text {
+  if height < 0 { "−{-height}" } else { "{height}" }
+}
+
 // `steepest` is how many steps a tile can stand above any of its neighbors.
 pub table Material | label: Str | steepest: Int {
   sand             | "Sand"     | 1
@@ -30,8 +35,15 @@ pub type Feature = bare | forest | wreck
 pub data Ground { material: Material = :sand, feature: Feature = :bare }
 pub type Grounds = [Ground; tile_count]
 
-// Why a cast or an edit is refused. A cast can only meet the first two.
-pub type Snag = too_high | rim_would_surface | too_deep | rim_is_fixed | off_the_rim | fleet_is_full
+// Why the ground can't be changed. A haul can only meet the first two.
+pub type Snag = too_high | rim_would_surface | too_deep | rim_is_fixed
+
+pub table explain_snag(snag: Snag) -> Str {
+  :too_high          => "The rod can't lift it any higher."
+  :rim_would_surface => "That would beach the outer ring, where the boats wait."
+  :too_deep          => "It can't go any deeper."
+  :rim_is_fixed      => "The outer ring has to stay bare sand."
+}
 
 pub type Seabed { pub readonly grounds: Grounds, pub readonly heights: Heights }
   claim slopes_hold(@grounds, @heights)

@@ -120,3 +120,23 @@ test "lowering and laying ground match a slow model" (
     expect (seabed.grounds, seabed.height_list()) == (grounds, slow_slump(grounds, heights))
   }
 }
+
+test signed {
+  -3 => "−3"
+  -2 => "−2"
+  -1 => "−1"
+  0  => "0"
+  1  => "1"
+  2  => "2"
+  3  => "3"
+  4  => "4"
+  5  => "5"
+  6  => "6"
+}
+
+test explain_snag {
+  Snag.too_high          => "The rod can't lift it any higher."
+  Snag.rim_would_surface => "That would beach the outer ring, where the boats wait."
+  Snag.too_deep          => "It can't go any deeper."
+  Snag.rim_is_fixed      => "The outer ring has to stay bare sand."
+}

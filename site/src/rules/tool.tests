@@ -4,7 +4,7 @@ import ./seabed { Snag }
 import ./terrain { Terrain }
 
 fn said(tool: Tool, draft: Draft, tile: Tile, brush: Brush = :narrow) -> Text {
-  tool.summary(draft, tool.preview(draft, tile, brush: brush))
+  tool.preview(draft, tile, brush: brush).summary()
 }
 
 test "aiming says what each tool would do, or why it can't" {
@@ -59,13 +59,13 @@ test "a preview marks just the tiles that the edit then moves or lays" (
     var refusal: Snag? = none
     draft.shape(shaping, tile, brush: brush) catch snag { refusal = snag }
     after = draft.seabed.heights
-    expect preview.snag == refusal
-    expect preview.rising == all_tiles.filter(at => after[at] > before[at])
-    expect preview.sinking == all_tiles.filter(at => after[at] < before[at])
+    expect preview.snag() == refusal
+    expect preview.rising() == all_tiles.filter(at => after[at] > before[at])
+    expect preview.sinking() == all_tiles.filter(at => after[at] < before[at])
     if shaping is :ground(terrain) {
-      for at in preview.laid { grounds[at] = terrain.ground }
+      for at in preview.laid() { grounds[at] = terrain.ground }
     } else {
-      expect preview.laid.is_empty()
+      expect preview.laid().is_empty()
     }
 
     expect draft.seabed.grounds == grounds
