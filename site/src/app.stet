@@ -12,6 +12,7 @@ import ./keys
 import ./levels_dialog { LevelsDialog }
 import ./links
 import ./outcome { Outcome }
+import ./own_seas
 import ./play
 import ./rules/own_sea { OwnSea }
 import ./scene
@@ -19,7 +20,7 @@ import ./settings
 import ./stage { Stage }
 
 // Every handler, now and later, has to ask first.
-claim before play.remove_sea(_) { dialog.confirm returned true }
+claim before own_seas.remove_sea(_) { dialog.confirm returned true }
 
 type Sheet = levels(just_finished: OwnSea?) | help
 
@@ -32,7 +33,7 @@ task follow_links {
 }
 
 fn finish() {
-  if play.finish_draft() is some(sea) { @sheet = :levels(sea) }
+  if own_seas.finish_draft() is some(sea) { @sheet = :levels(sea) }
 }
 
 view Page() {

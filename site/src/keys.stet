@@ -1,5 +1,6 @@
 // The keyboard. One list of commands serves both the keys and the help.
 import widgets/shortcuts { Command, Keys }
+import ./aim
 import ./charting
 import ./play
 import ./rules/hex { Direction }
@@ -64,7 +65,7 @@ pub fn press(event: KeyEvent) {
     :move(direction) => {
       // Enter and Space haul only while the sea has the focus, since buttons need them too.
       Window.focus("sea")
-      play.move_aim(direction)
+      aim.move(direction)
     }
     :undo => scene.undo()
     :redo => scene.redo()

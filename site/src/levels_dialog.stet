@@ -9,6 +9,7 @@ import ./rules/draft { Draft }
 import ./rules/logbook { Waters }
 import ./rules/own_sea { OwnSea }
 import ./rules/uncharted { sea_count }
+import ./saves
 import ./scene
 import ./stars { Stars }
 
@@ -33,10 +34,10 @@ pub view LevelsDialog(just_finished: OwnSea?, on.close) {
           on.click={choose(:charted(i + 1))}
         >
           <span class="level-title">"{i + 1}. {level.title}"</span>
-          <Stars count={play.logbook.stars(i + 1)}/>
+          <Stars count={saves.logbook.stars(i + 1)}/>
         </button>
       }
-      for sea in play.logbook.unfinished_seas() {
+      for sea in saves.logbook.unfinished_seas() {
         <button
           class="plain"
           aria-current={scene.waters == :uncharted(sea)}

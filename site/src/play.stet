@@ -1,8 +1,8 @@
 // The game in progress, and all that the player can do to it.
 import extra/undo
+import ./aim
 import ./charting
 import ./rules/forecast { Forecast }
-import ./rules/hex { Direction, Tile, middle, step }
 import ./rules/hint { hint_for }
 import ./rules/logbook { Visit, Waters }
 import ./rules/own_sea { OwnSea }
@@ -10,18 +10,13 @@ import ./rules/voyage { Voyage }
 import ./saves
 import ./sound
 
-pub live logbook = saves.logbook
-
 // Each tab plays its own voyage, and only reads a saved one as it opens or chooses a level.
-pub var waters = @logbook.waters
-pub var voyage = Voyage.replay(@waters.level(), @logbook.casts)
+pub var waters = saves.logbook.waters
+pub var voyage = Voyage.replay(@waters.level(), saves.logbook.casts)
 var history = history_of(@voyage)
 
 // While the draft is being tried, the voyage is on that, and isn't saved.
 pub var is_trial = false
-
-// The tile that the hook hangs over.
-pub var aim: Tile? = none
 
 // A hint stays up through any undos that it asks for, and goes with the next cast.
 var wants_hint = false
@@ -37,7 +32,7 @@ pub live stage = @voyage.stage()
 pub live can_undo = @history.can_undo()
 pub live can_redo = @history.can_redo()
 
-pub live forecast = if @aim is some(tile) and @stage == :fishing {
+pub live forecast = if aim.tile is some(tile) and @stage == :fishing {
   some(Forecast(@voyage.coast.seabed, tile))
 } else {
   none
@@ -67,7 +62,7 @@ pub fn sail_to(chosen: Waters) {
 // Each move is saved, so an unfinished voyage that differs from this one is another tab's.
 fn is_overtaken() -> Bool {
   saves.read_again()
-  unfinished = @logbook.casts_to_resume(@waters)
+  unfinished = saves.logbook.casts_to_resume(@waters)
   not unfinished.is_empty() and unfinished != @voyage.casts
 }
 
@@ -90,13 +85,13 @@ fn pick_up(chosen: Waters) {
   saves.read_again()
   @waters = chosen
   @is_trial = false
-  set_out(Voyage.replay(chosen.level(), @logbook.casts_to_resume(chosen)))
+  set_out(Voyage.replay(chosen.level(), saves.logbook.casts_to_resume(chosen)))
 }
 
 fn set_out(take start: Voyage) {
   @voyage = start
   @history = history_of(@voyage)
-  @aim = none
+  aim.set(none)
   @wants_hint = false
 }
 
@@ -118,26 +113,12 @@ task leave_lost_draft {
   end_trial()
 }
 
-// Moves the draft to the own seas. If they can't be saved, the draft is kept too.
-pub fn finish_draft() -> OwnSea? {
-  sea = try OwnSea.of(try charting.newest())
-  saves.change(it => it.add(sea))
-  if not saves.has_failed { charting.discard() }
-  sea
-}
-
-pub fn remove_sea(sea: OwnSea) { saves.change(it => it.remove(sea)) }
-
 // This covers a sea that's removed in another tab too.
 task leave_removed_sea {
-  run while not @logbook.has(@waters) and not @is_trial
+  run while not saves.logbook.has(@waters) and not @is_trial
 
   pick_up(:charted(1))
 }
-
-pub fn aim_at(tile: Tile?) { @aim = tile }
-
-pub fn move_aim(direction: Direction) { @aim = @aim.map(tile => step(tile, direction)) else middle }
 
 // A cast that's refused does nothing. The forecast has already said why.
 pub fn cast() {

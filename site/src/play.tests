@@ -5,6 +5,7 @@ import ./player {
   title,
 }
 import ./rules/campaign { levels }
+import ./rules/hex { Tile }
 import ./rules/logbook { LevelNumber }
 
 with test_tabs

@@ -1,4 +1,5 @@
 // What's on the sea, which is either a voyage or the draft, and where a click or a key goes.
+import ./aim
 import ./charting
 import ./play
 import ./rules/preview { Preview }
@@ -18,7 +19,7 @@ pub live voyage = if @draft is some(draft) { Voyage(draft.trial()) } else { play
 pub live prospects = @voyage.prospects()
 
 pub live preview = if @draft is some(draft) {
-  play.aim.map(tile => charting.tool.preview(draft, tile, brush: charting.brush))
+  aim.tile.map(tile => charting.tool.preview(draft, tile, brush: charting.brush))
 } else {
   play.forecast.map(forecast => Preview.of_haul(forecast))
 }
@@ -30,7 +31,7 @@ pub live can_redo = if @is_charting { charting.can_redo } else { play.can_redo }
 // Casts or edits, at the tile that's aimed at.
 pub fn act() {
   if not @is_charting { return play.cast() }
-  if play.aim is some(tile) { charting.use_tool(tile) }
+  if aim.tile is some(tile) { charting.use_tool(tile) }
 }
 
 pub fn undo() {

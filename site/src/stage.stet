@@ -1,10 +1,10 @@
 // The canvas: painting it in every frame, and turning the pointer into aims and casts.
 import browser
 import extra/gestures
+import ./aim
 import ./picture/layout { Camera, Point, is_in_ring, tile_aimed_at }
 import ./picture/motion { Motion }
 import ./picture/picture { Frame }
-import ./play
 import ./rules/hex { Tile }
 import ./rules/seabed { Seabed }
 import ./scene
@@ -49,10 +49,10 @@ fn move(event: PointerEvent) {
 
 // A finger can't hover, so its first tap on a tile only aims.
 fn tap(event: PointerEvent) {
-  aimed_before = copy play.aim
+  aimed_before = copy aim.tile
   follow(event)
   if edit @rest is some(rest) { rest.spot = Point { x: event.x, y: event.y } }
-  if not event.touch or play.aim == aimed_before { scene.act() }
+  if not event.touch or aim.tile == aimed_before { scene.act() }
 }
 
 fn follow(event: PointerEvent) {
@@ -68,18 +68,18 @@ fn follow(event: PointerEvent) {
   // taken the hook elsewhere.
   if @rest is some(rest)
       and rest.spot.distance(spot) < slack
-      and play.aim is some(hooked)
+      and aim.tile is some(hooked)
       and tile_aimed_at(rest.seabed, rest.ringed, point) == hooked {
     return
   }
 
   @rest = Rest { spot, seabed, ringed }
-  play.aim_at(tile_aimed_at(seabed, ringed, point))
+  aim.set(tile_aimed_at(seabed, ringed, point))
 }
 
 fn leave() {
   @rest = none
-  play.aim_at(none)
+  aim.set(none)
 }
 
 fn animate(canvas: HTMLCanvasElement) {
@@ -88,12 +88,12 @@ fn animate(canvas: HTMLCanvasElement) {
   var last_frame = await Window.next_frame()
   loop {
     now = await Window.next_frame()
-    aim = scene.preview?.aimed
+    aimed = scene.preview?.aimed
     if Window.matches_media("(prefers-reduced-motion: reduce)") {
-      motion.skip(scene.voyage, aim)
+      motion.skip(scene.voyage, aimed)
     } else {
       // A hidden tab gets no frames, so a long gap counts as a short one.
-      motion.advance(min(now - last_frame, 100.0) / 1000.0, scene.voyage, aim)
+      motion.advance(min(now - last_frame, 100.0) / 1000.0, scene.voyage, aimed)
     }
 
     last_frame = now
