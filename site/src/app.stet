@@ -11,6 +11,7 @@ import ./help { Help, Slopes }
 import ./keys
 import ./levels_dialog { LevelsDialog }
 import ./links
+import ./navigation
 import ./outcome { Outcome }
 import ./own_seas
 import ./play
@@ -135,7 +136,7 @@ view Tools() {
         <Icon name={icons.rotate_ccw}/>"Start over"
       </button>
       if play.is_trial {
-        <button on.click={play.end_trial()}><Icon name={icons.pencil}/>"Edit draft"</button>
+        <button on.click={navigation.end_trial()}><Icon name={icons.pencil}/>"Edit draft"</button>
       } else {
         <button disabled={play.stage == :won} on.click={play.ask_for_hint()}>
           <Icon name={icons.lightbulb}/>"Hint"

@@ -2,6 +2,7 @@
 import icons { Icon }
 import widgets/dialog { Dialog }
 import ./charting
+import ./navigation
 import ./own_seas { OwnSeas }
 import ./play
 import ./rules/campaign { levels }
@@ -15,7 +16,7 @@ import ./stars { Stars }
 
 pub view LevelsDialog(just_finished: OwnSea?, on.close) {
   fn choose(waters: Waters) {
-    play.sail_to(waters)
+    navigation.choose(waters)
     on.close()
   }
 
@@ -54,7 +55,7 @@ pub view LevelsDialog(just_finished: OwnSea?, on.close) {
     </div>
     <ChartASea
       on.open={
-        play.end_trial()
+        navigation.end_trial()
         on.close()
       }
     />

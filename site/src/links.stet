@@ -2,7 +2,7 @@
 import browser
 import router
 import widgets/toasts
-import ./play
+import ./navigation
 import ./rules/own_sea { BadLink, OwnSea, explain_bad_link }
 
 const marker = "sea="
@@ -38,7 +38,7 @@ pub fn follow() -> Bool {
   }
 
   refuse.stop()
-  play.open_sea(sea)
+  navigation.open_linked_sea(sea)
   true
 }
 

@@ -1,6 +1,7 @@
 // The banner at the end of a voyage. style.css keeps it clear of the islands.
 import icons { Icon }
 import ./charting
+import ./navigation
 import ./play
 import ./stars { Stars }
 
@@ -29,7 +30,9 @@ view Won(on.levels) {
       <button on.click={play.start_over()}>"Play again"</button>
       <button
         class="primary"
-        on.click={if play.waters.next() is some(next) { play.sail_to(next) } else { on.levels() }}
+        on.click={
+          if play.waters.next() is some(next) { navigation.choose(next) } else { on.levels() }
+        }
       >
         "Sail on"<Icon name={icons.arrow_right}/>
       </button>
@@ -46,7 +49,7 @@ view TrialWon() {
     </p>
     <div class="row">
       <button on.click={play.start_over()}>"Play again"</button>
-      <button class="primary" on.click={play.end_trial()}>"To the draft"</button>
+      <button class="primary" on.click={navigation.end_trial()}>"To the draft"</button>
     </div>
   </div>
 }

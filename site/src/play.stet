@@ -4,8 +4,7 @@ import ./aim
 import ./charting
 import ./rules/forecast { Forecast }
 import ./rules/hint { hint_for }
-import ./rules/logbook { Visit, Waters }
-import ./rules/own_sea { OwnSea }
+import ./rules/logbook { Waters }
 import ./rules/voyage { Voyage }
 import ./saves
 import ./sound
@@ -48,41 +47,8 @@ fn history_of(reached: Voyage) -> undo.History<Voyage> {
   steps
 }
 
-// A level picks up where it was left. Choosing the one that's being played leaves it as it is,
-// unless it's over, or another tab has saved an unfinished voyage there since.
-pub fn sail_to(chosen: Waters) {
-  if chosen != @waters or charting.is_open or is_overtaken() {
-    go_to(Visit { waters: chosen })
-  } else if @stage != :fishing {
-    saves.note(Visit { waters: chosen, given_up: @voyage.casts })
-    clear_casts()
-  }
-}
-
-// Each move is saved, so an unfinished voyage that differs from this one is another tab's.
-fn is_overtaken() -> Bool {
-  saves.read_again()
-  unfinished = saves.logbook.casts_to_resume(@waters)
-  not unfinished.is_empty() and unfinished != @voyage.casts
-}
-
-// A sea that's listed already keeps its voyage, even one that's out of casts.
-pub fn open_sea(sea: OwnSea) { go_to(Visit { waters: :own(sea), is_by_link: true }) }
-
-fn go_to(visit: Visit) {
-  charting.close()
-  saves.note(visit)
-  pick_up(visit.waters)
-
-  // The first release didn't save that a voyage was won, so such a one is shown once more.
-  if @stage == :won {
-    saves.note(Visit { waters: @waters, given_up: @voyage.casts })
-  }
-}
-
-fn pick_up(chosen: Waters) {
-  // A tab that has been asleep may not have heard what another has cast there.
-  saves.read_again()
+// Plays a level from where the logbook says that it was left.
+pub fn resume(chosen: Waters) {
   @waters = chosen
   @is_trial = false
   set_out(Voyage.replay(chosen.level(), saves.logbook.casts_to_resume(chosen)))
@@ -100,24 +66,6 @@ pub fn try_draft() {
     @is_trial = true
     set_out(Voyage(draft.trial()))
   }
-}
-
-pub fn end_trial() {
-  if @is_trial { pick_up(@waters) }
-}
-
-// The draft may have been finished in another tab.
-task leave_lost_draft {
-  run while @is_trial and not charting.is_open
-
-  end_trial()
-}
-
-// This covers a sea that's removed in another tab too.
-task leave_removed_sea {
-  run while not saves.logbook.has(@waters) and not @is_trial
-
-  pick_up(:charted(1))
 }
 
 // A cast that's refused does nothing. The forecast has already said why.
@@ -147,7 +95,7 @@ pub fn start_over() {
   save()
 }
 
-fn clear_casts() {
+pub fn clear_casts() {
   fresh = Voyage(@voyage.level)
   @history.change(edit @voyage, it => it = copy fresh)
 }

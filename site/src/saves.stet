@@ -38,8 +38,8 @@ pub fn read_again() {
   @saved.read_again()
 }
 
+// The caller has just read the save again, so the visit is saved after any other tab's.
 pub fn note(visit: Visit) {
-  read_again()
   key = key_after(@visits.keys().last() else "")
   if Storage.set(:local, key, json.encode(visit)) {
     @visits[key] = visit

@@ -1,4 +1,4 @@
-// The player's preferences, which are kept between visits.
+// The player's preferences, which the browser keeps.
 import storage
 
 live heights = storage.slot("shows-heights", false)

@@ -1,4 +1,5 @@
-// What's remembered between visits: the player's best results, and the voyages that are under way.
+// What the browser remembers of the game: the level that was played last, the unfinished voyages,
+// the best results and the own seas.
 import json { Json }
 import ./campaign { levels }
 import ./hex { Tile }
@@ -129,10 +130,20 @@ pub fn Logbook.add(edit self, sea: OwnSea) {
   if not @own_seas.has(sea) { @own_seas[sea] = Listing {} }
 }
 
-// Going to a level, by choosing it or by opening its link, which isn't a move. A level that's
-// chosen in order to start it over names the voyage that's given up.
-pub data Visit { waters: Waters, is_by_link: Bool = false, given_up: List<Tile> = [] }
-Visit is Json { is_saved = true }
+// Going to a level, by choosing it or by opening its link, which isn't a move. `ended` has the
+// casts of a voyage there that's over, and isn't to be picked up again.
+pub data Visit { waters: Waters, is_by_link: Bool = false, ended: List<Tile> = [] }
+
+Visit is Json {
+  is_saved = true
+  ended as "given_up"
+}
+
+// A voyage is kept only until it's won, so one that's won on arrival is shown this once. Only the
+// first release left any like that, since it didn't save whether a voyage was won.
+pub fn Visit.arriving(waters: Waters, resumed: Voyage, is_by_link: Bool) -> Visit {
+  Visit { waters, is_by_link, ended: if resumed.stage() == :won { resumed.casts } else { [] } }
+}
 
 // Other tabs may have saved anything since the visit was made, so this holds for every logbook.
 pub fn Logbook.visit(edit self, visit: Visit) {
@@ -146,10 +157,10 @@ pub fn Logbook.visit(edit self, visit: Visit) {
     }
   }
 
-  // No voyage is lost, but the very one that was given up.
+  // No voyage is lost, but the very one that has ended.
   claim every waters: Waters {
     before = (old self).casts_to_resume(waters)
-    if waters == visit.waters and @has(waters) and before == visit.given_up {
+    if waters == visit.waters and @has(waters) and before == visit.ended {
       @casts_to_resume(waters).is_empty()
     } else {
       @casts_to_resume(waters) == before
@@ -164,7 +175,7 @@ pub fn Logbook.visit(edit self, visit: Visit) {
   if visit.is_by_link and visit.waters is :own(sea) { @add(sea) }
   if not @has(visit.waters) { return }
   casts = @casts_to_resume(visit.waters)
-  @record(visit.waters, if casts == visit.given_up { [] } else { casts }, false)
+  @record(visit.waters, if casts == visit.ended { [] } else { casts }, false)
 }
 
 pub fn Logbook.after(take self, visits: [Visit]) -> Logbook {
