@@ -4,7 +4,7 @@ import widgets/dialog { ConfirmDialog }
 import widgets/toasts { ToastList }
 import ./boats { Boats }
 import ./charting
-import ./charting_panel { DraftReadout, DraftTitle, Palette, Progress }
+import ./charting_panel { DraftTitle, Palette, Progress }
 import ./double_click
 import ./draft_forms { BoatForm }
 import ./help { Help, Slopes }
@@ -15,6 +15,7 @@ import ./navigation
 import ./outcome { Outcome }
 import ./own_seas
 import ./play
+import ./readout { Readout }
 import ./rules/own_sea { OwnSea }
 import ./scene
 import ./settings
@@ -41,12 +42,13 @@ view Page() {
   <main class="game light" on.mount={double_click.listen()} on.keydown={keys.press(event)}>
     <Heading/>
     <div class="stage">
-      <Stage key={(scene.waters, scene.is_charting)}/>
+      <Stage key={(scene.mode, scene.waters)}/>
       <div class="sky">
-        if scene.is_charting { <DraftReadout/> } else { <Casts/><Readout/> }
+        if scene.mode != :charting { <Casts/> }
+        <Readout/>
       </div>
     </div>
-    if not scene.is_charting { <Outcome on.levels={@sheet = :levels(none)}/> }
+    if scene.mode != :charting { <Outcome on.levels={@sheet = :levels(none)}/> }
     <div class="log">
       if scene.draft is some(draft) { <Progress draft={draft} on.finish={finish()}/> }
       <Boats/>
@@ -81,64 +83,44 @@ view Heading() {
     } else {
       <h2>
         if scene.waters is some(:charted(number)) { "{number}. " }
-        {play.voyage.level.title}
+        {scene.voyage.level.title}
       </h2>
-      <p class="story">{play.voyage.level.story}</p>
+      <p class="story">{scene.voyage.level.story}</p>
     }
   </header>
 }
 
 view Casts() {
-  live left = play.voyage.casts_left()
-
-  // A draft's par is set by the wins that are made while trying it.
-  live par = if play.is_trial {
-    charting.draft?.solution.size else 0
-  } else {
-    play.voyage.level.par()
-  }
+  live left = scene.voyage.casts_left()
 
   <div class="casts">
     <p>
       <strong>{@left.with_noun("cast", "casts")}" left"</strong>
-      if @par == 0 { " · no par yet" } else { " · par {@par}" }
+      if scene.par == 0 { " · no par yet" } else { " · par {scene.par}" }
     </p>
     <div class="floats" aria-hidden="true">
-      for i in 0..play.voyage.level.cast_limit { <span class.spent={i >= @left}></span> }
+      for i in 0..scene.voyage.level.cast_limit { <span class.spent={i >= @left}></span> }
     </div>
   </div>
 }
 
-view Readout() {
-  <p class="readout" role="status">
-    if play.hint is some(hint) { <span class="hint">{hint.advice()}</span> }
-    if play.forecast is some(forecast) {
-      <strong>{play.voyage.coast.describe(forecast.hooked)}</strong>
-      <span>{forecast.summary()}</span>
-    } else if play.stage == :fishing and play.hint is none {
-      <span class="for-mouse">"Point at the seabed to see what would rise. Click to haul."</span>
-      <span class="for-touch">"Tap the seabed to see what would rise. Tap again to haul."</span>
-    }
-  </p>
-}
-
 view Tools() {
-  <div class="tools" class.charting={scene.is_charting}>
-    if scene.is_charting { <Palette/> }
+  <div class="tools" class.charting={scene.mode == :charting}>
+    if scene.mode == :charting { <Palette/> }
     <button disabled={not scene.can_undo} on.click={scene.undo()}>
       <Icon name={icons.undo_2}/>"Undo"
     </button>
     <button disabled={not scene.can_redo} on.click={scene.redo()}>
       <Icon name={icons.redo_2}/>"Redo"
     </button>
-    if not scene.is_charting {
-      <button disabled={play.voyage.casts.is_empty()} on.click={play.start_over()}>
+    if scene.mode != :charting {
+      <button disabled={scene.voyage.casts.is_empty()} on.click={scene.start_over()}>
         <Icon name={icons.rotate_ccw}/>"Start over"
       </button>
-      if play.is_trial {
+      if scene.mode == :trying {
         <button on.click={navigation.end_trial()}><Icon name={icons.pencil}/>"Edit draft"</button>
       } else {
-        <button disabled={play.stage == :won} on.click={play.ask_for_hint()}>
+        <button disabled={scene.stage == :won} on.click={play.ask_for_hint()}>
           <Icon name={icons.lightbulb}/>"Hint"
         </button>
       }

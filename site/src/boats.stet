@@ -22,7 +22,7 @@ view Card(crew: Int, boat: Boat) {
       <span class="state">
         if is_settled { "Settled" } else { "Waiting" }
       </span>
-      if scene.is_charting {
+      if scene.mode == :charting {
         <button
           class="small icon"
           aria-label="Edit boat {crew + 1}"

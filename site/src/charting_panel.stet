@@ -2,11 +2,10 @@
 import icons { Icon }
 import ./charting
 import ./draft_forms { TitleForm }
-import ./play
 import ./rules/draft { Draft, explain_obstacle }
 import ./rules/terrain { Terrain }
 import ./rules/tool { Tool }
-import ./scene
+import ./trial
 
 pub view DraftTitle(draft: Draft) {
   var is_renaming = false
@@ -22,20 +21,6 @@ pub view DraftTitle(draft: Draft) {
   }
 }
 
-pub view DraftReadout() {
-  <p class="readout" role="status">
-    if scene.preview is some(preview) {
-      <strong>{scene.voyage.coast.describe(preview.aimed)}</strong>
-      <span>{preview.summary()}</span>
-    } else {
-      <span class="for-mouse">
-        "Point at a tile to see what the tool would do. Click to do it."
-      </span>
-      <span class="for-touch">"Tap a tile to see what the tool would do. Tap again to do it."</span>
-    }
-  </p>
-}
-
 // How near the draft is to being finished.
 pub view Progress(draft: Draft, on.finish) {
   live obstacle = draft.obstacle()
@@ -45,7 +30,7 @@ pub view Progress(draft: Draft, on.finish) {
       <button
         disabled={@obstacle is not none}
         on.click={
-          play.try_draft()
+          trial.begin()
           Window.focus("sea")
         }
       >

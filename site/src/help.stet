@@ -40,7 +40,7 @@ pub view Help(on.close) {
     <h3>"Keys"</h3>
     <p>
       "Move the hook, and then press Enter or Space to "
-      if scene.is_charting { "use the tool." } else { "haul." }
+      if scene.mode == :charting { "use the tool." } else { "haul." }
     </p>
     <shortcuts.Sheet commands={keys.commands}/>
   </Dialog>

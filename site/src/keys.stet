@@ -29,10 +29,8 @@ const always: List<Command<Action>> = [
   Command { id: :toggle_heights, label: "Show or hide heights", keys: "n" },
 ]
 
-const in_play: List<Command<Action>> = [
-  Command { id: :start_over, label: "Start over", keys: "r" },
-  Command { id: :hint, label: "Hint", keys: "h" },
-]
+const start_over: Command<Action> = Command { id: :start_over, label: "Start over", keys: "r" }
+const hint: Command<Action> = Command { id: :hint, label: "Hint", keys: "h" }
 
 const in_charting: List<Command<Action>> = [
   Command { id: :choose(:shape(:raise)), label: "Raise", keys: "u" },
@@ -50,12 +48,11 @@ fn lay(terrain: Terrain, keys: Keys) -> Command<Action> {
   Command { id: :choose(:shape(:ground(terrain))), label: "Ground: {terrain.noun}", keys }
 }
 
-pub live commands = always
-  + if scene.is_charting {
-    in_charting
-  } else {
-    in_play.filter(command => command.id != :hint or not play.is_trial)
-  }
+pub live commands = match scene.mode {
+  :playing => always + [start_over, hint]
+  :charting => always + in_charting
+  :trying => always + [start_over]
+}
 
 var listener = shortcuts.Listener()
 
@@ -69,7 +66,7 @@ pub fn press(event: KeyEvent) {
     }
     :undo => scene.undo()
     :redo => scene.redo()
-    :start_over => play.start_over()
+    :start_over => scene.start_over()
     :hint => play.ask_for_hint()
     :toggle_heights => settings.toggle_heights()
     :choose(tool) => charting.choose(tool)

@@ -64,8 +64,7 @@ pub view LevelsDialog(just_finished: OwnSea?, on.close) {
 }
 
 view ChartASea(on.open) {
-  // An uncharted level is slow to make, so this takes the voyage's if it can.
-  live current = if play.is_trial { play.waters.level() } else { play.voyage.level }
+  live current = play.voyage.level
 
   action begin(fresh: Draft) {
     skip if running

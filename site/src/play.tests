@@ -52,7 +52,7 @@ test "a reload keeps a winning cast that was redone, and taking one back keeps i
   expect banner_text(tab) == ["Everyone is ashore", "You took 3 casts, and par is 3."]
 }
 
-type Move = cast | undo | redo | start_over | reload | change_level
+type Step = cast | undo | redo | start_over | reload | change_level
 
 data Model {
   number: LevelNumber = 1,
@@ -76,7 +76,7 @@ fn Model.reopen(edit self) {
 }
 
 // Makes a move both on the page and in the model.
-fn Model.make(edit self, move: Move, tab: BrowserTab) {
+fn Model.make(edit self, move: Step, tab: BrowserTab) {
   match move {
     :cast => {
       // Each cast is at the next tile along the southern rim, so that their order shows.
@@ -111,12 +111,12 @@ fn Model.make(edit self, move: Move, tab: BrowserTab) {
 
 test "after any two moves, the page and its save have the casts that the model has" {
   set_time_limit(3m)
-  first = each(Move.cast, :undo, :redo, :start_over, :reload, :change_level)
+  first = each(Step.cast, :undo, :redo, :start_over, :reload, :change_level)
   tab = open_game()
   var model = Model {}
-  for second in Move.all {
+  for second in Step.all {
     // The first five moves leave a cast to undo and one to redo.
-    for move in [Move.change_level, :start_over, :cast, :cast, :undo, first, second] {
+    for move in [Step.change_level, :start_over, :cast, :cast, :undo, first, second] {
       model.make(move, tab)
       kept = saved(tab)
       expect (kept.waters, kept.casts) == (:charted(model.number), model.casts)

@@ -28,7 +28,7 @@ pub view Stage() {
     id="sea"
     role="application"
     tabindex="0"
-    aria-label="The sea. The arrow keys move the hook, and Enter {if scene.is_charting { "edits" } else { "hauls" }}."
+    aria-label="The sea. The arrow keys move the hook, and Enter {if scene.mode == :charting { "edits" } else { "hauls" }}."
     on.keydown.enter.prevent={if not event.repeat { scene.act() }}
     on.keydown.space.prevent={if not event.repeat { scene.act() }}
     on.mount={await animate(element)}
